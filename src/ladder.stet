@@ -1,0 +1,185 @@
+// The chain ladder method: learn how totals grow from each age to the next, and carry every
+// accident year forward by those factors.
+import ./money { Money, Total }
+import ./triangle { Age, Basis, Cell, Triangle }
+
+// A growth factor that the analyst chose.
+pub type Judgment = Rate where it > 0
+pub type Rate = Decimal(6)
+
+pub data Choices {
+  // A ratio is named by the cell that it grows from.
+  excluded: Set<Cell> = Set(),
+  // By the age that each grows from.
+  judgments: Map<Age, Judgment> = Map(),
+}
+
+// Totals at one age and the next, for one accident year or summed over several.
+pub data Growth { from: Money, to: Money } where from > 0 and to >= 0
+
+// `no_base` is a ratio whose earlier total is zero, and `unknown` one whose later total isn't in.
+pub type Ratio = usable(Growth) | excluded(Growth) | no_base | unknown
+
+pub fn ratio(paid: Triangle, choices: Choices, cell: Cell) -> Ratio {
+  require paid.has_year(cell.year)
+
+  totals = paid.rows[cell.year - paid.first_year]
+  if cell.age + 1 >= totals.size { return :unknown }
+  if totals[cell.age] == 0 { return :no_base }
+  growth = Growth { from: totals[cell.age], to: totals[cell.age + 1] }
+  if choices.excluded.has(cell) { :excluded(growth) } else { :usable(growth) }
+}
+
+pub type Factor = learned(Growth) | judged(Judgment) | needs_judgment
+
+spec fn is_usable(paid: Triangle, choices: Choices, index: Int, age: Age) -> Bool {
+  0 <= index < paid.rows.size
+    and age + 1 < paid.rows[index].size
+    and paid.rows[index][age] > 0
+    and not choices.excluded.has(Cell { year: paid.first_year + index, age })
+}
+
+// The cents at `age + step` in those of the first `count` rows whose ratio from `age` is usable.
+spec fn usable_cents(paid: Triangle, choices: Choices, count: Int, age: Age, step: Int) -> Int {
+  range_list(0, count).sum(index => {
+    if 0 <= step <= 1 and is_usable(paid, choices, index, age) {
+      paid.rows[index][age + step].units
+    } else {
+      0
+    }
+  })
+}
+
+// The growth from `age` to the next age: the column's usable ratios, weighted by volume.
+pub fn factor(paid: Triangle, choices: Choices, age: Age) -> Factor {
+  claim (result is :learned(_))
+    == any index in 0..paid.rows.size { is_usable(paid, choices, index, age) }
+  claim match result {
+    :learned(growth) => growth.from.units == usable_cents(paid, choices, paid.rows.size, age, 0)
+      and growth.to.units == usable_cents(paid, choices, paid.rows.size, age, 1)
+    :judged(judgment) => choices.judgments.get(age) == some(judgment)
+    :needs_judgment => not choices.judgments.has(age)
+  }
+
+  var from: Money = 0, to: Money = 0
+  for index in 0..paid.rows.size {
+    if ratio(paid, choices, Cell { year: paid.first_year + index, age }) is :usable(growth) {
+      from += growth.from
+      to += growth.to
+    }
+  }
+
+  if from > 0 { return :learned(Growth { from, to }) }
+  if choices.judgments.get(age) is some(judgment) { :judged(judgment) } else { :needs_judgment }
+}
+
+// Why an accident year can't be carried to the last age.
+pub type Obstacle = missing(Cell) | needs_judgment(Age) | too_large
+
+// The totals that follow an accident year's actual ones.
+pub data Future { totals: List<Total> = [], obstacle: Obstacle? = none }
+
+fn future_of(paid: Triangle, index: Size, factors: [Factor]) -> Future {
+  require index < paid.rows.size, factors.size == paid.last_age()
+
+  actual = paid.rows[index]
+
+  // Projecting over a payment that's merely not typed in would count it as still to be paid.
+  if index + actual.size < paid.rows.size {
+    return Future { obstacle: :missing(Cell { year: paid.first_year + index, age: actual.size }) }
+  }
+
+  var totals = List<Total>(), total = actual[actual.size - 1]
+  for age in actual.size - 1..factors.size {
+    grown = match factors[age] {
+      :learned(growth) => Money(total).mul_div_decimal(growth.to, growth.from, :half_up)
+      :judged(judgment) => Money(total).mul(Rate(judgment), :half_up)
+      :needs_judgment => return Future { totals, obstacle: :needs_judgment(age) }
+    }
+
+    total = Total.of(grown else return Future { totals, obstacle: :too_large })
+      else return Future { totals, obstacle: :too_large }
+    totals.push(total)
+  }
+
+  Future { totals }
+}
+
+// The actual payments, and apart from them, what's projected to follow each row.
+pub type Projection {
+  pub readonly paid: Triangle,
+  pub readonly factors: List<Factor>,
+  pub readonly futures: List<Future>,
+}
+  claim @factors.size == @paid.last_age() and @futures.size == @paid.rows.size
+
+pub fn project(paid: Triangle, choices: Choices) -> Projection {
+  claim result.paid == paid
+  claim every age in 0..paid.last_age() { result.factors[age] == factor(paid, choices, age) }
+  claim if result.factors.has(:needs_judgment) { result.outcome() is :blocked(_) }
+
+  factors = List.filled_by(paid.last_age(), age => factor(paid, choices, age))
+  futures = List.filled_by(paid.rows.size, index => future_of(paid, index, factors))
+  Projection { paid, factors, futures }
+}
+
+// `missing` is a past cell that hasn't been entered, and `unknown` a future one with no projection.
+pub type Figure = actual(Money) | projected(Money) | missing | unknown
+
+// An accident year's actual totals, and then its projected ones.
+fn Projection.totals(self, index: Size) -> List<Total> {
+  require index < @futures.size
+
+  @paid.rows[index] + @futures[index].totals
+}
+
+// An accident year's figures, one for each age.
+pub fn Projection.figures(self, index: Size, basis: Basis) -> List<Figure> {
+  require index < @futures.size
+
+  claim result.size == @paid.rows.size
+  claim every age, figure in result {
+    cell = Cell { year: @paid.first_year + index, age }
+    if @paid.entry(cell, basis) is some(entered) {
+      figure == :actual(entered)
+    } else {
+      figure is not :actual(_)
+    }
+  }
+
+  claim every age, figure in result {
+    if figure is :actual(amount) | :projected(amount) {
+      amount == basis.figure(@totals(index), age)
+    }
+  }
+
+  totals = @totals(index)
+  List.filled_by(@paid.rows.size, age => {
+    if age < @paid.rows[index].size { return Figure.actual(basis.figure(totals, age)) }
+    if age < totals.size { return :projected(basis.figure(totals, age)) }
+    if index + age < @paid.rows.size { :missing } else { :unknown }
+  })
+}
+
+// The money that an accident year still needs, or none if it can't be carried to the last age.
+pub fn Projection.needed_by(self, index: Size) -> Money? {
+  require index < @futures.size
+
+  future = @futures[index]
+  if future.obstacle is not none { return none }
+  to_date = @paid.rows[index].last() else panic("a row with no obstacle is fully entered")
+  if future.totals.last() is some(final) { final - to_date } else { 0 }
+}
+
+pub type Outcome = needed(Money) | blocked(Obstacle)
+
+// The estimate. Missing payments are asked for first, since they may make a judgment needless.
+pub fn Projection.outcome(self) -> Outcome {
+  obstacles = @futures.filter_map(future => future.obstacle)
+  first = obstacles.first_where(obstacle => obstacle is :missing(_)) else obstacles.first()
+  if first is some(obstacle) { return :blocked(obstacle) }
+
+  var needed: Money = 0
+  for index in 0..@futures.size { needed += @needed_by(index) else panic("nothing is blocked") }
+  :needed(needed)
+}

@@ -1,0 +1,59 @@
+import ./example
+import ./helpers { at, triangle_of }
+
+fn small() -> Triangle { triangle_of(["100 150 165", "200 450", "300"]) }
+
+test "factors are weighted by volume, and fill in the corner" {
+  projection = project(small(), Choices {})
+  expect projection.factors[0] == :learned(Growth { from: 300, to: 600 })
+  expect projection.figures(2, :cumulative) == [:actual(300), :projected(600), :projected(660)]
+  expect projection.figures(1, :yearly) == [:actual(200), :actual(250), :projected(45)]
+  expect projection.outcome() == :needed(405)
+}
+
+test "Taylor and Ashe's triangle needs 18,680,856, as Mack (1993) found" {
+  expect project(example.taylor_ashe(), Choices {}).outcome() is :needed(amount)
+    and amount.to_int(:half_up) == 18_680_856
+}
+
+test "each projected total is rounded to the cent, and half a cent goes up" {
+  expect project(triangle_of(["2 3", "0.03"]), Choices {}).futures[1].totals == [0.05]
+}
+
+test "an excluded ratio is left out of both sums" {
+  projection = project(small(), Choices { excluded: Set.of([at(2002, 0)]) })
+  expect projection.factors[0] == :learned(Growth { from: 100, to: 150 })
+  expect projection.outcome() == :needed(240)
+}
+
+test "a ratio from zero isn't usable" {
+  paid = triangle_of(["0 150 165", "200 300", "300"])
+  expect factor(paid, Choices {}, 0) == :learned(Growth { from: 200, to: 300 })
+  expect project(triangle_of(["0 5", "7"]), Choices {}).outcome() == :blocked(:needs_judgment(0))
+}
+
+test "a column with no usable ratios stops the projection until it's judged" {
+  var choices = Choices { excluded: Set.of([at(2001, 1)]) }
+  projection = project(small(), choices)
+  expect projection.figures(2, :cumulative) == [:actual(300), :projected(600), :unknown]
+  expect projection.outcome() == :blocked(:needs_judgment(1))
+  choices.judgments[1] = 1.2
+  expect project(small(), choices).outcome() == :needed(510)
+}
+
+test "a judgment gives way to usable ratios" {
+  var choices = Choices {}
+  choices.judgments[1] = 9
+  expect project(small(), choices).outcome() == :needed(405)
+}
+
+test "a past payment that isn't entered is asked for, and not projected" {
+  projection = project(triangle_of(["0 0 165", "200 450", ""]), Choices {})
+  expect projection.figures(2, :yearly) == [:missing, :unknown, :unknown]
+  expect projection.outcome() == :blocked(:missing(at(2003, 0)))
+}
+
+test "a projection that outgrows the largest total is reported" {
+  paid = triangle_of(["0.01 99999999999999", each("0.02", "99999999999999")])
+  expect project(paid, Choices {}).outcome() == :blocked(:too_large)
+}

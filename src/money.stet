@@ -1,0 +1,22 @@
+// Exact amounts of money, as the analyst types and reads them.
+
+pub type Money = Decimal(2)
+
+// A hundred of these can be added up without overflow.
+pub const max_total: Money = 99_999_999_999_999.99
+
+// All that an accident year has paid up to some age.
+pub type Total = Money where 0 <= it <= max_total
+
+// Reads an amount such as 1,234.50 or -80. A comma has to separate thousands, so that 12,50 is
+// refused and not read as 1250.
+pub fn parse(typed: Str) -> Money? {
+  text = typed.trim()
+  if not text.bytes.all(byte => byte is '0'..='9' | ',' | '.' | '-') { return none }
+  plain = text.replace(",", "")
+  amount = try Money.read(plain)
+  if text.has(',') and plain.with_commas() != text { return none }
+  amount
+}
+
+pub fn exact(amount: Money) -> Text { amount.text().with_commas() }

@@ -1,0 +1,103 @@
+// The payments that were really made. Only running totals are stored, and a year's payment is the
+// difference of two, so the two views can't drift apart.
+import ./money { Money, Total, max_total }
+
+pub const max_years = 100
+
+pub type Year = Int where 1 <= it <= 9999
+
+// Whole years since the accident year, which is itself age 0.
+pub type Age = Int where 0 <= it < max_years
+
+pub data Cell { year: Year, age: Age }
+
+// The calendar year in which this cell's payment falls.
+pub fn Cell.paid_in(self) -> Int { @year + @age }
+
+// Whether a figure is all that was paid up to its age, or what was paid in that one year.
+pub type Basis = cumulative | yearly
+
+pub fn Basis.figure(self, totals: [Total], age: Size) -> Money {
+  require age < totals.size
+
+  if self is :cumulative or age == 0 { totals[age] } else { totals[age] - totals[age - 1] }
+}
+
+// There's a row for each accident year, and the last of them is the latest year whose payments are
+// known. A row is filled from the left, with no gaps.
+pub type Triangle { pub readonly first_year: Year, pub readonly rows: List<List<Total>> }
+  claim 2 <= @rows.size <= max_years and @first_year + @rows.size - 1 <= 9999
+  // No payment lies in the future.
+  claim every index, row in @rows { index + row.size <= @rows.size }
+
+pub table Refusal | message: Str {
+  bad_span        | "A triangle needs from 2 to 100 accident years, the earliest first."
+  in_future       | "That year hasn't happened yet. Only actual payments can be entered."
+  leaves_gap      | "Enter this accident year's earlier ages first."
+  out_of_range    | "That would take a total paid below zero, or to 100 trillion or more."
+}
+
+pub fn Triangle.new(first_year: Year, latest_year: Year) -> Triangle {
+  count = latest_year - first_year + 1
+  if not 2 <= count <= max_years { fail Refusal.bad_span }
+  Triangle { first_year, rows: List.filled(count, List<Total>()) }
+}
+
+pub fn Triangle.latest_year(self) -> Year { @first_year + @rows.size - 1 }
+
+pub fn Triangle.last_age(self) -> Age { @rows.size - 1 }
+
+pub fn Triangle.has_year(self, year: Int) -> Bool { @first_year <= year <= @latest_year() }
+
+// Returns none unless the analyst has entered that cell.
+pub fn Triangle.entry(self, cell: Cell, basis: Basis) -> Money? {
+  totals = try @rows.get(cell.year - @first_year)
+  if cell.age < totals.size { basis.figure(totals, cell.age) } else { none }
+}
+
+// Says why nothing can be entered in that cell, if that's so.
+pub fn Triangle.refusal_at(self, cell: Cell) -> Refusal? {
+  require @has_year(cell.year)
+
+  if cell.paid_in() > @latest_year() { return :in_future }
+  if cell.age > @rows[cell.year - @first_year].size { return :leaves_gap }
+  none
+}
+
+// Enters or corrects one figure. Every other figure on that basis stays as it is, so a yearly
+// payment moves the later totals, and a total moves the next year's payment.
+pub fn Triangle.enter(edit self, cell: Cell, basis: Basis, amount: Money) {
+  require @has_year(cell.year)
+
+  claim if succeeds { @entry(cell, basis) == some(amount) }
+  claim every other: Cell {
+    other == cell or @entry(other, basis) == (old self).entry(other, basis)
+  }
+
+  claim if fails { self == old self }
+  claim if cell.paid_in() > @latest_year() { fails }
+  claim if basis is :cumulative and (old self).refusal_at(cell) is none {
+    succeeds == (0 <= amount <= max_total)
+  }
+
+  if @refusal_at(cell) is some(refusal) { fail refusal }
+  index = cell.year - @first_year
+  @rows[index] = with_figure(@rows[index], cell.age, basis, amount) else fail Refusal.out_of_range
+}
+
+// Returns none if a total would be out of range.
+fn with_figure(totals: [Total], age: Size, basis: Basis, amount: Money) -> List<Total>? {
+  require age <= totals.size
+
+  if not -max_total <= amount <= max_total { return none }
+  before: Money = if basis is :yearly and age > 0 { totals[age - 1] } else { 0 }
+  total = try Total.of(before + amount)
+  var changed = copy totals[..age]
+  changed.push(total)
+  for later in age + 1..totals.size {
+    shift: Money = if basis is :yearly { total - totals[age] } else { 0 }
+    changed.push(try Total.of(totals[later] + shift))
+  }
+
+  changed
+}
