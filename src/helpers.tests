@@ -1,3 +1,4 @@
+import ./ladder { Choices }
 import ./money { Money }
 import ./triangle { Age, Cell, Triangle, Year }
 
@@ -13,4 +14,38 @@ pub fn triangle_of(lines: [Str]) -> Triangle {
   }
 
   built
+}
+
+type SampleYears = Int where 2 <= it <= 5
+pub data SampleCell { hundreds: u8, cents: u8, is_excluded: (Bool, Bool) }
+
+// Generated values that make a fully entered triangle, with zeros, recoveries and exclusions.
+pub data Sample { years: SampleYears, cells: [[SampleCell; 5]; 5], is_judged: [Bool; 4] }
+
+pub fn Sample.triangle(self) -> Triangle {
+  var built = Triangle.new(2001, 2000 + @years)
+  for index in 0..@years {
+    for age in 0..@years - index {
+      cell = @cells[index][age]
+      cents = if cell.hundreds == 0 { 0 } else { Int(cell.hundreds) * 10_000 + Int(cell.cents) }
+      built.enter(at(2001 + index, age), :cumulative, Money.units(cents))
+    }
+  }
+
+  built
+}
+
+pub fn Sample.choices(self) -> Choices {
+  var choices = Choices {}
+  for age in 0..@years - 1 {
+    if @is_judged[age] { choices.judgments[age] = 1.25 }
+    for index in 0..@years - age - 1 {
+      // Two Bools make one ratio in four excluded.
+      if @cells[index][age].is_excluded == (true, true) {
+        choices.excluded.add(at(2001 + index, age))
+      }
+    }
+  }
+
+  choices
 }

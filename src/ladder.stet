@@ -82,6 +82,11 @@ pub data Future { totals: List<Total> = [], obstacle: Obstacle? = none }
 fn future_of(paid: Triangle, index: Size, factors: [Factor]) -> Future {
   require index < paid.rows.size, factors.size == paid.last_age()
 
+  claim fits_after(paid, index, result)
+  claim if result.obstacle is none {
+    every age in factors.size - index..factors.size { factors[age] is not :needs_judgment }
+  }
+
   actual = paid.rows[index]
 
   // Projecting over a payment that's merely not typed in would count it as still to be paid.
@@ -112,6 +117,17 @@ pub type Projection {
   pub readonly futures: List<Future>,
 }
   claim @factors.size == @paid.last_age() and @futures.size == @paid.rows.size
+  claim every index, future in @futures { fits_after(@paid, index, future) }
+
+// Only cells after the latest year are projected, and all of them are unless there's an obstacle.
+spec fn fits_after(paid: Triangle, index: Int, future: Future) -> Bool {
+  actual = paid.rows.get(index) else return false
+  if index + actual.size < paid.rows.size {
+    future.totals.is_empty() and future.obstacle is some(:missing(_))
+  } else {
+    future.totals.size <= index and (future.obstacle is none) == (future.totals.size == index)
+  }
+}
 
 pub fn project(paid: Triangle, choices: Choices) -> Projection {
   claim result.paid == paid
@@ -153,6 +169,14 @@ pub fn Projection.figures(self, index: Size, basis: Basis) -> List<Figure> {
     }
   }
 
+  claim every age, figure in result {
+    if figure is :projected(_) { @paid.first_year + index + age > @paid.latest_year() }
+  }
+
+  claim every age, figure in result {
+    (figure is :missing | :unknown) == (age >= @totals(index).size)
+  }
+
   totals = @totals(index)
   List.filled_by(@paid.rows.size, age => {
     if age < @paid.rows[index].size { return Figure.actual(basis.figure(totals, age)) }
@@ -165,6 +189,9 @@ pub fn Projection.figures(self, index: Size, basis: Basis) -> List<Figure> {
 pub fn Projection.needed_by(self, index: Size) -> Money? {
   require index < @futures.size
 
+  claim (result is none) == (@futures[index].obstacle is not none)
+  claim if result is some(amount) { amount.units == cents_to_come(self, index) }
+
   future = @futures[index]
   if future.obstacle is not none { return none }
   to_date = @paid.rows[index].last() else panic("a row with no obstacle is fully entered")
@@ -175,6 +202,11 @@ pub type Outcome = needed(Money) | blocked(Obstacle)
 
 // The estimate. Missing payments are asked for first, since they may make a judgment needless.
 pub fn Projection.outcome(self) -> Outcome {
+  claim (result is :needed(_)) == every future in @futures { future.obstacle is none }
+  claim if result is :needed(amount) {
+    amount.units == range_list(0, @futures.size).sum(index => cents_to_come(self, index))
+  }
+
   obstacles = @futures.filter_map(future => future.obstacle)
   first = obstacles.first_where(obstacle => obstacle is :missing(_)) else obstacles.first()
   if first is some(obstacle) { return :blocked(obstacle) }
@@ -182,4 +214,59 @@ pub fn Projection.outcome(self) -> Outcome {
   var needed: Money = 0
   for index in 0..@futures.size { needed += @needed_by(index) else panic("nothing is blocked") }
   :needed(needed)
+}
+
+// An accident year's last projected total, less its last actual one.
+spec fn cents_to_come(projection: Projection, index: Int) -> Int {
+  if not 0 <= index < projection.futures.size { return 0 }
+  to_date = projection.paid.rows[index].last() else return 0
+  final = projection.futures[index].totals.last() else return 0
+  final.units - to_date.units
+}
+
+spec fn cents(figure: Figure) -> Int {
+  if figure is :actual(amount) | :projected(amount) { amount.units } else { 0 }
+}
+
+spec fn projected_cents(figure: Figure) -> Int {
+  if figure is :projected(amount) { amount.units } else { 0 }
+}
+
+// Every total in the cumulative view is the sum of the yearly view's figures up to that age.
+pub proof fn views_agree(projection: Projection, index: Size, age: Size) {
+  require index < projection.futures.size, age < projection.futures.size
+
+  claim if projection.figures(index, :cumulative)[age] is :actual(total) | :projected(total) {
+    total.units == projection.figures(index, :yearly)[..age + 1].sum(figure => cents(figure))
+  }
+
+  if age > 0 { views_agree(projection, index, age - 1) }
+}
+
+// What an accident year needs is the sum of its projected figures in the yearly view.
+pub proof fn need_is_the_projected_payments(projection: Projection, index: Size) {
+  require index < projection.futures.size
+
+  claim if projection.needed_by(index) is some(amount) {
+    amount.units == projection.figures(index, :yearly).sum(figure => projected_cents(figure))
+  }
+
+  projected_so_far(projection, index, projection.futures.size)
+}
+
+proof fn projected_so_far(projection: Projection, index: Size, count: Size) {
+  require index < projection.futures.size, count <= projection.futures.size
+
+  claim {
+    actual = projection.paid.rows[index]
+    future = projection.futures[index].totals
+    sum = projection.figures(index, :yearly)[..count].sum(figure => projected_cents(figure))
+    if count <= actual.size {
+      sum == 0
+    } else if actual.size > 0 and count <= actual.size + future.size {
+      sum == future[count - actual.size - 1].units - actual[actual.size - 1].units
+    }
+  }
+
+  if count > 0 { projected_so_far(projection, index, count - 1) }
 }

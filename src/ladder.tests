@@ -1,5 +1,5 @@
 import ./example
-import ./helpers { at, triangle_of }
+import ./helpers { Sample, at, triangle_of }
 
 fn small() -> Triangle { triangle_of(["100 150 165", "200 450", "300"]) }
 
@@ -56,4 +56,36 @@ test "a past payment that isn't entered is asked for, and not projected" {
 test "a projection that outgrows the largest total is reported" {
   paid = triangle_of(["0.01 99999999999999", each("0.02", "99999999999999")])
   expect project(paid, Choices {}).outcome() == :blocked(:too_large)
+}
+
+// The method as a textbook gives it, a column at a time, in cents.
+fn model_estimate(sample: Sample) -> Int? {
+  var square = sample.triangle().rows.map(row => row.map(total => i128(total.units)))
+  to_date = square.sum(row => row[row.size - 1])
+  for age in 0..sample.years - 1 {
+    known = sample.years - age - 1
+    var from: i128 = 0, to: i128 = 0
+    for index in 0..known {
+      if square[index][age] == 0 or sample.cells[index][age].is_excluded == (true, true) {
+        continue
+      }
+
+      from += square[index][age]
+      to += square[index][age + 1]
+    }
+
+    if from == 0 and not sample.is_judged[age] { return none }
+    if from == 0 { (from, to) = (4, 5) }
+    for edit row in square[known..] { row.push((2 * row[age] * to + from) / (2 * from)) }
+  }
+
+  Int(square.sum(row => row[row.size - 1]) - to_date)
+}
+
+test "the estimate is the model's" (sample: Sample) {
+  outcome = project(sample.triangle(), sample.choices()).outcome()
+  match model_estimate(sample) {
+    some(expected) => expect outcome == :needed(Money.units(expected))
+    none => expect outcome is :blocked(:needs_judgment(_))
+  }
 }
