@@ -20,3 +20,16 @@ pub fn parse(typed: Str) -> Money? {
 }
 
 pub fn exact(amount: Money) -> Text { amount.text().with_commas() }
+
+// How far a sheet's figures are rounded, to get more of them on the screen.
+pub table Unit | in_cents: Int   | caption: Str {
+  cents        | 1               | "to the cent"
+  whole        | 100             | "rounded to whole units"
+  thousands    | 100_000         | "rounded to thousands"
+  millions     | 100_000_000     | "rounded to millions"
+  billions     | 100_000_000_000 | "rounded to billions"
+}
+
+pub fn Unit.format(self, amount: Money) -> Text {
+  if self is :cents { exact(amount) } else { amount.div(@in_cents, :half_up).units.with_commas() }
+}

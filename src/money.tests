@@ -13,3 +13,9 @@ test "what could be misread is refused" {
 test "an amount that's shown can be typed back" (amount: Money) {
   expect parse(exact(amount)) == some(amount)
 }
+
+test "a unit rounds to the nearest" {
+  expect Unit.cents.format(-1234.5) == "-1,234.50"
+  expect Unit.whole.format(1234.5) == "1,235"
+  expect Unit.thousands.format(1_234_499.99) == "1,234"
+}

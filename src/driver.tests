@@ -1,0 +1,31 @@
+// Runs the whole view with no terminal, for the tests of each page.
+import extra/term_ui as ui
+import extra/tui { Frame }
+import ./app { App }
+import ./helpers { triangle_of }
+import ./triangle { Triangle }
+import ./view
+
+pub const up = "\x1b[A"
+pub const down = "\x1b[B"
+pub const right = "\x1b[C"
+pub const left = "\x1b[D"
+
+pub data Driver { app: App, session: ui.Session }
+
+pub fn Driver.new(paid: Triangle, size: (Int, Int) = (80, 24)) -> Driver {
+  Driver { app: App.new(paid), session: ui.Session.new(size) }
+}
+
+// Its factors are 2 and 1.1, and it needs 405.
+pub fn small() -> Driver { Driver.new(triangle_of(["100 150 165", "200 450", "300"])) }
+
+pub fn Driver.frame(edit self) -> Frame {
+  @session.render((edit provider) => with ui.View = edit provider { view.show(edit @app) })
+}
+
+// Returns the screen after these keys, with each run of spaces made one.
+pub fn Driver.press(edit self, keys: Str) -> Text {
+  @session.send_keys(keys, uses_alt: false)
+  @frame().text().lines().map(line => line.words().list().join(" ")).join("\n")
+}

@@ -1,0 +1,86 @@
+// The styles and wording that the pages share.
+import extra/term_ui as ui
+import extra/tui { Run, Style }
+import ./ladder { Factor, Figure, Growth, Obstacle, Projection }
+import ./money { Money, Unit }
+import ./sheet { Sheet, Tile }
+import ./triangle { Cell }
+
+pub const heading = Style { bold: true }
+pub const muted = Style { dim: true }
+pub const projected = Style { color: :cyan, italic: true }
+pub const wanted = Style { color: :yellow, bold: true }
+pub const judged = Style { color: :green }
+
+pub fn cell_name(cell: Cell) -> Text { "{cell.year} at age {cell.age}" }
+
+pub fn step_name(age: Int) -> Text { "{age}→{age + 1}" }
+
+// A projection always has a ~ before it, since a terminal may show no color or italics.
+pub fn projected_tile(amount: Money, unit: Unit = :cents) -> Tile {
+  Tile { text: "~{unit.format(amount)}", style: projected }
+}
+
+pub const unknown_tile = Tile { text: "?", style: muted }
+
+pub fn figure_tile(figure: Figure, unit: Unit = :cents) -> Tile {
+  match figure {
+    :actual(amount) => Tile { text: unit.format(amount) }
+    :projected(amount) => projected_tile(amount, unit)
+    :missing => Tile { text: "___", style: wanted }
+    :unknown => unknown_tile
+  }
+}
+
+pub fn growth_text(growth: Growth, places: u8 = 3) -> Text {
+  (F64(growth.to) / F64(growth.from)).to_fixed(places)
+}
+
+fn factor_tile(factor: Factor) -> Tile {
+  match factor {
+    :learned(growth) => Tile { text: growth_text(growth), style: heading }
+    :judged(judgment) => Tile { text: "j{F64(judgment).to_fixed(3)}", style: judged }
+    :needs_judgment => Tile { text: "?", style: wanted }
+  }
+}
+
+// Each factor stands under the age that it multiplies.
+pub fn factor_row(projection: Projection) -> List<Tile> {
+  [heading_tile("×")] + projection.factors.map(factor => factor_tile(factor))
+}
+
+pub fn heading_tile(text: Str) -> Tile { Tile { text, style: heading } }
+
+pub fn age_header(count: Size) -> List<Tile> {
+  [heading_tile("Age")] + List.filled_by(count, age => heading_tile("{age}"))
+}
+
+pub fn obstacle_text(obstacle: Obstacle) -> Text {
+  match obstacle {
+    :missing(cell) => "{cell_name(cell)} isn't entered yet."
+    :needs_judgment(age) => "Age {step_name(age)} has no usable ratios."
+    :too_large => "A projected total reaches 100 trillion. Check the ratios."
+  }
+}
+
+// Draws tiles one after another, as a sentence.
+pub fn line(tiles: [Tile]) {
+  ui.styled_text(tiles.map(tile => Run { text: tile.text, style: tile.style }))
+}
+
+// Rounds a sheet just far enough to fit, but never so far that its largest figure has under four
+// digits.
+pub fn fitted(
+  room: Int,
+  largest: Money,
+  shows_cents: Bool,
+  build: fn(Unit) -> Sheet,
+) -> (Unit, Sheet) {
+  var unit = Unit.cents, built = build(unit)
+  for coarser in Unit.all[1..] {
+    if shows_cents or largest.units / coarser.in_cents < 1000 or built.width() <= room { break }
+    (unit, built) = (coarser, build(coarser))
+  }
+
+  (unit, built)
+}

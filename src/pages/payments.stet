@@ -1,0 +1,70 @@
+// The triangle of payments, with its unpaid corner filled in.
+import extra/term_ui as ui
+import ../app { App }
+import ../look
+import ../money { Money, Unit }
+import ../sheet { Sheet, Tile }
+
+pub fn show(edit app: App) {
+  ui.with_size((columns, _) => {
+    (unit, grid) =
+      look.fitted(columns, largest_total(app), app.shows_cents, unit => sheet_in(app, unit))
+    title = if app.basis is :cumulative { "Cumulative payments" } else { "Yearly payments" }
+    look.line([
+      look.heading_tile(title),
+      Tile { text: ", {unit.caption}   " },
+      Tile { text: "~projected", style: look.projected },
+    ])
+    grid.show(app.cursor_row(), app.cursor.age)
+  })
+
+  describe_cell(app)
+
+  if ui.is_pressed(:char('v'), help: "view") { app.switch_basis() }
+  if ui.is_pressed(:char('c'), help: "cents") { app.shows_cents = not app.shows_cents }
+}
+
+fn largest_total(app: App) -> Money { app.paid().rows.filter_map(row => row.max()).max() else 0 }
+
+fn sheet_in(app: App, unit: Unit) -> Sheet {
+  count = app.paid().rows.size
+  Sheet {
+    header: look.age_header(count) + [look.heading_tile("Needed")],
+    body: List.filled_by(count, index => row_tiles(app, index, unit)),
+    footer: [look.factor_row(app.projection) + [Tile {}, Tile {}]],
+    has_totals: true,
+  }
+}
+
+fn row_tiles(app: App, index: Size, unit: Unit) -> List<Tile> {
+  year = app.paid().first_year + index
+  tiles = app.projection.figures(index, app.basis).map(figure => look.figure_tile(figure, unit))
+  [look.heading_tile(year.zero_pad(4))]
+    + tiles
+    + [needed_tile(app.projection.needed_by(index), unit)]
+}
+
+fn needed_tile(needed: Money?, unit: Unit) -> Tile {
+  if needed is some(amount) { look.projected_tile(amount, unit) } else { look.unknown_tile }
+}
+
+// Gives the cursor's cell on both bases, to the cent however the sheet is rounded.
+fn describe_cell(app: App) {
+  total = app.projection.figures(app.cursor_row(), :cumulative)[app.cursor.age]
+  payment = app.projection.figures(app.cursor_row(), :yearly)[app.cursor.age]
+  kind = match total {
+    :actual(_) => "Actual."
+    :projected(amount) if amount == 0 => "Projected. Zero can't grow, so this may be too low."
+    :projected(_) => "Projected, not paid."
+    :missing => "Not entered yet."
+    :unknown => "Still to come, and can't be projected yet."
+  }
+
+  look.line([look.heading_tile(look.cell_name(app.cursor)), Tile { text: "  {kind}" }])
+  look.line([
+    look.figure_tile(payment),
+    Tile { text: " in {app.cursor.paid_in()}, making " },
+    look.figure_tile(total),
+    Tile { text: " in all" },
+  ])
+}

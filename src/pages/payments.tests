@@ -1,0 +1,45 @@
+import ../driver { Driver, down, right, small }
+import ../example
+import ../helpers { Sample }
+import ../money
+
+test "projected cells are marked in both views" {
+  var screen = small()
+  expect screen.press("")
+    .contains("2002 200.00 450.00 ~495.00 ~45.00\n2003 300.00 ~600.00 ~660.00 ~360.00")
+  expect screen.press("v")
+    .contains("2002 200.00 250.00 ~45.00 ~45.00\n2003 300.00 ~300.00 ~60.00 ~360.00")
+  expect screen.press("").contains("× 2.000 1.100")
+}
+
+test "ten years fit in 80 columns, and the cursor's cell is still exact" {
+  var screen = Driver.new(example.taylor_ashe())
+  rounded = screen.press(down + right)
+  expect rounded.contains("rounded to thousands")
+    and rounded.contains("Age 0 1 2 3 4 5 6 7 8 9 Needed")
+  expect rounded.contains("884,021.00 in 2018, making 1,236,139.00 in all")
+  expect screen.press("c").contains("2017 352,118.00 1,236,139.00")
+}
+
+// Reads an accident year's line back from the screen.
+fn shown_row(screen: Str, year: Int) -> List<Text> {
+  line = screen.lines().first_where(line => line.starts_with("{year} ")) else panic("no such row")
+  line.words().map(word => Text(word))[1..]
+}
+
+test "what's on the screen adds up, and exactly the future is marked" (sample: Sample) {
+  var screen = Driver.new(sample.triangle(), (200, 24))
+  (cumulative, yearly) = (screen.press(""), screen.press("v"))
+  for index in 0..sample.years {
+    (totals, payments) = (shown_row(cumulative, 2001 + index), shown_row(yearly, 2001 + index))
+    var sum: Money = 0
+    for age in 0..sample.years {
+      is_future = index + age >= sample.years
+      if is_future and totals[age] == "?" and payments[age] == "?" { continue }
+      expect totals[age].starts_with("~") == is_future
+        and payments[age].starts_with("~") == is_future
+      sum += money.parse(payments[age].trim_prefix("~")) else panic("not an amount")
+      expect money.parse(totals[age].trim_prefix("~")) == some(sum)
+    }
+  }
+}
