@@ -35,6 +35,8 @@ pub table Refusal | message: Str {
   in_future       | "That year hasn't happened yet. Only actual payments can be entered."
   leaves_gap      | "Enter this accident year's earlier ages first."
   out_of_range    | "That would take a total paid below zero, or to 100 trillion or more."
+  drops_payments  | "Payments are entered outside those years. Erase them first."
+  not_erasable    | "Only an accident year's last actual payment can be erased."
 }
 
 pub fn Triangle.new(first_year: Year, latest_year: Year) -> Triangle {
@@ -83,6 +85,53 @@ pub fn Triangle.enter(edit self, cell: Cell, basis: Basis, amount: Money) {
   if @refusal_at(cell) is some(refusal) { fail refusal }
   index = cell.year - @first_year
   @rows[index] = with_figure(@rows[index], cell.age, basis, amount) else fail Refusal.out_of_range
+}
+
+pub fn Triangle.erase(edit self, cell: Cell) {
+  require @has_year(cell.year)
+
+  claim if succeeds { @entry(cell, :cumulative) is none } else { self == old self }
+  claim every other: Cell {
+    other == cell or @entry(other, :cumulative) == (old self).entry(other, :cumulative)
+  }
+
+  index = cell.year - @first_year
+  if cell.age + 1 != @rows[index].size { fail Refusal.not_erasable }
+  @rows[index].truncate(cell.age)
+}
+
+// The same payments under other accident years, as when another year has passed.
+pub fn Triangle.with_years(self, first_year: Year, latest_year: Year) -> Triangle {
+  claim if succeeds {
+    every cell: Cell { result.entry(cell, :cumulative) == @entry(cell, :cumulative) }
+  }
+
+  count = Triangle.new(first_year, latest_year).rows.size
+  for index, row in @rows {
+    year = @first_year + index
+    if not row.is_empty() and (year < first_year or year + row.size - 1 > latest_year) {
+      fail Refusal.drops_payments
+    }
+  }
+
+  rows = List.filled_by(count, index => {
+    year = first_year + index
+    if @has_year(year) { @rows[year - @first_year] } else { List<Total>() }
+  })
+
+  Triangle { first_year, rows }
+}
+
+// The next cell to enter in each accident year that's behind.
+pub fn Triangle.missing(self) -> List<Cell> {
+  var cells = List<Cell>()
+  for index, row in @rows {
+    if index + row.size < @rows.size {
+      cells.push(Cell { year: @first_year + index, age: row.size })
+    }
+  }
+
+  cells
 }
 
 // Returns none if a total would be out of range.

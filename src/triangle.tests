@@ -35,3 +35,21 @@ test "a triangle has 2 to 100 years" {
   expect Triangle.new(2001, each(2000, 2001, 2101)) fails :bad_span
   expect Triangle.new(2001, 2100).last_age() == 99
 }
+
+test "erasing leaves no gap" {
+  var paid = small()
+  expect paid.erase(each(at(2001, 1), at(2003, 1))) fails :not_erasable
+  paid.erase(at(2001, 2))
+  expect paid.rows[0] == [100, 150.25] and paid.missing() == [at(2001, 2)]
+}
+
+test "a new year asks for a new diagonal" {
+  later = small().with_years(2001, 2004)
+  expect later.missing() == [at(2001, 3), at(2002, 2), at(2003, 1), at(2004, 0)]
+  expect later.with_years(2001, 2003) == small()
+}
+
+test "years that hold payments can't be dropped" {
+  expect small().with_years(2002, 2003) fails :drops_payments
+  expect triangle_of(["1 2 3", "", ""]).with_years(2001, 2002) fails :drops_payments
+}

@@ -1,0 +1,21 @@
+import ./helpers { at, triangle_of }
+
+fn small() -> Study {
+  Study { paid: triangle_of(["100 150 165", "200 450", "300"]) }
+}
+
+test "a ratio is excluded, and then put back" {
+  without = small().after(:toggle_ratio(at(2002, 0)))
+  expect without.project().outcome() == :needed(240)
+  expect without.after(:toggle_ratio(at(2002, 0))) == small()
+}
+
+test "an exclusion is erased with its ratio" {
+  both = small().after(:toggle_ratio(at(2001, 0))).after(:toggle_ratio(at(2001, 1)))
+  expect both.after(:erase(at(2001, 2))).choices.excluded.keys() == [at(2001, 0)]
+}
+
+test "a judgment goes with its column" {
+  wider = small().after(:set_years(2001, 2004)).after(:judge(1, 1.5)).after(:judge(2, 1.1))
+  expect wider.after(:set_years(2001, 2003)).choices.judgments.keys() == [1]
+}
