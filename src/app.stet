@@ -1,22 +1,39 @@
 // The state of the interface, and what the analyst can do to it. Nothing here draws.
-import ./ladder { Choices, Projection }
-import ./triangle { Basis, Cell, Triangle }
+import ./ladder { Projection }
+import ./money
+import ./study { Change, Study }
+import ./triangle { Basis, Cell, Triangle, Year }
+
+// A question that's answered by typing a line.
+pub type Prompt = figure | years
 
 pub type App {
+  pub readonly study: Study,
   pub readonly projection: Projection,
+  // Earlier studies, for undo. They're frozen because the whole App is copied at every key.
+  past: List<Frozen<Study>> = [],
   pub readonly cursor: Cell,
   pub readonly basis: Basis = :cumulative,
-  pub shows_cents: Bool = false,
+  pub shows_cents: Bool,
+  pub readonly prompt: Prompt? = none,
+  pub typed: Text = "",
+  // Shown until the next key.
+  pub notice: Text = "",
 }
 
-pub fn App.new(paid: Triangle) -> App {
+data Unreadable { hint: Text }
+
+pub fn App.new(opened: Study) -> App {
+  first_missing = opened.paid.missing().first()
   App {
-    projection: ladder.project(paid, Choices {}),
-    cursor: Cell { year: paid.first_year, age: 0 },
+    study: opened,
+    projection: opened.project(),
+    cursor: first_missing else Cell { year: opened.paid.first_year, age: 0 },
+    shows_cents: first_missing is not none,
   }
 }
 
-pub fn App.paid(self) -> read Triangle { @projection.paid }
+pub fn App.paid(self) -> read Triangle { @study.paid }
 
 pub fn App.cursor_row(self) -> Size { @cursor.year - @paid().first_year }
 
@@ -30,4 +47,96 @@ pub fn App.move(edit self, down: Int, right: Int) {
 
 pub fn App.switch_basis(edit self) {
   @basis = if @basis is :cumulative { :yearly } else { :cumulative }
+}
+
+// Every change to the study comes through here, so that what's worked out from it keeps up.
+fn App.adopt(edit self, take next: Study) {
+  @study = next
+  @projection = @study.project()
+  @move(0, 0)
+}
+
+fn App.apply(edit self, change: Change) {
+  next = @study.after(change)
+  if next == @study { return }
+  @past.push(Frozen.of(@study))
+  @adopt(next)
+}
+
+pub fn App.undo(edit self) {
+  if @past.pop() is some(earlier) {
+    @adopt(earlier.value)
+    @notice = "Undone."
+  } else {
+    @notice = "There's nothing to undo."
+  }
+}
+
+pub fn App.erase(edit self) {
+  @apply(:erase(@cursor)) catch refusal { @notice = refusal.message }
+}
+
+fn App.ask(edit self, prompt: Prompt, start: Str) {
+  @prompt = prompt
+  @typed = start
+}
+
+pub fn App.ask_for_figure(edit self, start: Str) {
+  if @paid().refusal_at(@cursor) is some(refusal) {
+    @notice = refusal.message
+  } else {
+    @ask(:figure, start)
+  }
+}
+
+pub fn App.edit_figure(edit self) {
+  @ask_for_figure(@paid().entry(@cursor, @basis).map(amount => money.exact(amount)) else "")
+}
+
+pub fn App.ask_for_years(edit self) { @ask(:years, "") }
+
+pub fn App.close_prompt(edit self) { @prompt = none }
+
+// An answer that's refused stays in the prompt, to be corrected.
+pub fn App.submit(edit self) {
+  prompt = @prompt.take() else return
+  @answer(prompt) catch e {
+    @prompt = prompt
+    @notice = match e {
+      triangle.Refusal(refusal) => refusal.message
+      Unreadable(unreadable) => unreadable.hint
+    }
+  }
+}
+
+fn App.answer(edit self, prompt: Prompt) {
+  match prompt {
+    :figure => @enter_figure()
+    :years => if not @typed.is_blank() { @set_years() }
+  }
+}
+
+fn App.enter_figure(edit self) {
+  amount = money.parse(@typed) else fail Unreadable { hint: "Type an amount such as 1,234.50." }
+  is_new = @paid().entry(@cursor, @basis) is none
+  @apply(:enter(@cursor, @basis, amount))
+  if is_new { @go_to_missing(@cursor.year) }
+}
+
+fn App.set_years(edit self) {
+  (first, latest) = parse_years(@typed)
+    else fail Unreadable { hint: "Type two years, as in 2016-2025." }
+  @apply(:set_years(first, latest))
+  @go_to_missing(first)
+}
+
+fn parse_years(typed: Str) -> (Year, Year)? {
+  (first, some(latest)) = typed.cut('-') else return none
+  (try Year.of(try first.trim().to_int()), try Year.of(try latest.trim().to_int()))
+}
+
+// Moves to the next cell to enter, looking from that accident year on and then from the top.
+fn App.go_to_missing(edit self, year: Year) {
+  missing = @paid().missing()
+  @cursor = missing.first_where(cell => cell.year >= year) else missing.first() else @cursor
 }

@@ -3,6 +3,7 @@ import extra/term_ui as ui
 import extra/tui { Frame }
 import ./app { App }
 import ./helpers { triangle_of }
+import ./study { Study }
 import ./triangle { Triangle }
 import ./view
 
@@ -10,11 +11,14 @@ pub const up = "\x1b[A"
 pub const down = "\x1b[B"
 pub const right = "\x1b[C"
 pub const left = "\x1b[D"
+pub const delete = "\x1b[3~"
+pub const escape = "\x1b"
+pub const clear_line = "\x15"
 
 pub data Driver { app: App, session: ui.Session }
 
 pub fn Driver.new(paid: Triangle, size: (Int, Int) = (80, 24)) -> Driver {
-  Driver { app: App.new(paid), session: ui.Session.new(size) }
+  Driver { app: App.new(Study { paid }), session: ui.Session.new(size) }
 }
 
 // Its factors are 2 and 1.1, and it needs 405.

@@ -8,6 +8,7 @@ import terminal
 import extra/term_ui as ui
 import ./app { App }
 import ./example
+import ./study { Study }
 import ./view
 
 // Projects unpaid insurance claims by the chain ladder method.
@@ -31,7 +32,7 @@ fn run_on_screen(edit app: App) -> ui.Ending {
 
 fn main() -> u8 {
   _ = cli.read<Options>("triangle") catch e { return cli.report(e) }
-  var app = App.new(example.taylor_ashe())
+  var app = App.new(Study { paid: example.taylor_ashe() })
   ending = run_on_screen(edit app) catch e {
     return io.report(1, "triangle: can't use the terminal: {e}")
   }

@@ -3,19 +3,30 @@ import extra/term_ui as ui
 import ./app { App }
 import ./look
 import ./pages/payments
+import ./prompts
 import ./sheet { Tile }
 import ./triangle { max_years }
 
 const rows_per_page = 10
 
 pub fn show(edit app: App) {
+  ui.intercept_keys(_ => {
+    app.notice.clear()
+    false
+  })
+
   estimate_line(app)
   ui.separator()
-  payments.show(edit app)
+  payments.show(app)
   ui.separator()
-  ui.key_help()
+  if app.prompt is some(prompt) { prompts.show(edit app, prompt) } else { keys(edit app) }
+  if app.notice.is_empty() { ui.key_help() } else { ui.text(app.notice, style: look.heading) }
+}
 
+fn keys(edit app: App) {
+  payments.keys(edit app)
   movement_keys(edit app)
+  if ui.is_pressed(:char('u'), help: "undo") { app.undo() }
   if ui.is_pressed(:char('q'), help: "quit") { ui.quit() }
 }
 

@@ -5,7 +5,7 @@ import ../look
 import ../money { Money, Unit }
 import ../sheet { Sheet, Tile }
 
-pub fn show(edit app: App) {
+pub fn show(app: App) {
   ui.with_size((columns, _) => {
     (unit, grid) =
       look.fitted(columns, largest_total(app), app.shows_cents, unit => sheet_in(app, unit))
@@ -19,7 +19,16 @@ pub fn show(edit app: App) {
   })
 
   describe_cell(app)
+}
 
+pub fn keys(edit app: App) {
+  for start in "0123456789.-".chars {
+    if ui.is_pressed(:char(start)) { app.ask_for_figure("{start}") }
+  }
+
+  if ui.is_pressed(:enter, help: "edit") { app.edit_figure() }
+  if ui.is_pressed(:delete) { app.erase() }
+  if ui.is_pressed(:char('y'), help: "years") { app.ask_for_years() }
   if ui.is_pressed(:char('v'), help: "view") { app.switch_basis() }
   if ui.is_pressed(:char('c'), help: "cents") { app.shows_cents = not app.shows_cents }
 }
@@ -56,7 +65,7 @@ fn describe_cell(app: App) {
     :actual(_) => "Actual."
     :projected(amount) if amount == 0 => "Projected. Zero can't grow, so this may be too low."
     :projected(_) => "Projected, not paid."
-    :missing => "Not entered yet."
+    :missing => "Not entered yet. Type the amount."
     :unknown => "Still to come, and can't be projected yet."
   }
 

@@ -1,0 +1,53 @@
+import ./driver { Driver, clear_line, delete, down, escape, right, small }
+import ./helpers { at, triangle_of }
+
+test "a whole triangle is typed in without an arrow key, on either basis" {
+  var screen = Driver.new(triangle_of(["", "", ""]))
+  keys = each("100\r150\r165\r200\r450\r300\r", "v100\r50\r15\r200\r250\r300\r")
+  expect screen.press(keys).contains("Still needed ~405.00")
+  expect screen.app.paid() == small().app.paid()
+}
+
+test "Enter edits the figure that's there, and the cursor stays on a correction" {
+  var screen = small()
+  expect screen.press(right + "v\r").contains("during 2002 alone, in full:\n50.00")
+  _ = screen.press("\x7f5\r")
+  expect screen.app.paid().rows[0] == [100, 150.05, 165.05] and screen.app.cursor == at(2001, 1)
+}
+
+test "a projected cell can't be typed over, accepted or erased" {
+  var screen = small()
+  shown = screen.press(down + down + right + each("7\r", "\r\r", delete))
+  expect shown.contains("actual payment") and screen.app.prompt is none
+  expect screen.app.paid() == small().app.paid()
+}
+
+test "an answer that's refused stays to be corrected, and Escape drops it" {
+  var screen = small()
+  expect screen.press("12,50\r").contains("12,50\nType an amount such as")
+  expect screen.press(clear_line + "-5\r").contains("below zero")
+  expect not screen.press(escape).contains("below zero")
+  expect screen.app.prompt is none and screen.app.paid() == small().app.paid()
+}
+
+test "other keys do nothing while an answer is being typed" {
+  var screen = small()
+  _ = screen.press("7" + down + "vq")
+  expect screen.app.cursor == at(2001, 0) and screen.app.typed == "7vq"
+  expect not screen.session.has_quit()
+}
+
+test "a new year is added, and its diagonal typed in" {
+  var screen = small()
+  expect screen.press("y2001-2004\r").contains("2001 at age 3 isn't entered yet.")
+  expect screen.press("165\r495\r600\r10\r").contains("Still needed ~72.00 after 2004")
+  expect screen.press("y2002-2004\r").contains("Erase them first.")
+  expect screen.press(clear_line + "2002\r").contains("Type two years")
+}
+
+test "undo takes back each change in turn" {
+  var screen = small()
+  _ = screen.press("7\r" + right + right + delete + "y2001-2009\r" + down.repeat(8))
+  expect screen.press("uuu").contains("Undone.") and screen.app.paid() == small().app.paid()
+  expect screen.press("u").contains("nothing to undo")
+}
