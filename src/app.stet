@@ -2,16 +2,22 @@
 import ./ladder { Projection }
 import ./money
 import ./study { Change, Study }
-import ./triangle { Basis, Cell, Triangle, Year }
+import ./triangle { Age, Basis, Cell, Triangle, Year }
+
+pub table Page | title: Str | key: Char {
+  payments     | "Payments" | 'p'
+  ratios       | "Ratios"   | 'r'
+}
 
 // A question that's answered by typing a line.
-pub type Prompt = figure | years
+pub type Prompt = figure | years | judgment(Age)
 
 pub type App {
   pub readonly study: Study,
   pub readonly projection: Projection,
   // Earlier studies, for undo. They're frozen because the whole App is copied at every key.
   past: List<Frozen<Study>> = [],
+  pub readonly page: Page = :payments,
   pub readonly cursor: Cell,
   pub readonly basis: Basis = :cumulative,
   pub shows_cents: Bool,
@@ -39,10 +45,20 @@ pub fn App.cursor_row(self) -> Size { @cursor.year - @paid().first_year }
 
 // The cursor stops at the edges.
 pub fn App.move(edit self, down: Int, right: Int) {
+  last_age = if @page is :ratios { @paid().last_age() - 1 } else { @paid().last_age() }
   @cursor = Cell {
     year: (@cursor.year + down).clamp(@paid().first_year, @paid().latest_year()),
-    age: (@cursor.age + right).clamp(0, @paid().last_age()),
+    age: (@cursor.age + right).clamp(0, last_age),
   }
+}
+
+pub fn App.open(edit self, page: Page) {
+  @page = page
+  @move(0, 0)
+}
+
+pub fn App.turn_page(edit self, by: Int) {
+  @open(Page.all[(Int(@page) + by).floor_mod(Page.all.size)])
 }
 
 pub fn App.switch_basis(edit self) {
@@ -59,8 +75,23 @@ fn App.adopt(edit self, take next: Study) {
 fn App.apply(edit self, change: Change) {
   next = @study.after(change)
   if next == @study { return }
+  awaited = @awaited_judgment()
   @past.push(Frozen.of(@study))
   @adopt(next)
+  if @awaited_judgment() is some(age) and awaited != some(age) { @ask(:judgment(age), "") }
+}
+
+// The column that the estimate is waiting for, if any.
+pub fn App.awaited_judgment(self) -> Age? {
+  if @projection.outcome() is :blocked(:needs_judgment(age)) { age } else { none }
+}
+
+pub fn App.toggle_ratio(edit self) {
+  if @study.ratio(@cursor) is :no_base | :unknown {
+    @notice = "There's no ratio here to exclude."
+  } else {
+    @attempt(:toggle_ratio(@cursor))
+  }
 }
 
 pub fn App.undo(edit self) {
@@ -72,8 +103,10 @@ pub fn App.undo(edit self) {
   }
 }
 
-pub fn App.erase(edit self) {
-  @apply(:erase(@cursor)) catch refusal { @notice = refusal.message }
+pub fn App.erase(edit self) { @attempt(:erase(@cursor)) }
+
+fn App.attempt(edit self, change: Change) {
+  @apply(change) catch refusal { @notice = refusal.message }
 }
 
 fn App.ask(edit self, prompt: Prompt, start: Str) {
@@ -95,6 +128,18 @@ pub fn App.edit_figure(edit self) {
 
 pub fn App.ask_for_years(edit self) { @ask(:years, "") }
 
+// Asks about the cursor's column if that has no usable ratios, or else the one that's awaited.
+pub fn App.ask_for_judgment(edit self) {
+  is_here = @page is :ratios and @projection.factors[@cursor.age] is not :learned(_)
+  age = (if is_here { some(@cursor.age) } else { @awaited_judgment() }) else {
+    @notice = "This column has usable ratios. Exclude them all to use a judgment."
+    return
+  }
+
+  current = @study.choices.judgments.get(age)
+  @ask(:judgment(age), current.map(judgment => ladder.judgment_text(judgment)) else "")
+}
+
 pub fn App.close_prompt(edit self) { @prompt = none }
 
 // An answer that's refused stays in the prompt, to be corrected.
@@ -113,6 +158,11 @@ fn App.answer(edit self, prompt: Prompt) {
   match prompt {
     :figure => @enter_figure()
     :years => if not @typed.is_blank() { @set_years() }
+    :judgment(age) => {
+      judgment = ladder.parse_judgment(@typed)
+        else fail Unreadable { hint: "Type a factor above zero, with up to six decimals." }
+      @apply(:judge(age, judgment))
+    }
   }
 }
 

@@ -7,11 +7,23 @@ import ./triangle { Age, Basis, Cell, Triangle }
 pub type Judgment = Rate where it > 0
 pub type Rate = Decimal(6)
 
+pub fn parse_judgment(typed: Str) -> Judgment? {
+  text = typed.trim()
+  if not text.bytes.all(byte => byte is '0'..='9' | '.') { return none }
+  Judgment.of(try Rate.read(text))
+}
+
+pub fn judgment_text(judgment: Rate) -> Text { judgment.text().without_trailing_zeros() }
+
 pub data Choices {
   // A ratio is named by the cell that it grows from.
   excluded: Set<Cell> = Set(),
   // By the age that each grows from.
   judgments: Map<Age, Judgment> = Map(),
+}
+
+pub fn Choices.toggle(edit self, cell: Cell) {
+  if @excluded.has(cell) { @excluded.retain(other => other != cell) } else { @excluded.add(cell) }
 }
 
 // Totals at one age and the next, for one accident year or summed over several.
@@ -201,6 +213,7 @@ pub fn Projection.needed_by(self, index: Size) -> Money? {
 pub type Outcome = needed(Money) | blocked(Obstacle)
 
 // The estimate. Missing payments are asked for first, since they may make a judgment needless.
+// After that the newest year speaks, since it meets the columns from left to right.
 pub fn Projection.outcome(self) -> Outcome {
   claim (result is :needed(_)) == every future in @futures { future.obstacle is none }
   claim if result is :needed(amount) {
@@ -208,7 +221,7 @@ pub fn Projection.outcome(self) -> Outcome {
   }
 
   obstacles = @futures.filter_map(future => future.obstacle)
-  first = obstacles.first_where(obstacle => obstacle is :missing(_)) else obstacles.first()
+  first = obstacles.first_where(obstacle => obstacle is :missing(_)) else obstacles.last()
   if first is some(obstacle) { return :blocked(obstacle) }
 
   var needed: Money = 0

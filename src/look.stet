@@ -51,6 +51,8 @@ pub fn factor_row(projection: Projection) -> List<Tile> {
 
 pub fn heading_tile(text: Str) -> Tile { Tile { text, style: heading } }
 
+pub fn year_tile(year: Int) -> Tile { heading_tile(year.zero_pad(4)) }
+
 pub fn age_header(count: Size) -> List<Tile> {
   [heading_tile("Age")] + List.filled_by(count, age => heading_tile("{age}"))
 }
@@ -58,7 +60,7 @@ pub fn age_header(count: Size) -> List<Tile> {
 pub fn obstacle_text(obstacle: Obstacle) -> Text {
   match obstacle {
     :missing(cell) => "{cell_name(cell)} isn't entered yet."
-    :needs_judgment(age) => "Age {step_name(age)} has no usable ratios."
+    :needs_judgment(age) => "Age {step_name(age)} has no usable ratios. Press j to judge it."
     :too_large => "A projected total reaches 100 trillion. Check the ratios."
   }
 }
@@ -67,6 +69,8 @@ pub fn obstacle_text(obstacle: Obstacle) -> Text {
 pub fn line(tiles: [Tile]) {
   ui.styled_text(tiles.map(tile => Run { text: tile.text, style: tile.style }))
 }
+
+pub fn detail(subject: Str, text: Str) { line([heading_tile(subject), Tile { text: "  {text}" }]) }
 
 // Rounds a sheet just far enough to fit, but never so far that its largest figure has under four
 // digits.

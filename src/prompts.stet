@@ -16,6 +16,8 @@ fn question(app: App, prompt: Prompt) -> Text {
         "Total paid on {app.cursor.year}'s claims by the end of {app.cursor.paid_in()}, in full:"
       :yearly => "Paid on {app.cursor.year}'s claims during {app.cursor.paid_in()} alone, in full:"
     }
+    :judgment(age) =>
+      "What factor do you judge for age {look.step_name(age)}? 1 is no growth, and 1.05 is 5% more."
     :years => "First and latest accident years? Enter alone keeps {app.paid().first_year}-{app.paid().latest_year()}."
   }
 }

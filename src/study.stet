@@ -1,5 +1,5 @@
 // All that an estimate rests on: the payments, and the analyst's choices about them.
-import ./ladder { Choices, Judgment, Projection }
+import ./ladder { Choices, Judgment, Projection, Ratio }
 import ./money { Money }
 import ./triangle { Age, Basis, Cell, Triangle, Year }
 
@@ -13,6 +13,8 @@ pub type Change =
   | judge(Age, Judgment)
 
 pub fn Study.project(self) -> Projection { ladder.project(@paid, @choices) }
+
+pub fn Study.ratio(self, cell: Cell) -> Ratio { ladder.ratio(@paid, @choices, cell) }
 
 pub fn Study.after(take self, change: Change) -> Study {
   // No choice about the projection touches a payment.
@@ -30,11 +32,7 @@ pub fn Study.after(take self, change: Change) -> Study {
       @paid = @paid.with_years(first, latest)
       @choices.judgments.retain((age, _) => age < @paid.last_age())
     }
-    :toggle_ratio(cell) => if @choices.excluded.has(cell) {
-      @choices.excluded.retain(ratio => ratio != cell)
-    } else {
-      @choices.excluded.add(cell)
-    }
+    :toggle_ratio(cell) => @choices.toggle(cell)
     :judge(age, judgment) => @choices.judgments[age] = judgment
   }
 

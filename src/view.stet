@@ -1,8 +1,10 @@
 // The frame around the pages: the estimate above, and the keys below.
 import extra/term_ui as ui
-import ./app { App }
+import extra/tui { Style }
+import ./app { App, Page }
 import ./look
 import ./pages/payments
+import ./pages/ratios
 import ./prompts
 import ./sheet { Tile }
 import ./triangle { max_years }
@@ -15,19 +17,45 @@ pub fn show(edit app: App) {
     false
   })
 
+  page_titles(app)
   estimate_line(app)
   ui.separator()
-  payments.show(app)
+  match app.page {
+    :payments => payments.show(app)
+    :ratios => ratios.show(app)
+  }
+
   ui.separator()
   if app.prompt is some(prompt) { prompts.show(edit app, prompt) } else { keys(edit app) }
   if app.notice.is_empty() { ui.key_help() } else { ui.text(app.notice, style: look.heading) }
 }
 
 fn keys(edit app: App) {
-  payments.keys(edit app)
+  match app.page {
+    :payments => payments.keys(edit app)
+    :ratios => ratios.keys(edit app)
+  }
+
+  if app.page is :ratios or app.awaited_judgment() is not none {
+    if ui.is_pressed(:char('j'), help: "judge") { app.ask_for_judgment() }
+  }
+
   movement_keys(edit app)
   if ui.is_pressed(:char('u'), help: "undo") { app.undo() }
   if ui.is_pressed(:char('q'), help: "quit") { ui.quit() }
+}
+
+fn page_titles(app: App) {
+  look.line(Page.all.flat_map(page => {
+    reverse = page == app.page
+    tiles: List<Tile> = [
+      Tile { text: " {page.key}", style: Style { reverse, bold: true } },
+      Tile { text: " {page.title} ", style: Style { reverse } },
+      Tile { text: " " },
+    ]
+
+    tiles
+  }))
 }
 
 fn estimate_line(app: App) {
@@ -44,6 +72,12 @@ fn estimate_line(app: App) {
 }
 
 fn movement_keys(edit app: App) {
+  for page in Page.all {
+    if ui.is_pressed(:char(page.key)) { app.open(page) }
+  }
+
+  if ui.is_pressed(:tab) { app.turn_page(1) }
+  if ui.is_pressed(:tab, mods: :shift) { app.turn_page(-1) }
   if ui.is_pressed(:up) { app.move(-1, 0) }
   if ui.is_pressed(:down) { app.move(1, 0) }
   if ui.is_pressed(:left) { app.move(0, -1) }

@@ -48,9 +48,7 @@ fn sheet_in(app: App, unit: Unit) -> Sheet {
 fn row_tiles(app: App, index: Size, unit: Unit) -> List<Tile> {
   year = app.paid().first_year + index
   tiles = app.projection.figures(index, app.basis).map(figure => look.figure_tile(figure, unit))
-  [look.heading_tile(year.zero_pad(4))]
-    + tiles
-    + [needed_tile(app.projection.needed_by(index), unit)]
+  [look.year_tile(year)] + tiles + [needed_tile(app.projection.needed_by(index), unit)]
 }
 
 fn needed_tile(needed: Money?, unit: Unit) -> Tile {
@@ -69,7 +67,7 @@ fn describe_cell(app: App) {
     :unknown => "Still to come, and can't be projected yet."
   }
 
-  look.line([look.heading_tile(look.cell_name(app.cursor)), Tile { text: "  {kind}" }])
+  look.detail(look.cell_name(app.cursor), kind)
   look.line([
     look.figure_tile(payment),
     Tile { text: " in {app.cursor.paid_in()}, making " },
