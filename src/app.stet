@@ -2,11 +2,13 @@
 import ./ladder { Projection }
 import ./money
 import ./study { Change, Study }
+import ./sway { Sway }
 import ./triangle { Age, Basis, Cell, Triangle, Year }
 
 pub table Page | title: Str | key: Char {
   payments     | "Payments" | 'p'
   ratios       | "Ratios"   | 'r'
+  sways        | "Sway"     | 'w'
 }
 
 // A question that's answered by typing a line.
@@ -15,6 +17,7 @@ pub type Prompt = figure | years | judgment(Age)
 pub type App {
   pub readonly study: Study,
   pub readonly projection: Projection,
+  pub readonly sways: List<Sway>,
   // Earlier studies, for undo. They're frozen because the whole App is copied at every key.
   past: List<Frozen<Study>> = [],
   pub readonly page: Page = :payments,
@@ -26,6 +29,9 @@ pub type App {
   // Shown until the next key.
   pub notice: Text = "",
 }
+  // What's shown is never out of date.
+  claim @projection == ladder.project(@study.paid, @study.choices)
+  claim @sways == sway.measure(@study, @basis)
 
 data Unreadable { hint: Text }
 
@@ -34,6 +40,7 @@ pub fn App.new(opened: Study) -> App {
   App {
     study: opened,
     projection: opened.project(),
+    sways: sway.measure(opened, :cumulative),
     cursor: first_missing else Cell { year: opened.paid.first_year, age: 0 },
     shows_cents: first_missing is not none,
   }
@@ -63,12 +70,18 @@ pub fn App.turn_page(edit self, by: Int) {
 
 pub fn App.switch_basis(edit self) {
   @basis = if @basis is :cumulative { :yearly } else { :cumulative }
+  @sways = sway.measure(@study, @basis)
+}
+
+pub fn App.go_to_most_swaying(edit self) {
+  if sway.greatest(@sways) is some(top) { @cursor = top.cell }
 }
 
 // Every change to the study comes through here, so that what's worked out from it keeps up.
 fn App.adopt(edit self, take next: Study) {
   @study = next
   @projection = @study.project()
+  @sways = sway.measure(@study, @basis)
   @move(0, 0)
 }
 

@@ -21,6 +21,10 @@ pub fn projected_tile(amount: Money, unit: Unit = :cents) -> Tile {
   Tile { text: "~{unit.format(amount)}", style: projected }
 }
 
+pub fn most_swaying_tile(text: Str) -> Tile {
+  Tile { text: "*{text}", style: Style { color: :magenta, bold: true } }
+}
+
 pub const unknown_tile = Tile { text: "?", style: muted }
 
 pub fn figure_tile(figure: Figure, unit: Unit = :cents) -> Tile {
@@ -71,6 +75,11 @@ pub fn line(tiles: [Tile]) {
 }
 
 pub fn detail(subject: Str, text: Str) { line([heading_tile(subject), Tile { text: "  {text}" }]) }
+
+pub fn nothing_to_show(reason: Str) {
+  ui.text(reason)
+  ui.spacer()
+}
 
 // Rounds a sheet just far enough to fit, but never so far that its largest figure has under four
 // digits.

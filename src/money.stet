@@ -33,3 +33,8 @@ pub table Unit | in_cents: Int   | caption: Str {
 pub fn Unit.format(self, amount: Money) -> Text {
   if self is :cents { exact(amount) } else { amount.div(@in_cents, :half_up).units.with_commas() }
 }
+
+pub fn Unit.format_signed(self, amount: Money) -> Text {
+  sign = if amount > 0 { "+" } else if amount < 0 { "-" } else { "" }
+  "{sign}{@format(amount.abs())}"
+}

@@ -15,7 +15,10 @@ pub data Cell { year: Year, age: Age }
 pub fn Cell.paid_in(self) -> Int { @year + @age }
 
 // Whether a figure is all that was paid up to its age, or what was paid in that one year.
-pub type Basis = cumulative | yearly
+pub table Basis | noun: Str {
+  cumulative    | "total"
+  yearly        | "payment"
+}
 
 pub fn Basis.figure(self, totals: [Total], age: Size) -> Money {
   require age < totals.size

@@ -3,10 +3,13 @@ import extra/term_ui as ui
 import extra/tui { Style }
 import ./app { App, Page }
 import ./look
+import ./money { Unit }
 import ./pages/payments
 import ./pages/ratios
+import ./pages/sways
 import ./prompts
 import ./sheet { Tile }
+import ./sway { percent_larger }
 import ./triangle { max_years }
 
 const rows_per_page = 10
@@ -19,10 +22,12 @@ pub fn show(edit app: App) {
 
   page_titles(app)
   estimate_line(app)
+  sway_line(app)
   ui.separator()
   match app.page {
     :payments => payments.show(app)
     :ratios => ratios.show(app)
+    :sways => sways.show(app)
   }
 
   ui.separator()
@@ -32,8 +37,12 @@ pub fn show(edit app: App) {
 
 fn keys(edit app: App) {
   match app.page {
-    :payments => payments.keys(edit app)
+    :payments => {
+      payments.keys(edit app)
+      amount_keys(edit app)
+    }
     :ratios => ratios.keys(edit app)
+    :sways => amount_keys(edit app)
   }
 
   if app.page is :ratios or app.awaited_judgment() is not none {
@@ -43,6 +52,12 @@ fn keys(edit app: App) {
   movement_keys(edit app)
   if ui.is_pressed(:char('u'), help: "undo") { app.undo() }
   if ui.is_pressed(:char('q'), help: "quit") { ui.quit() }
+}
+
+fn amount_keys(edit app: App) {
+  if ui.is_pressed(:char('v'), help: "view") { app.switch_basis() }
+  if ui.is_pressed(:char('c'), help: "cents") { app.shows_cents = not app.shows_cents }
+  if ui.is_pressed(:char('g')) { app.go_to_most_swaying() }
 }
 
 fn page_titles(app: App) {
@@ -69,6 +84,25 @@ fn estimate_line(app: App) {
     :blocked(obstacle) =>
       look.line([label, Tile { text: look.obstacle_text(obstacle), style: look.wanted }])
   }
+}
+
+fn sway_line(app: App) {
+  var tiles: List<Tile> = [look.heading_tile("Sways most    ")]
+  if sway.greatest(app.sways) is some(top) {
+    change = Unit.cents.format_signed(top.change)
+    tiles.push(look.most_swaying_tile(look.cell_name(top.cell)))
+    tiles.push(Tile { text: ": {change} if that {app.basis.noun} were {percent_larger}% larger" })
+  } else {
+    text = if app.sways.is_empty() { "There's no estimate yet" } else { "No entry moves it" }
+    tiles.push(Tile { text, style: look.muted })
+  }
+
+  unmeasured = app.sways.count(measured => measured.change is none)
+  if unmeasured > 0 {
+    tiles.push(Tile { text: " ({unmeasured.with_noun("entry", "entries")} not measured)" })
+  }
+
+  look.line(tiles)
 }
 
 fn movement_keys(edit app: App) {

@@ -4,6 +4,7 @@ import ../app { App }
 import ../look
 import ../money { Money, Unit }
 import ../sheet { Sheet, Tile }
+import ../sway
 
 pub fn show(app: App) {
   ui.with_size((columns, _) => {
@@ -13,7 +14,8 @@ pub fn show(app: App) {
     look.line([
       look.heading_tile(title),
       Tile { text: ", {unit.caption}   " },
-      Tile { text: "~projected", style: look.projected },
+      Tile { text: "~projected   ", style: look.projected },
+      look.most_swaying_tile("sways most"),
     ])
     grid.show(app.cursor_row(), app.cursor.age)
   })
@@ -29,17 +31,21 @@ pub fn keys(edit app: App) {
   if ui.is_pressed(:enter, help: "edit") { app.edit_figure() }
   if ui.is_pressed(:delete) { app.erase() }
   if ui.is_pressed(:char('y'), help: "years") { app.ask_for_years() }
-  if ui.is_pressed(:char('v'), help: "view") { app.switch_basis() }
-  if ui.is_pressed(:char('c'), help: "cents") { app.shows_cents = not app.shows_cents }
 }
 
 fn largest_total(app: App) -> Money { app.paid().rows.filter_map(row => row.max()).max() else 0 }
 
 fn sheet_in(app: App, unit: Unit) -> Sheet {
   count = app.paid().rows.size
+  var body = List.filled_by(count, index => row_tiles(app, index, unit))
+  if sway.greatest(app.sways) is some(top) {
+    edit tile = body[top.cell.year - app.paid().first_year][top.cell.age + 1]
+    tile = look.most_swaying_tile(tile.text)
+  }
+
   Sheet {
     header: look.age_header(count) + [look.heading_tile("Needed")],
-    body: List.filled_by(count, index => row_tiles(app, index, unit)),
+    body,
     footer: [look.factor_row(app.projection) + [Tile {}, Tile {}]],
     has_totals: true,
   }

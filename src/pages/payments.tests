@@ -8,7 +8,7 @@ test "projected cells are marked in both views" {
   expect screen.press("")
     .contains("2002 200.00 450.00 ~495.00 ~45.00\n2003 300.00 ~600.00 ~660.00 ~360.00")
   expect screen.press("v")
-    .contains("2002 200.00 250.00 ~45.00 ~45.00\n2003 300.00 ~300.00 ~60.00 ~360.00")
+    .contains("2002 200.00 250.00 ~45.00 ~45.00\n2003 *300.00 ~300.00 ~60.00 ~360.00")
   expect screen.press("").contains("× 2.000 1.100")
 }
 
@@ -24,7 +24,7 @@ test "ten years fit in 80 columns, and the cursor's cell is still exact" {
 // Reads an accident year's line back from the screen.
 fn shown_row(screen: Str, year: Int) -> List<Text> {
   line = screen.lines().first_where(line => line.starts_with("{year} ")) else panic("no such row")
-  line.words().map(word => Text(word))[1..]
+  line.words().map(word => Text(word.trim_prefix("*")))[1..]
 }
 
 test "what's on the screen adds up, and exactly the future is marked" (sample: Sample) {
