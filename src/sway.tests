@@ -30,6 +30,10 @@ test "a recovery that can't be larger isn't measured" {
   expect measure(study_of(["100 0", "300"]), :yearly)[1] == Sway { cell: at(2001, 1), change: none }
 }
 
+test "nor is an entry that would make a projection too large" {
+  expect measure(study_of(["1 2", "49000000000000"]), :cumulative)[1].change is none
+}
+
 test "retyping an entry moves the estimate by its sway" (sample: Sample, basis: Basis) {
   (paid, choices) = (sample.triangle(), sample.choices())
   sways = measure(Study { paid, choices }, basis)
@@ -44,9 +48,7 @@ test "retyping an entry moves the estimate by its sway" (sample: Sample, basis: 
       continue
     }
 
-    match ladder.project(retyped, choices).outcome() {
-      :needed(after) => expect sway.change == some(after - before)
-      :blocked(_) => expect sway.change is none
-    }
+    outcome = ladder.project(retyped, choices).outcome()
+    expect sway.change == if outcome is :needed(after) { some(after - before) } else { none }
   }
 }

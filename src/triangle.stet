@@ -125,6 +125,21 @@ pub fn Triangle.with_years(self, first_year: Year, latest_year: Year) -> Triangl
   Triangle { first_year, rows }
 }
 
+// The triangle as it stood at the end of an earlier year.
+pub fn Triangle.as_of(self, year: Year) -> Triangle {
+  require @first_year < year <= @latest_year()
+
+  claim result.first_year == @first_year and result.latest_year() == year
+  claim every cell: Cell {
+    result.entry(cell, :cumulative)
+      == if cell.year + cell.age <= year { @entry(cell, :cumulative) } else { none }
+  }
+
+  count = year - @first_year + 1
+  rows = List.filled_by(count, index => copy @rows[index].first_items(count - index))
+  Triangle { first_year: @first_year, rows }
+}
+
 // The next cell to enter in each accident year that's behind.
 pub fn Triangle.missing(self) -> List<Cell> {
   var cells = List<Cell>()

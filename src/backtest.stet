@@ -1,0 +1,112 @@
+// Tests the method against the past: project from the end of an earlier year, and compare that with
+// what has been paid since.
+import ./ladder { Choices, Obstacle, Projection }
+import ./money { Money }
+import ./study { Study }
+import ./triangle { Age, Cell, Triangle, Year }
+
+// A test needs two years to learn from, and one to compare with.
+pub fn can_test(paid: Triangle, year: Int) -> Bool { paid.first_year < year < paid.latest_year() }
+
+// Today's judgments are never used, since they're figures that were chosen with hindsight.
+fn forecast(current: Study, year: Year, uses_exclusions: Bool) -> Projection {
+  require can_test(current.paid, year)
+
+  excluded = if uses_exclusions { current.choices.excluded } else { Set<Cell>() }
+  ladder.project(current.paid.as_of(year), Choices { excluded })
+}
+
+// Two studies whose payments agree up to a year get the same forecast from that year, however their
+// later payments and their judgments differ.
+pub proof fn forecast_has_no_hindsight(a: Study, b: Study, year: Year, uses_exclusions: Bool) {
+  require can_test(a.paid, year), can_test(b.paid, year), a.paid.first_year == b.paid.first_year
+  require every cell: Cell {
+    cell.year + cell.age > year
+      or a.paid.entry(cell, :cumulative) == b.paid.entry(cell, :cumulative)
+  }
+
+  require not uses_exclusions or identical(a.choices.excluded, b.choices.excluded)
+
+  claim forecast(a, year, uses_exclusions) == forecast(b, year, uses_exclusions)
+
+  spec count = year - a.paid.first_year + 1
+  prove every index in 0..count {
+    a.paid.as_of(year).rows[index] == b.paid.as_of(year).rows[index]
+  } by {
+    same_entries_same_row(a.paid.as_of(year), b.paid.as_of(year), index)
+  }
+
+  prove identical(a.paid.as_of(year), b.paid.as_of(year))
+}
+
+proof fn same_entries_same_row(a: Triangle, b: Triangle, index: Size) {
+  require a.first_year == b.first_year, a.rows.size == b.rows.size, index < a.rows.size
+  require every cell: Cell { a.entry(cell, :cumulative) == b.entry(cell, :cumulative) }
+
+  claim a.rows[index] == b.rows[index]
+
+  prove every age in 0..a.rows.size { a.rows[index].get(age) == b.rows[index].get(age) } by {
+    same_entry(a, b, Cell { year: a.first_year + index, age })
+  }
+
+  spec shorter = min(a.rows[index].size, b.rows[index].size)
+  if shorter < a.rows.size {
+    same_entry(a, b, Cell { year: a.first_year + index, age: shorter })
+  }
+}
+
+proof fn same_entry(a: Triangle, b: Triangle, cell: Cell) {
+  require a.first_year == b.first_year, a.has_year(cell.year), b.has_year(cell.year)
+  require a.entry(cell, :cumulative) == b.entry(cell, :cumulative)
+
+  claim a.rows[cell.year - a.first_year].get(cell.age)
+    == b.rows[cell.year - a.first_year].get(cell.age)
+}
+
+// What was forecast to be paid over some ages, and what was paid over those same ages.
+pub data Comparison { forecast: Money, actual: Money }
+
+pub fn Comparison.miss(self) -> Money { @forecast - @actual }
+
+pub data Span { from_age: Age, to_age: Age, comparison: Comparison }
+
+// One accident year. Its span runs as far as there's both a forecast and a payment to compare.
+pub data Line { year: Year, span: Span?, obstacle: Obstacle? }
+
+pub fn run(current: Study, year: Year, uses_exclusions: Bool) -> List<Line> {
+  require can_test(current.paid, year)
+
+  past = forecast(current, year, uses_exclusions)
+  List.filled_by(past.futures.size, index => Line {
+    year: past.paid.first_year + index,
+    span: span_of(past, current.paid, index),
+    obstacle: past.futures[index].obstacle,
+  })
+}
+
+fn span_of(past: Projection, paid: Triangle, index: Size) -> Span? {
+  known = past.paid.rows[index]
+  projected = past.futures[index].totals
+  since = paid.rows[index][known.size..]
+  steps = min(projected.size, since.size)
+  if steps == 0 { return none }
+
+  from_age = known.size - 1
+  start = known[from_age]
+  comparison = Comparison {
+    forecast: projected[steps - 1] - start,
+    actual: since[steps - 1] - start,
+  }
+
+  Span { from_age, to_age: from_age + steps, comparison }
+}
+
+// Returns none if no accident year could be compared.
+pub fn total(lines: [Line]) -> Comparison? {
+  compared = lines.filter_map(line => line.span?.comparison)
+  if compared.is_empty() { return none }
+  Comparison {
+    forecast: compared.sum(one => one.forecast),
+    actual: compared.sum(one => one.actual),
+  }
+}
