@@ -5,10 +5,11 @@ import ./study { Change, Study }
 import ./sway { Sway }
 import ./triangle { Age, Basis, Cell, Triangle, Year }
 
-pub table Page | title: Str | key: Char {
-  payments     | "Payments" | 'p'
-  ratios       | "Ratios"   | 'r'
-  sways        | "Sway"     | 'w'
+pub table Page | title: Str      | key: Char {
+  payments     | "Payments"      | 'p'
+  ratios       | "Ratios"        | 'r'
+  sways        | "Sway"          | 'w'
+  backtests    | "Test the past" | 't'
 }
 
 // A question that's answered by typing a line.
@@ -24,6 +25,9 @@ pub type App {
   pub readonly cursor: Cell,
   pub readonly basis: Basis = :cumulative,
   pub shows_cents: Bool,
+  // The year that was picked to test from, if one was.
+  picked_year: Int? = none,
+  pub tests_exclusions: Bool = false,
   pub readonly prompt: Prompt? = none,
   pub typed: Text = "",
   // Shown until the next key.
@@ -76,6 +80,14 @@ pub fn App.switch_basis(edit self) {
 pub fn App.go_to_most_swaying(edit self) {
   if sway.greatest(@sways) is some(top) { @cursor = top.cell }
 }
+
+// The nearest year to the one that was picked that can be tested from.
+pub fn App.test_year(self) -> Year? {
+  (earliest, latest) = (@paid().first_year + 1, @paid().latest_year() - 1)
+  if earliest > latest { none } else { (@picked_year else latest).clamp(earliest, latest) }
+}
+
+pub fn App.move_test(edit self, by: Int) { @picked_year = @test_year().map(year => year + by) }
 
 // Every change to the study comes through here, so that what's worked out from it keeps up.
 fn App.adopt(edit self, take next: Study) {

@@ -64,7 +64,7 @@ pub fn age_header(count: Size) -> List<Tile> {
 pub fn obstacle_text(obstacle: Obstacle) -> Text {
   match obstacle {
     :missing(cell) => "{cell_name(cell)} isn't entered yet."
-    :needs_judgment(age) => "Age {step_name(age)} has no usable ratios. Press j to judge it."
+    :needs_judgment(age) => "Age {step_name(age)} has no usable ratios."
     :too_large => "A projected total reaches 100 trillion. Check the ratios."
   }
 }

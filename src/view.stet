@@ -4,6 +4,7 @@ import extra/tui { Style }
 import ./app { App, Page }
 import ./look
 import ./money { Unit }
+import ./pages/backtests
 import ./pages/payments
 import ./pages/ratios
 import ./pages/sways
@@ -28,6 +29,7 @@ pub fn show(edit app: App) {
     :payments => payments.show(app)
     :ratios => ratios.show(app)
     :sways => sways.show(app)
+    :backtests => backtests.show(app)
   }
 
   ui.separator()
@@ -43,6 +45,7 @@ fn keys(edit app: App) {
     }
     :ratios => ratios.keys(edit app)
     :sways => amount_keys(edit app)
+    :backtests => backtests.keys(edit app)
   }
 
   if app.page is :ratios or app.awaited_judgment() is not none {
@@ -81,8 +84,10 @@ fn estimate_line(app: App) {
       look.projected_tile(amount),
       Tile { text: " after {app.paid().latest_year()}, up to age {app.paid().last_age()}" },
     ])
-    :blocked(obstacle) =>
-      look.line([label, Tile { text: look.obstacle_text(obstacle), style: look.wanted }])
+    :blocked(obstacle) => {
+      request = if obstacle is :needs_judgment(_) { " Press j to judge it." } else { "" }
+      look.line([label, Tile { text: look.obstacle_text(obstacle) + request, style: look.wanted }])
+    }
   }
 }
 

@@ -1,0 +1,82 @@
+// The method's record: how far it missed from each earlier year, and one of those tests in full.
+import extra/term_ui as ui
+import ../app { App }
+import ../backtest { Comparison, Line }
+import ../look
+import ../money { Unit }
+import ../sheet { Sheet, Tile }
+
+pub fn show(app: App) {
+  year = app.test_year() else return look.nothing_to_show("A test takes three accident years.")
+  lines = backtest.run(app.study, year, app.tests_exclusions)
+
+  overview(app).show(0, year - app.paid().first_year - 1, height: :fixed(2))
+  ui.separator()
+  detail(lines).show(min(app.cursor_row(), lines.size - 1), 0)
+  look.detail("As of {year}", "It uses payments to {year}, and only ages reached by then.")
+  if lines.filter_map(line => line.obstacle).last() is some(obstacle) {
+    ui.text("It stops short: {look.obstacle_text(obstacle)}", style: look.wanted)
+  }
+
+  if app.tests_exclusions {
+    ui.text(
+      "Your exclusions are applied, though you chose them with hindsight.",
+      style: look.wanted,
+    )
+  } else {
+    ui.text("Your exclusions and judgments came later, so they aren't used.")
+  }
+}
+
+pub fn keys(edit app: App) {
+  if ui.is_pressed(:left, help: "earlier") { app.move_test(-1) }
+  if ui.is_pressed(:right, help: "later") { app.move_test(1) }
+  if ui.is_pressed(:char('x'), help: "exclusions") {
+    app.tests_exclusions = not app.tests_exclusions
+  }
+}
+
+fn overview(app: App) -> Sheet {
+  var header: List<Tile> = [look.heading_tile("As of")]
+  var misses: List<Tile> = [look.heading_tile("Miss")]
+  for year in app.paid().first_year + 1..app.paid().latest_year() {
+    total = backtest.total(backtest.run(app.study, year, app.tests_exclusions))
+    header.push(look.year_tile(year))
+    misses.push(Tile { text: total.map(comparison => percent_missed(comparison)) else "n/a" })
+  }
+
+  Sheet { header, body: [misses] }
+}
+
+fn detail(lines: [Line]) -> Sheet {
+  titles = ["Year", "Ages", "Forecast", "Paid since", "Miss", "%"]
+  body = lines.map(line => {
+    ages = line.span.map(span => "{span.from_age}→{span.to_age}") else "none"
+    [look.year_tile(line.year), Tile { text: ages }] + comparison_tiles(line.span?.comparison)
+  })
+
+  footer = [look.heading_tile("All"), Tile {}] + comparison_tiles(backtest.total(lines))
+  Sheet {
+    header: titles.map(title => look.heading_tile(title)),
+    body,
+    footer: [footer],
+    has_totals: true,
+  }
+}
+
+fn comparison_tiles(comparison: Comparison?) -> List<Tile> {
+  compared = comparison else return List.filled(4, Tile {})
+  [
+    look.projected_tile(compared.forecast),
+    Tile { text: money.exact(compared.actual) },
+    Tile { text: Unit.cents.format_signed(compared.miss()) },
+    Tile { text: percent_missed(compared) },
+  ]
+}
+
+// Above zero, the forecast was too high.
+fn percent_missed(comparison: Comparison) -> Text {
+  if comparison.actual == 0 { return "n/a" }
+  percent = 100.0 * F64(comparison.miss()) / F64(comparison.actual.abs())
+  "{if percent > 0.0 { "+" } else { "" }}{percent.to_fixed(1)}%"
+}
