@@ -1,4 +1,5 @@
 // The state of the interface, and what the analyst can do to it. Nothing here draws.
+import ./estimate { Estimate }
 import ./ladder { Projection }
 import ./money
 import ./study { Change, Study }
@@ -10,16 +11,18 @@ pub table Page | title: Str      | key: Char {
   ratios       | "Ratios"        | 'r'
   sways        | "Sway"          | 'w'
   backtests    | "Test the past" | 't'
+  estimates    | "Estimates"     | 'e'
 }
 
 // A question that's answered by typing a line.
-pub type Prompt = figure | years | judgment(Age)
+pub type Prompt = figure | years | judgment(Age) | reasons
 
 pub type App {
   pub readonly study: Study,
   pub readonly projection: Projection,
   pub readonly sways: List<Sway>,
-  // Earlier studies, for undo. They're frozen because the whole App is copied at every key.
+  // Estimates, and the studies to undo to, are frozen because the App is copied at every key.
+  pub readonly estimates: List<Frozen<Estimate>> = [],
   past: List<Frozen<Study>> = [],
   pub readonly page: Page = :payments,
   pub readonly cursor: Cell,
@@ -30,12 +33,18 @@ pub type App {
   pub tests_exclusions: Bool = false,
   pub readonly prompt: Prompt? = none,
   pub typed: Text = "",
+  draft_reasons: Text = "",
   // Shown until the next key.
   pub notice: Text = "",
 }
   // What's shown is never out of date.
   claim @projection == ladder.project(@study.paid, @study.choices)
   claim @sways == sway.measure(@study, @basis)
+  // Estimates are only ever added.
+  claim every method {
+    (old @estimates).size <= @estimates.size
+      and every index, earlier in old @estimates { identical(@estimates[index], earlier) }
+  }
 
 data Unreadable { hint: Text }
 
@@ -165,21 +174,32 @@ pub fn App.ask_for_judgment(edit self) {
   @ask(:judgment(age), current.map(judgment => ladder.judgment_text(judgment)) else "")
 }
 
-pub fn App.close_prompt(edit self) { @prompt = none }
+pub fn App.ask_for_reasons(edit self) {
+  if @projection.outcome() is :needed(_) {
+    @ask(:reasons, @draft_reasons)
+  } else {
+    @notice = estimate.Refusal.blocked.message
+  }
+}
+
+pub fn App.close_prompt(edit self) {
+  if @prompt.take() is some(:reasons) { @draft_reasons = @typed }
+}
 
 // An answer that's refused stays in the prompt, to be corrected.
-pub fn App.submit(edit self) {
+pub fn App.submit(edit self, now: Moment) {
   prompt = @prompt.take() else return
-  @answer(prompt) catch e {
+  @answer(prompt, now) catch e {
     @prompt = prompt
     @notice = match e {
       triangle.Refusal(refusal) => refusal.message
+      estimate.Refusal(refusal) => refusal.message
       Unreadable(unreadable) => unreadable.hint
     }
   }
 }
 
-fn App.answer(edit self, prompt: Prompt) {
+fn App.answer(edit self, prompt: Prompt, now: Moment) {
   match prompt {
     :figure => @enter_figure()
     :years => if not @typed.is_blank() { @set_years() }
@@ -187,6 +207,11 @@ fn App.answer(edit self, prompt: Prompt) {
       judgment = ladder.parse_judgment(@typed)
         else fail Unreadable { hint: "Type a factor above zero, with up to six decimals." }
       @apply(:judge(age, judgment))
+    }
+    :reasons => {
+      @estimates.push(Frozen.of(Estimate.new(@study, @typed, now)))
+      @draft_reasons.clear()
+      @open(:estimates)
     }
   }
 }

@@ -25,7 +25,9 @@ pub fn Driver.new(paid: Triangle, size: (Int, Int) = (80, 24)) -> Driver {
 pub fn small() -> Driver { Driver.new(triangle_of(["100 150 165", "200 450", "300"])) }
 
 pub fn Driver.frame(edit self) -> Frame {
-  @session.render((edit provider) => with ui.View = edit provider { view.show(edit @app) })
+  @session.render((edit provider) => with ui.View = edit provider {
+    view.show(edit @app, Moment.epoch())
+  })
 }
 
 // Returns the screen after these keys, with each run of spaces made one.

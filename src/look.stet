@@ -4,7 +4,7 @@ import extra/tui { Run, Style }
 import ./ladder { Factor, Figure, Growth, Obstacle, Projection }
 import ./money { Money, Unit }
 import ./sheet { Sheet, Tile }
-import ./triangle { Cell }
+import ./triangle { Cell, Triangle }
 
 pub const heading = Style { bold: true }
 pub const muted = Style { dim: true }
@@ -19,6 +19,13 @@ pub fn step_name(age: Int) -> Text { "{age}→{age + 1}" }
 // A projection always has a ~ before it, since a terminal may show no color or italics.
 pub fn projected_tile(amount: Money, unit: Unit = :cents) -> Tile {
   Tile { text: "~{unit.format(amount)}", style: projected }
+}
+
+pub fn estimate_tiles(needed: Money, paid: Triangle) -> List<Tile> {
+  [
+    projected_tile(needed),
+    Tile { text: " after {paid.latest_year()}, up to age {paid.last_age()}" },
+  ]
 }
 
 pub fn most_swaying_tile(text: Str) -> Tile {

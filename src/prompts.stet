@@ -3,9 +3,10 @@ import extra/term_ui as ui
 import ./app { App, Prompt }
 import ./look
 
-pub fn show(edit app: App, prompt: Prompt) {
+pub fn show(edit app: App, prompt: Prompt, now: Moment) {
   ui.text(question(app, prompt), style: look.wanted)
-  if ui.text_input("answer", edit app.typed) { app.submit() }
+  max_rows = if prompt is :reasons { 5 } else { 1 }
+  if ui.text_input("answer", edit app.typed, max_rows: max_rows) { app.submit(now) }
   if ui.is_pressed(:escape, help: "cancel") { app.close_prompt() }
 }
 
@@ -18,6 +19,7 @@ fn question(app: App, prompt: Prompt) -> Text {
     }
     :judgment(age) =>
       "What factor do you judge for age {look.step_name(age)}? 1 is no growth, and 1.05 is 5% more."
+    :reasons => "What are your reasons for this estimate? Enter saves it."
     :years => "First and latest accident years? Enter alone keeps {app.paid().first_year}-{app.paid().latest_year()}."
   }
 }

@@ -5,6 +5,7 @@ import ./app { App, Page }
 import ./look
 import ./money { Unit }
 import ./pages/backtests
+import ./pages/estimates
 import ./pages/payments
 import ./pages/ratios
 import ./pages/sways
@@ -15,7 +16,7 @@ import ./triangle { max_years }
 
 const rows_per_page = 10
 
-pub fn show(edit app: App) {
+pub fn show(edit app: App, now: Moment) {
   ui.intercept_keys(_ => {
     app.notice.clear()
     false
@@ -30,10 +31,11 @@ pub fn show(edit app: App) {
     :ratios => ratios.show(app)
     :sways => sways.show(app)
     :backtests => backtests.show(app)
+    :estimates => estimates.show(app)
   }
 
   ui.separator()
-  if app.prompt is some(prompt) { prompts.show(edit app, prompt) } else { keys(edit app) }
+  if app.prompt is some(prompt) { prompts.show(edit app, prompt, now) } else { keys(edit app) }
   if app.notice.is_empty() { ui.key_help() } else { ui.text(app.notice, style: look.heading) }
 }
 
@@ -46,6 +48,7 @@ fn keys(edit app: App) {
     :ratios => ratios.keys(edit app)
     :sways => amount_keys(edit app)
     :backtests => backtests.keys(edit app)
+    :estimates => {}
   }
 
   if app.page is :ratios or app.awaited_judgment() is not none {
@@ -53,6 +56,7 @@ fn keys(edit app: App) {
   }
 
   movement_keys(edit app)
+  if ui.is_pressed(:char('s'), help: "save estimate") { app.ask_for_reasons() }
   if ui.is_pressed(:char('u'), help: "undo") { app.undo() }
   if ui.is_pressed(:char('q'), help: "quit") { ui.quit() }
 }
@@ -79,11 +83,7 @@ fn page_titles(app: App) {
 fn estimate_line(app: App) {
   label = look.heading_tile("Still needed  ")
   match app.projection.outcome() {
-    :needed(amount) => look.line([
-      label,
-      look.projected_tile(amount),
-      Tile { text: " after {app.paid().latest_year()}, up to age {app.paid().last_age()}" },
-    ])
+    :needed(amount) => look.line([label] + look.estimate_tiles(amount, app.paid()))
     :blocked(obstacle) => {
       request = if obstacle is :needs_judgment(_) { " Press j to judge it." } else { "" }
       look.line([label, Tile { text: look.obstacle_text(obstacle) + request, style: look.wanted }])

@@ -1,0 +1,35 @@
+import ../driver { Driver, escape, right, small }
+import ../helpers { triangle_of }
+
+test "an estimate is saved with its reasons and choices, and outlasts later changes" {
+  var screen = small()
+  record = """
+    Estimate 1 ~510.00 after 2003, up to age 2
+    Reasons 2001 settled too quickly.
+    Excluded 2001 at 1→2
+    Judged 1.2 for 1→2
+    Saved 1970-01-01 (UTC).
+    """
+  expect screen.press("r" + right + "x1.2\rs2001 settled too quickly.\r").contains(record + "\n")
+  expect screen.press("uup7\re").contains(record + " The payments have changed since.")
+}
+
+test "reasons are required, and so is an estimate" {
+  var screen = small(), unjudged = Driver.new(triangle_of(["0 1", "2"]))
+  expect screen.press("s \r").contains("Give your reasons") and screen.app.estimates.is_empty()
+  expect unjudged.press("s").contains("no estimate to save") and unjudged.app.prompt is none
+}
+
+test "half-written reasons wait while she looks something up" {
+  var screen = small()
+  _ = screen.press("sLooks " + escape)
+  expect screen.press("tsfair\r").contains("Reasons Looks fair")
+  expect screen.press("sAgain\r")
+    .contains("Estimate 2 ~405.00 after 2003, up to age 2\nReasons Again")
+}
+
+test "a long record scrolls" {
+  var screen = small()
+  expect not screen.press("sFirst\r" + "sLater\r".repeat(5)).contains("First")
+  expect screen.press("\x1b[6~".repeat(3)).contains("First")
+}
