@@ -5,6 +5,7 @@ import ./money
 import ./study { Change, Study }
 import ./sway { Sway }
 import ./triangle { Age, Basis, Cell, Triangle, Year }
+import ./workbook { Workbook }
 
 pub table Page | title: Str      | key: Char {
   payments     | "Payments"      | 'p'
@@ -22,7 +23,7 @@ pub type App {
   pub readonly projection: Projection,
   pub readonly sways: List<Sway>,
   // Estimates, and the studies to undo to, are frozen because the App is copied at every key.
-  pub readonly estimates: List<Frozen<Estimate>> = [],
+  pub readonly estimates: List<Frozen<Estimate>>,
   past: List<Frozen<Study>> = [],
   pub readonly page: Page = :payments,
   pub readonly cursor: Cell,
@@ -36,6 +37,7 @@ pub type App {
   draft_reasons: Text = "",
   // Shown until the next key.
   pub notice: Text = "",
+  pub save_failure: Text? = none,
 }
   // What's shown is never out of date.
   claim @projection == ladder.project(@study.paid, @study.choices)
@@ -48,16 +50,20 @@ pub type App {
 
 data Unreadable { hint: Text }
 
-pub fn App.new(opened: Study) -> App {
+pub fn App.new(book: Workbook) -> App {
+  opened = book.study
   first_missing = opened.paid.missing().first()
   App {
     study: opened,
     projection: opened.project(),
     sways: sway.measure(opened, :cumulative),
+    estimates: book.estimates,
     cursor: first_missing else Cell { year: opened.paid.first_year, age: 0 },
     shows_cents: first_missing is not none,
   }
 }
+
+pub fn App.workbook(self) -> Workbook { Workbook { study: @study, estimates: @estimates } }
 
 pub fn App.paid(self) -> read Triangle { @study.paid }
 

@@ -6,6 +6,7 @@ import ./helpers { triangle_of }
 import ./study { Study }
 import ./triangle { Triangle }
 import ./view
+import ./workbook { Workbook }
 
 pub const up = "\x1b[A"
 pub const down = "\x1b[B"
@@ -18,7 +19,7 @@ pub const clear_line = "\x15"
 pub data Driver { app: App, session: ui.Session }
 
 pub fn Driver.new(paid: Triangle, size: (Int, Int) = (80, 24)) -> Driver {
-  Driver { app: App.new(Study { paid }), session: ui.Session.new(size) }
+  Driver { app: App.new(Workbook { study: Study { paid } }), session: ui.Session.new(size) }
 }
 
 // Its factors are 2 and 1.1, and it needs 405.

@@ -1,4 +1,5 @@
 // An estimate that the analyst has put on record.
+import json { Json }
 import unicode
 import ./money { Money }
 import ./study { Study }
@@ -10,6 +11,8 @@ pub type Estimate {
   pub readonly reasons: Text,
   pub readonly study: Study,
 }
+
+pub Estimate is Json
 
 pub table Refusal | message: Str {
   blocked         | "There's no estimate to save yet. The top of the screen says why."

@@ -1,5 +1,6 @@
 // The payments that were really made. Only running totals are stored, and a year's payment is the
 // difference of two, so the two views can't drift apart.
+import json { Json }
 import ./money { Money, Total, max_total }
 
 pub const max_years = 100
@@ -32,6 +33,8 @@ pub type Triangle { pub readonly first_year: Year, pub readonly rows: List<List<
   claim 2 <= @rows.size <= max_years and @first_year + @rows.size - 1 <= 9999
   // No payment lies in the future.
   claim every index, row in @rows { index + row.size <= @rows.size }
+
+pub Triangle is Json
 
 pub table Refusal | message: Str {
   bad_span        | "A triangle needs from 2 to 100 accident years, the earliest first."

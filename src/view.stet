@@ -22,6 +22,10 @@ pub fn show(edit app: App, now: Moment) {
     false
   })
 
+  if app.save_failure is some(reason) {
+    ui.text("NOT SAVED: {reason}", style: Style { color: :red, bold: true })
+  }
+
   page_titles(app)
   estimate_line(app)
   sway_line(app)

@@ -25,13 +25,12 @@ fn main() {
     input_permit: exec.any_input(),
   }
 
-  // To pass arguments, write "{program} ARG" in place of `program`.
-  :started(child) = exec.start(program, options) else panic("it didn't start")
+  :started(child) = exec.start("{program} book.json", options) else panic("it didn't start")
   terminal = Exec.stream(child, :input) else panic("it has no terminal")
   var screen = tui.Pane.new(80, 24, 0)
-  wait_for(terminal, edit screen, "Cumulative payments")
-  terminal.add("v".bytes)
-  wait_for(terminal, edit screen, "Yearly payments")
+  wait_for(terminal, edit screen, "accident years?")
+  terminal.add("2001-2002\r100\r170\r300\r".bytes)
+  wait_for(terminal, edit screen, "~210.00 after 2002")
   terminal.add("q".bytes)
 
   // Read to the end, since it can't end while the terminal's buffer is full.

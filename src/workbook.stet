@@ -1,0 +1,37 @@
+// The analyst's work, and the file that keeps it.
+import file_changes { Snapshot }
+import io
+import json { Json }
+import ./estimate { Estimate }
+import ./study { Study }
+
+pub data Workbook { study: Study, estimates: List<Frozen<Estimate>> = [] }
+pub Workbook is Json { is_saved = true }
+
+pub type WorkbookFile {
+  path: Path,
+  // What the file held when it was last read or saved.
+  snapshot: Snapshot,
+  // What a failed save tried to write. It may have reached the file all the same.
+  unconfirmed: List<u8>? = none,
+}
+
+// The workbook is none if there's no such file yet.
+pub fn open(path: Path) -> (WorkbookFile, Workbook?) {
+  snapshot = file_changes.snapshot(path)
+  book = if snapshot.bytes is some(bytes) { some(json.decode_saved<Workbook>(bytes)) } else { none }
+  (WorkbookFile { path, snapshot }, book)
+}
+
+// Fails with `changed`, and leaves the file alone, if someone else has saved it since.
+pub fn WorkbookFile.save(edit self, book: Workbook) {
+  if @unconfirmed is not none {
+    current = file_changes.snapshot(@path)
+    if current.bytes == @unconfirmed { @snapshot = current }
+  }
+
+  bytes = "{json.pretty(json.encode(book))}\n".into_bytes()
+  @unconfirmed = bytes
+  @snapshot.replace_if_unchanged(@path, bytes)
+  @snapshot = Snapshot { bytes: @unconfirmed.take() }
+}
