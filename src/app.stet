@@ -13,6 +13,7 @@ pub table Page | title: Str      | key: Char {
   sways        | "Sway"          | 'w'
   backtests    | "Test the past" | 't'
   estimates    | "Estimates"     | 'e'
+  help         | "Help"          | '?'
 }
 
 // A question that's answered by typing a line.

@@ -83,12 +83,19 @@ pub fn line(tiles: [Tile]) {
 
 pub fn detail(subject: Str, text: Str) { line([heading_tile(subject), Tile { text: "  {text}" }]) }
 
+pub fn field(name: Str, text: Str) {
+  ui.row(() => {
+    ui.label(name, style: heading, width: :fixed(14))
+    ui.text(text, width: :fill)
+  })
+}
+
 pub fn nothing_to_show(reason: Str) {
   ui.text(reason)
   ui.spacer()
 }
 
-// Rounds a sheet just far enough to fit, but never so far that its largest figure has under four
+// Rounds a sheet just far enough to fit, but never so far that its largest figure has under three
 // digits.
 pub fn fitted(
   room: Int,
@@ -98,7 +105,7 @@ pub fn fitted(
 ) -> (Unit, Sheet) {
   var unit = Unit.cents, built = build(unit)
   for coarser in Unit.all[1..] {
-    if shows_cents or largest.units / coarser.in_cents < 1000 or built.width() <= room { break }
+    if shows_cents or largest.units / coarser.in_cents < 100 or built.width() <= room { break }
     (unit, built) = (coarser, build(coarser))
   }
 

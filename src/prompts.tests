@@ -15,6 +15,12 @@ test "Enter edits the figure that's there, and the cursor stays on a correction"
   expect screen.app.paid().rows[0] == [100, 150.05, 165.05] and screen.app.cursor == at(2001, 1)
 }
 
+test "a figure can be pasted from a spreadsheet, but a whole row is refused" {
+  var screen = small()
+  expect screen.press("\x1b[200~120.50\r\n\x1b[201~\r").contains("2001 120.50")
+  expect screen.press("\x1b[200~1\t2\x1b[201~\r").contains("Type an amount")
+}
+
 test "a projected cell can't be typed over, accepted or erased" {
   var screen = small()
   shown = screen.press(down + down + right + each("7\r", "\r\r", delete))

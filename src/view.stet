@@ -6,6 +6,7 @@ import ./look
 import ./money { Unit }
 import ./pages/backtests
 import ./pages/estimates
+import ./pages/help
 import ./pages/payments
 import ./pages/ratios
 import ./pages/sways
@@ -36,6 +37,7 @@ pub fn show(edit app: App, now: Moment) {
     :sways => sways.show(app)
     :backtests => backtests.show(app)
     :estimates => estimates.show(app)
+    :help => help.show()
   }
 
   ui.separator()
@@ -52,7 +54,7 @@ fn keys(edit app: App) {
     :ratios => ratios.keys(edit app)
     :sways => amount_keys(edit app)
     :backtests => backtests.keys(edit app)
-    :estimates => {}
+    :estimates | :help => {}
   }
 
   if app.page is :ratios or app.awaited_judgment() is not none {

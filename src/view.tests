@@ -12,3 +12,12 @@ test "the cursor stops at the edges" {
   expect screen.press(up + left).contains("2001 at age 0 Actual.")
   expect screen.press((down + right).repeat(5)).contains("2003 at age 2 Projected, not paid.")
 }
+
+test "Tab and Shift-Tab go around the pages" {
+  var screen = small()
+  expect screen.press("\x1b[Z").contains("A projection. It has not been paid.")
+  for page in Page.all {
+    _ = screen.press("\t")
+    expect screen.app.page == page
+  }
+}

@@ -20,19 +20,12 @@ pub fn show(app: App) {
 fn show_one(app: App, number: Int, saved: Estimate) {
   title = look.heading_tile("Estimate {number}".pad_end(14))
   look.line([title] + look.estimate_tiles(saved.needed, saved.study.paid))
-  field("Reasons", saved.reasons)
-  field("Excluded", list_or_none(exclusions(saved.study.choices)))
-  field("Judged", list_or_none(judgments_used(saved)))
+  look.field("Reasons", saved.reasons)
+  look.field("Excluded", list_or_none(exclusions(saved.study.choices)))
+  look.field("Judged", list_or_none(judgments_used(saved)))
   since = if saved.study.paid == app.paid() { "" } else { " The payments have changed since." }
-  field("Saved", "{time.date(saved.saved_at)} (UTC).{since}")
+  look.field("Saved", "{time.date(saved.saved_at)} (UTC).{since}")
   ui.label("")
-}
-
-fn field(name: Str, text: Str) {
-  ui.row(() => {
-    ui.label(name, style: look.muted, width: :fixed(14))
-    ui.text(text, width: :fill)
-  })
 }
 
 fn list_or_none(items: [Text]) -> Text {

@@ -28,6 +28,12 @@ pub fn keys(edit app: App) {
     if ui.is_pressed(:char(start)) { app.ask_for_figure("{start}") }
   }
 
+  ui.on_event(event => {
+    :paste(text) = event else return false
+    app.ask_for_figure(text.words().list().join(" "))
+    true
+  })
+
   if ui.is_pressed(:enter, help: "edit") { app.edit_figure() }
   if ui.is_pressed(:delete) { app.erase() }
   if ui.is_pressed(:char('y'), help: "years") { app.ask_for_years() }

@@ -1,4 +1,5 @@
 import ../driver { Driver, down }
+import ../example
 import ../helpers { at, triangle_of }
 
 fn tiny() -> Driver { Driver.new(triangle_of(["100 150", "300"])) }
@@ -26,4 +27,9 @@ test "it says what couldn't be measured" {
   var recovered = Driver.new(triangle_of(["100 0", "300"]))
   expect blocked.press("w").contains("no estimate to sway")
   expect recovered.press("vw").replace("\n", " ").contains("(1 entry not measured)")
+}
+
+test "the map of ten years fits in 80 columns" {
+  var screen = Driver.new(example.taylor_ashe())
+  expect screen.press(each("w", "vw")).contains("Age 0 1 2 3 4 5 6 7 8 9\n")
 }

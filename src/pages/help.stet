@@ -1,0 +1,30 @@
+// The keys and the marks.
+import extra/term_ui as ui
+import ../look
+
+const entries: List<(Text, Text)> = [
+  ("Arrows", "Move. So do Home, End, Page Up and Page Down."),
+  ("Tab", "Turn the page, or press the letter beside its name."),
+  ("0-9, Enter", "Type or edit a payment. Delete erases a year's last one."),
+  ("y", "Change the accident years, as when another year has passed."),
+  ("v", "Switch between cumulative totals and yearly payments."),
+  ("c", "Show every cent, or round the sheet to fit."),
+  ("g", "Go to the entry that sways the estimate most."),
+  ("x", "Exclude a ratio, or restore it."),
+  ("j", "Judge the factor for a column with no usable ratios."),
+  ("s", "Save the estimate, with your reasons."),
+  ("u", "Undo a change. A saved estimate stays on record."),
+  ("q", "Quit. Your work is saved as you go."),
+  ("~1,234", "A projection. It has not been paid."),
+  ("*1,234", "The entry that sways the estimate most."),
+  ("___ and ?", "A payment to enter, and a figure that can't be worked out yet."),
+  ("×", "The factor that takes a total from that age to the next."),
+]
+
+pub fn show() {
+  ui.scroll(
+    "help",
+    takes_focus: false,
+    () => for (name, text) in entries { look.field(name, text) },
+  )
+}
