@@ -114,7 +114,7 @@ fn run(path: Path, wants_example: Bool) -> ui.Ending {
   ending
 }
 
-fn main() -> u8 {
+pub fn main() -> u8 {
   options = cli.read<Options>("triangle") catch e { return cli.report(e) }
   ending = run(options.file.path(), options.example) catch failure {
     return io.report(1, failure.message)

@@ -1,5 +1,5 @@
-import ./driver { Driver, down, left, right, small, up }
-import ./helpers { triangle_of }
+import ./driver { Driver, delete, down, escape, left, right, small, up }
+import ./helpers { Sample, triangle_of }
 
 test "the estimate heads the screen, or what stands in its way does" {
   var whole = small(), partial = Driver.new(triangle_of(["1", "2"]))
@@ -19,5 +19,66 @@ test "Tab and Shift-Tab go around the pages" {
   for page in Page.all {
     _ = screen.press("\t")
     expect screen.app.page == page
+  }
+}
+
+const looking: List<Text> = [
+  up,
+  down,
+  left,
+  right,
+  "\t",
+  "p",
+  "r",
+  "w",
+  "t",
+  "e",
+  "?",
+  "v",
+  "c",
+  "g",
+]
+
+const choosing: List<Text> = ["rx", "tx", "rj1.5\r", "rj9000000000000\r", "sOK\r"]
+
+const entering: List<Text> = [
+  "p0\r",
+  "p0.01\r",
+  "p-3\r",
+  "p99999999999999.99\r",
+  "p" + delete,
+  "u",
+  "py2000-2006\r",
+  "py2001-2002\r",
+  "py2001-2005\r",
+]
+
+test "any keys can be pressed on a screen of any size" (
+  sample: Sample,
+  picks: List<u8>,
+  columns: u8,
+  rows: u8,
+) {
+  set_time_limit(120s)
+  var screen = Driver.new(sample.triangle(), (Int(columns), Int(rows) % 40))
+  actions = looking + choosing + entering
+  for pick in picks {
+    _ = screen.press(actions[pick % actions.size])
+    screen.session.send_keys(escape)
+    expect screen.app.paid().has_year(screen.app.cursor.year)
+  }
+}
+
+test "looking, excluding, judging and saving never change a payment" (
+  sample: Sample,
+  picks: List<u8>,
+) {
+  set_time_limit(120s)
+  var screen = Driver.new(sample.triangle())
+  actions = looking + choosing
+  for pick in picks {
+    screen.session.send_keys(actions[pick % actions.size])
+    _ = screen.press(escape)
+    expect screen.app.paid() == sample.triangle()
   }
 }

@@ -1,0 +1,60 @@
+#!/usr/bin/env python3
+"""Takes the built program through every page on a triangle of 100 years, and checks the estimate
+that it saves against one that's worked out here."""
+import fcntl
+import json
+import os
+import pty
+import random
+import struct
+import subprocess
+import termios
+from decimal import Decimal
+
+YEARS = 100
+
+random.seed(1)
+rows = []
+for index in range(YEARS):
+    row = [random.randrange(10**12, 10**13)]
+    for age in range(1, YEARS - index):
+        row.append(row[-1] + random.randrange(-10**11, 10**13) // age)
+    rows.append(row)
+
+with open("book.json", "w") as file:
+    json.dump({"study": {"paid": {"first_year": 1926, "rows": rows}}}, file)
+
+keyboard, terminal = pty.openpty()
+fcntl.ioctl(terminal, termios.TIOCSWINSZ, struct.pack("4H", 24, 80, 0, 0))
+program = subprocess.Popen([os.environ["PROGRAM"], "book.json"], stdin=terminal, stdout=terminal)
+os.close(terminal)
+
+screen = b""
+while b"quit" not in screen:
+    screen += os.read(keyboard, 4096)
+
+# Correct the first entry, exclude the second year's first ratio, see each page, and save.
+os.write(keyboard, b"5000000000000\rvr\x1b[Bxwt?sA century\rq")
+rows[0][0] = 5 * 10**12
+try:
+    while chunk := os.read(keyboard, 4096):
+        screen += chunk
+except OSError:
+    pass  # Linux reports a closed terminal as an error.
+
+assert program.wait() == 0 and b"panic" not in screen
+
+cents = [[100 * total for total in row] for row in rows]
+paid = sum(row[-1] for row in cents)
+for age in range(YEARS - 1):
+    known = YEARS - age - 1
+    usable = [row for index, row in enumerate(cents[:known]) if (index, age) != (1, 0)]
+    before, after = sum(row[age] for row in usable), sum(row[age + 1] for row in usable)
+    for row in cents[known:]:
+        row.append((2 * row[age] * after + before) // (2 * before))
+
+with open("book.json") as file:
+    book = json.load(file, parse_float=Decimal)
+assert book["study"]["paid"]["rows"] == rows
+[estimate] = book["estimates"]
+assert estimate["needed"] * 100 == sum(row[-1] for row in cents) - paid, estimate["needed"]
