@@ -14,3 +14,18 @@
 5. A ratio that I exclude has no part in its column's growth factor.
 6. The entry that's named as swaying the estimate most really does, by the amount shown.
 7. My work isn't lost, and an estimate that I saved keeps its amount and reasons whatever I change later.
+
+## Other rules
+- A triangle has 2 to 100 accident years, and payments are known to the end of the last of them. Age 0 is the accident year itself. A year with no business is entered as zeros.
+- A total is from zero to just under 100 trillion. A year's payment may be negative, as a recovery is. Commas may only separate thousands.
+- A row is entered from the left with no gaps, and erased from the right. There's no estimate while a past payment is missing, since it would be counted as unpaid.
+- A factor is weighted by volume. Each projected total is rounded to the cent, half up, and the next grows from that.
+- A year that has paid nothing is projected to pay nothing, and its cells say that this may be too low.
+- A judgment is above zero, with up to six decimals. It's used only while its column has no usable ratios, and is remembered in between.
+- Erasing a payment drops the exclusion of its ratio. Correcting one keeps it.
+- A tie for the greatest sway goes to the oldest year, and then the lowest age. An entry that can't be made 10% larger, or would then leave no estimate, is counted on the screen as not measured.
+- A test of the past compares only ages that some year had reached by then. It stops at a column that had no usable ratios and says so, but doesn't ask for a judgment.
+- A complete triangle opens rounded to fit the screen, and an incomplete one opens in cents. Amounts are always typed in full, and the estimate and the cursor's cell are always shown to the cent.
+- Undo reaches back to the start of the session. A saved estimate can't be undone or deleted, and the file keeps the payments and choices that it rested on.
+- A new file isn't made until something is entered. A file that's damaged, or that someone else has saved meanwhile, is never overwritten.
+- A failed save is shown and retried. If it still fails at the end, the workbook is printed and the exit code is 1.
