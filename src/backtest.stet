@@ -36,6 +36,7 @@ pub proof fn forecast_has_no_hindsight(a: Study, b: Study, year: Year, uses_excl
     same_entries_same_row(a.paid.as_of(year), b.paid.as_of(year), index)
   }
 
+  // So both forecasts start from the same triangle.
   prove identical(a.paid.as_of(year), b.paid.as_of(year))
 }
 
