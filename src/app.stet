@@ -127,13 +127,7 @@ pub fn App.awaited_judgment(self) -> Age? {
   if @projection.outcome() is :blocked(:needs_judgment(age)) { age } else { none }
 }
 
-pub fn App.toggle_ratio(edit self) {
-  if @study.ratio(@cursor) is :no_base | :unknown {
-    @notice = "There's no ratio here to exclude."
-  } else {
-    @attempt(:toggle_ratio(@cursor))
-  }
-}
+pub fn App.toggle_ratio(edit self) { @attempt(:toggle_ratio(@cursor)) }
 
 pub fn App.undo(edit self) {
   if @past.pop() is some(earlier) {
@@ -147,7 +141,12 @@ pub fn App.undo(edit self) {
 pub fn App.erase(edit self) { @attempt(:erase(@cursor)) }
 
 fn App.attempt(edit self, change: Change) {
-  @apply(change) catch refusal { @notice = refusal.message }
+  @apply(change) catch e {
+    @notice = match e {
+      triangle.Refusal(refusal) => refusal.message
+      study.Refusal(refusal) => refusal.message
+    }
+  }
 }
 
 fn App.ask(edit self, prompt: Prompt, start: Str) {
@@ -200,6 +199,7 @@ pub fn App.submit(edit self, now: Moment) {
     @prompt = prompt
     @notice = match e {
       triangle.Refusal(refusal) => refusal.message
+      study.Refusal(refusal) => refusal.message
       estimate.Refusal(refusal) => refusal.message
       Unreadable(unreadable) => unreadable.hint
     }

@@ -2,7 +2,7 @@ import ./helpers { at, triangle_of }
 
 // Up to 2003 its factors are 2 and 1.1.
 fn four_years() -> Study {
-  Study { paid: triangle_of(["100 150 165 170", "200 450 500", "300 700", "400"]) }
+  Study.new(triangle_of(["100 150 165 170", "200 450 500", "300 700", "400"]))
 }
 
 test "a forecast is compared over the ages that have been paid since" {
@@ -17,7 +17,7 @@ test "a forecast is compared over the ages that have been paid since" {
 
 test "several years since are compared together" {
   paid = triangle_of(["100 150 165 170 171", "200 450 500 510", "300 700 720", "400 800", "5"])
-  expect run(Study { paid }, 2003, false)[2].span
+  expect run(Study.new(paid), 2003, false)[2].span
     == some(Span { from_age: 0, to_age: 2, comparison: Comparison { forecast: 360, actual: 420 } })
 }
 
@@ -32,7 +32,7 @@ test "exclusions count only if they're asked for" {
 }
 
 test "a column that had no usable ratios isn't filled by a later ratio or a judgment" {
-  judged = Study { paid: triangle_of(["0 150 165", "200 450", "300"]) }.after(:judge(0, 2))
+  judged = Study.new(triangle_of(["0 150 165", "200 450", "300"])).after(:judge(0, 2))
   lines = run(judged, 2002, each(false, true))
   expect lines[1].obstacle == some(:needs_judgment(0)) and total(lines) is none
 }

@@ -1,5 +1,5 @@
-import ./ladder { Choices }
 import ./money { Money }
+import ./study { Study }
 import ./triangle { Age, Cell, Triangle, Year }
 
 pub fn at(year: Year, age: Age) -> Cell { Cell { year, age } }
@@ -35,17 +35,21 @@ pub fn Sample.triangle(self) -> Triangle {
   built
 }
 
-pub fn Sample.choices(self) -> Choices {
-  var choices = Choices {}
+pub fn Sample.study(self) -> Study {
+  var built = Study.new(@triangle())
   for age in 0..@years - 1 {
-    if @is_judged[age] { choices.judgments[age] = 1.25 }
+    if @is_judged[age] { built = built.after(:judge(age, 1.25)) }
     for index in 0..@years - age - 1 {
       // Two Bools make one ratio in four excluded.
       if @cells[index][age].is_excluded == (true, true) {
-        choices.excluded.add(at(2001 + index, age))
+        // A ratio from zero can't be excluded, but an excluded one can be corrected to that.
+        cell = at(2001 + index, age)
+        total = built.paid.rows[index][age]
+        built = built.after(:enter(cell, :cumulative, 1)).after(:toggle_ratio(cell))
+        built = built.after(:enter(cell, :cumulative, total))
       }
     }
   }
 
-  choices
+  built
 }

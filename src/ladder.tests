@@ -83,7 +83,7 @@ fn model_estimate(sample: Sample) -> Int? {
 }
 
 test "the estimate is the model's" (sample: Sample) {
-  outcome = project(sample.triangle(), sample.choices()).outcome()
+  outcome = sample.study().project().outcome()
   match model_estimate(sample) {
     some(expected) => expect outcome == :needed(Money.units(expected))
     none => expect outcome is :blocked(:needs_judgment(_))

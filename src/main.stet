@@ -52,11 +52,11 @@ fn load(path: Path, wants_example: Bool) -> State {
 
   if wants_example {
     paid = example.taylor_ashe() catch _ { panic("the example is a valid triangle") }
-    return State { app: App.new(Workbook { study: Study { paid } }), file, saved: none }
+    return State { app: App.new(Workbook { study: Study.new(paid) }), file, saved: none }
   }
 
   // An empty workbook isn't saved until it's changed, so a mistyped name leaves no file behind.
-  empty = Workbook { study: Study { paid: last_ten_years() } }
+  empty = Workbook { study: Study.new(last_ten_years()) }
   var fresh = App.new(empty)
   fresh.ask_for_years()
   State { app: fresh, file, saved: empty }

@@ -1,8 +1,6 @@
 import ./helpers { at, triangle_of }
 
-fn small() -> Study {
-  Study { paid: triangle_of(["100 150 165", "200 450", "300"]) }
-}
+fn small() -> Study { Study.new(triangle_of(["100 150 165", "200 450", "300"])) }
 
 test "a ratio is excluded, and then put back" {
   without = small().after(:toggle_ratio(at(2002, 0)))
@@ -18,4 +16,9 @@ test "an exclusion is erased with its ratio" {
 test "a judgment goes with its column" {
   wider = small().after(:set_years(2001, 2004)).after(:judge(1, 1.5)).after(:judge(2, 1.1))
   expect wider.after(:set_years(2001, 2003)).choices.judgments.keys() == [1]
+}
+
+test "a choice is refused where there's nothing to choose" {
+  expect small().after(:toggle_ratio(each(at(2001, 2), at(2003, 0)))) fails Refusal.no_ratio
+  expect small().after(:judge(each(2, 50), 1.5)) fails Refusal.no_column
 }

@@ -1,7 +1,7 @@
 import ./helpers { Sample, at, triangle_of }
 import ./ladder
 
-fn study_of(lines: [Str]) -> Study { Study { paid: triangle_of(lines) } }
+fn study_of(lines: [Str]) -> Study { Study.new(triangle_of(lines)) }
 
 test "a total sways the estimate through the factors and through its own year" {
   // The estimate is 300 × (150 / 100 - 1).
@@ -35,8 +35,8 @@ test "nor is an entry that would make a projection too large" {
 }
 
 test "retyping an entry moves the estimate by its sway" (sample: Sample, basis: Basis) {
-  (paid, choices) = (sample.triangle(), sample.choices())
-  sways = measure(Study { paid, choices }, basis)
+  (paid, choices) = (sample.triangle(), sample.study().choices)
+  sways = measure(sample.study(), basis)
   :needed(before) = ladder.project(paid, choices).outcome() else return
   expect Set.of(sways.map(sway => sway.cell)).size == sample.years * (sample.years + 1) / 2
   for sway in sways {

@@ -4,7 +4,7 @@ import ./helpers { Sample, triangle_of }
 with Fs, Disk, FileInfo, FileControl = FakeDisk.new(), Log = FakeLog.new()
 
 fn book_with(latest: Str) -> Workbook {
-  Workbook { study: Study { paid: triangle_of(["1 2", latest]) } }
+  Workbook { study: Study.new(triangle_of(["1 2", latest])) }
 }
 
 fn on_disk() -> Workbook? { open("book.json").1 }
@@ -12,10 +12,7 @@ fn on_disk() -> Workbook? { open("book.json").1 }
 test "a workbook reads back as it was saved" (sample: Sample, reasons: Text) {
   run_as_written()
   earlier = Estimate.new(book_with("3").study, "Because {reasons}", Clock.now())
-  book = Workbook {
-    study: Study { paid: sample.triangle(), choices: sample.choices() },
-    estimates: [Frozen.of(earlier)],
-  }
+  book = Workbook { study: sample.study(), estimates: [Frozen.of(earlier)] }
 
   var file = open("book.json").0
   file.save(book)
@@ -29,6 +26,28 @@ test "an edited file can't bring in future payments, or totals that couldn't be 
 
   rows = each("[[1,2],[3,6]]", "[[1,2],[-3]]", "[[1,2],[3.001]]", "[[1]]", "[]")
   io.save("book.json", holding.replace("ROWS", rows))
+  expect on_disk() fails json.Error { .. }
+}
+
+test "nor choices about a ratio or a column that isn't there" {
+  holding = `{"study":{"paid":{"first_year":2001,"rows":[[0,2,3],[4],[5]]},"choices":{CHOICES}}}`
+
+  // The ratio from zero could have been excluded before its first total was corrected.
+  allowed = each(`"excluded":[{"year":2001,"age":0},{"year":2001,"age":1}]`, `"judgments":[[1,2]]`)
+  io.save("book.json", holding.replace("CHOICES", allowed))
+  expect on_disk() is not none
+
+  stray = each(
+    `"excluded":[{"year":2002,"age":0}]`,
+    `"excluded":[{"year":2001,"age":2}]`,
+    `"excluded":[{"year":2000,"age":0}]`,
+    `"excluded":[{"year":2004,"age":0}]`,
+    `"judgments":[[2,1.5]]`,
+    `"judgments":[[50,1.5]]`,
+    `"judgments":[[1,0]]`,
+  )
+
+  io.save("book.json", holding.replace("CHOICES", stray))
   expect on_disk() fails json.Error { .. }
 }
 
