@@ -28,5 +28,5 @@
 - A complete triangle opens rounded to fit the screen, and an incomplete one opens in cents. Amounts are always typed in full, and the estimate and the cursor's cell are always shown to the cent.
 - Undo reaches back to the start of the session. A saved estimate can't be undone or deleted, and the file keeps the payments and choices that it rested on.
 - A new file isn't made until something is entered. A file that's damaged, or that someone else has saved meanwhile, is never overwritten.
-- A file counts as damaged if it excludes a ratio whose payments aren't entered, or judges a column that the triangle doesn't have.
+- A file counts as damaged if it excludes a ratio whose payments aren't entered, judges a column that the triangle doesn't have, or holds an estimate with blank reasons or an amount that its own payments and choices don't give. So a change to the method has to go on working out old estimates the old way.
 - A failed save is shown and retried. If it still fails at the end, the workbook is printed and the exit code is 1.

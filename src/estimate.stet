@@ -11,6 +11,8 @@ pub type Estimate {
   pub readonly reasons: Text,
   pub readonly study: Study,
 }
+  claim not unicode.trim(@reasons).is_empty()
+  claim @study.project().outcome() == :needed(@needed)
 
 pub Estimate is Json
 
@@ -26,6 +28,7 @@ pub fn Estimate.new(current: Study, reasons: Str, now: Moment) -> Estimate {
     current.project().outcome() == :needed(result.needed)
       and result.reasons == unicode.trim(reasons)
       and result.study == current
+      and result.saved_at == now
   }
 
   :needed(needed) = current.project().outcome() else fail Refusal.blocked

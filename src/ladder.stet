@@ -1,6 +1,6 @@
 // The chain ladder method: learn how totals grow from each age to the next, and carry every
 // accident year forward by those factors.
-import ./money { Money, Total }
+import ./money { Money, Total, max_total }
 import ./triangle { Age, Basis, Cell, Triangle }
 
 // A growth factor that the analyst chose.
@@ -201,6 +201,7 @@ pub fn Projection.figures(self, index: Size, basis: Basis) -> List<Figure> {
 pub fn Projection.needed_by(self, index: Size) -> Money? {
   require index < @futures.size
 
+  claim never panics
   claim (result is none) == (@futures[index].obstacle is not none)
   claim if result is some(amount) { amount.units == cents_to_come(self, index) }
 
@@ -215,6 +216,7 @@ pub type Outcome = needed(Money) | blocked(Obstacle)
 // The estimate. Missing payments are asked for first, since they may make a judgment needless.
 // After that the newest year speaks, since it meets the columns from left to right.
 pub fn Projection.outcome(self) -> Outcome {
+  claim never panics  // It's run on whatever a file holds, to check each saved estimate.
   claim (result is :needed(_)) == every future in @futures { future.obstacle is none }
   claim if result is :needed(amount) {
     amount.units == range_list(0, @futures.size).sum(index => cents_to_come(self, index))
@@ -224,8 +226,14 @@ pub fn Projection.outcome(self) -> Outcome {
   first = obstacles.first_where(obstacle => obstacle is :missing(_)) else obstacles.last()
   if first is some(obstacle) { return :blocked(obstacle) }
 
+  prove every future in @futures { future.obstacle is none }
   var needed: Money = 0
-  for index in 0..@futures.size { needed += @needed_by(index) else panic("nothing is blocked") }
+  for index in 0..@futures.size {
+    invariant -index * max_total.units <= needed.units <= index * max_total.units
+
+    needed += @needed_by(index) else panic("nothing is blocked")
+  }
+
   :needed(needed)
 }
 

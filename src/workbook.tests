@@ -51,6 +51,41 @@ test "nor choices about a ratio or a column that isn't there" {
   expect on_disk() fails json.Error { .. }
 }
 
+const with_estimate = """
+  \{
+    "study": \{"paid": \{"first_year": 2001, "rows": [[], []]}},
+    "estimates": [\{
+      "saved_at": "2027-01-08T12:00:00Z",
+      "needed": 510.00,
+      "reasons": "Prudent",
+      "study": \{
+        "paid": \{"first_year": 2001, "rows": [[100, 150, 165], [200, 450], [300]]},
+        "choices": \{"excluded": [\{"year": 2001, "age": 1}], "judgments": [[1, 1.2]]}
+      }
+    }]
+  }
+  """
+
+// If a change to the method fails this test, it would lock people out of their saved work.
+test "an estimate that an earlier version saved can still be read" {
+  io.save("book.json", with_estimate)
+  expect on_disk() is some(book) and book.estimates[0].needed == 510
+}
+
+test "an edited file can't bring in an estimate that couldn't have been saved" {
+  (saved, edited) = each(
+    ("510.00", "510.01"),
+    ("[300]", "[301]"),
+    ("[300]", "[]"),
+    ("[[1, 1.2]]", "[]"),
+    ("Prudent", ""),
+    ("Prudent", " \u{a0} "),
+  )
+
+  io.save("book.json", with_estimate.replace(saved, edited))
+  expect on_disk() fails json.Error { .. }
+}
+
 test "a save works again after one that failed at any point" {
   var file = open("book.json").0
   Fs.failing_changes = [each(0..10)]
