@@ -36,13 +36,42 @@ pub fn Study.project(self) -> Projection { ladder.project(@paid, @choices) }
 pub fn Study.ratio(self, cell: Cell) -> Ratio { ladder.ratio(@paid, @choices, cell) }
 
 pub fn Study.after(take self, change: Change) -> Study {
-  // No choice about the projection touches a payment.
-  claim if change is :toggle_ratio(cell) {
-    if @ratio(cell) is :no_base | :unknown { fails } else { succeeds and result.paid == @paid }
+  // A change is made whenever it can be.
+  claim match change {
+    :enter(cell, basis, amount) => succeeds == @paid.accepts(cell, basis, amount)
+    :erase(cell) => succeeds == @paid.is_last_entry(cell)
+    :set_years(first, latest) => succeeds == @paid.fits_in(first, latest)
+    :toggle_ratio(cell) =>
+      succeeds == (spans_payments(@paid, cell) and @paid.entry(cell, :cumulative) != some(0))
+    :judge(age, _) => succeeds == (age < @paid.last_age())
   }
 
-  claim if change is :judge(age, _) {
-    if age >= @paid.last_age() { fails } else { succeeds and result.paid == @paid }
+  claim if succeeds { changes_payments(@paid, change, result.paid) }
+
+  // A choice stays until she changes it, or what it's about is gone.
+  claim if succeeds {
+    every cell: Cell {
+      was_excluded = @choices.excluded.has(cell)
+      result.choices.excluded.has(cell)
+        == if change == :toggle_ratio(cell) {
+          not was_excluded
+        } else {
+          was_excluded and spans_payments(result.paid, cell)
+        }
+    }
+  }
+
+  claim if succeeds {
+    every age: Age {
+      result.choices.judgments.get(age)
+        == if change is :judge(judged, judgment) and judged == age {
+          some(judgment)
+        } else if age < result.paid.last_age() {
+          @choices.judgments.get(age)
+        } else {
+          none
+        }
+    }
   }
 
   match change {
@@ -69,4 +98,25 @@ pub fn Study.after(take self, change: Change) -> Study {
   }
 
   self
+}
+
+// A change does what it says to the payments and the years, and nothing else.
+spec fn changes_payments(before: Triangle, change: Change, after: Triangle) -> Bool {
+  has_same_years = after.first_year == before.first_year and after.rows.size == before.rows.size
+  match change {
+    :enter(cell, basis, amount) => has_same_years and every other: Cell {
+      after.entry(other, basis)
+        == if other == cell { some(amount) } else { before.entry(other, basis) }
+    }
+    :erase(cell) => has_same_years and every other: Cell {
+      after.entry(other, :cumulative)
+        == if other == cell { none } else { before.entry(other, :cumulative) }
+    }
+    :set_years(first, latest) => after.first_year == first
+      and after.latest_year() == latest
+      and every cell: Cell {
+        after.entry(cell, :cumulative) == before.entry(cell, :cumulative)
+      }
+    :toggle_ratio(_) | :judge(_, _) => after == before
+  }
 }

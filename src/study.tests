@@ -13,6 +13,18 @@ test "an exclusion is erased with its ratio" {
   expect both.after(:erase(at(2001, 2))).choices.excluded.keys() == [at(2001, 0)]
 }
 
+test "other years' exclusions outlast an erasure" {
+  without = small().after(:toggle_ratio(at(2001, 0))).after(:toggle_ratio(at(2001, 1)))
+  expect without.after(:erase(each(at(2002, 1), at(2003, 0)))).choices == without.choices
+}
+
+test "an exclusion stays with its accident year when the years change" {
+  without = small().after(:toggle_ratio(at(2002, 0)))
+  wider = without.after(:set_years(1999, 2004))
+  expect wider.ratio(at(2002, 0)) is :excluded(_) and wider.ratio(at(2001, 0)) is :usable(_)
+  expect wider.after(:set_years(2001, 2003)) == without
+}
+
 test "a judgment goes with its column" {
   wider = small().after(:set_years(2001, 2004)).after(:judge(1, 1.5)).after(:judge(2, 1.1))
   expect wider.after(:set_years(2001, 2003)).choices.judgments.keys() == [1]

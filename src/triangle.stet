@@ -72,6 +72,19 @@ pub fn Triangle.refusal_at(self, cell: Cell) -> Refusal? {
   none
 }
 
+// Whether the cell is past, leaves no gap, and would have its row's totals in range.
+pub spec fn Triangle.accepts(self, cell: Cell, basis: Basis, amount: Money) -> Bool {
+  index = cell.year - @first_year
+  totals = @rows.get(index) else return false
+  if index + cell.age >= @rows.size or cell.age > totals.size { return false }
+  if basis is :cumulative { return 0 <= amount <= max_total }
+
+  total = amount.units + if cell.age == 0 { 0 } else { totals[cell.age - 1].units }
+  0 <= total <= max_total.units and every later in cell.age + 1..totals.size {
+    0 <= total + totals[later].units - totals[cell.age].units <= max_total.units
+  }
+}
+
 // Enters or corrects one figure. Every other figure on that basis stays as it is, so a yearly
 // payment moves the later totals, and a total moves the next year's payment.
 pub fn Triangle.enter(edit self, cell: Cell, basis: Basis, amount: Money) {
@@ -84,18 +97,21 @@ pub fn Triangle.enter(edit self, cell: Cell, basis: Basis, amount: Money) {
 
   claim if fails { self == old self }
   claim if cell.paid_in() > @latest_year() { fails }
-  claim if basis is :cumulative and (old self).refusal_at(cell) is none {
-    succeeds == (0 <= amount <= max_total)
-  }
+  claim succeeds == (old self).accepts(cell, basis, amount)
 
   if @refusal_at(cell) is some(refusal) { fail refusal }
   index = cell.year - @first_year
   @rows[index] = with_figure(@rows[index], cell.age, basis, amount) else fail Refusal.out_of_range
 }
 
+pub spec fn Triangle.is_last_entry(self, cell: Cell) -> Bool {
+  @rows.get(cell.year - @first_year) is some(totals) and cell.age + 1 == totals.size
+}
+
 pub fn Triangle.erase(edit self, cell: Cell) {
   require @has_year(cell.year)
 
+  claim succeeds == (old self).is_last_entry(cell)
   claim if succeeds { @entry(cell, :cumulative) is none } else { self == old self }
   claim every other: Cell {
     other == cell or @entry(other, :cumulative) == (old self).entry(other, :cumulative)
@@ -106,8 +122,21 @@ pub fn Triangle.erase(edit self, cell: Cell) {
   @rows[index].truncate(cell.age)
 }
 
+// Whether those years make a triangle that has a place for every payment.
+pub spec fn Triangle.fits_in(self, first_year: Year, latest_year: Year) -> Bool {
+  2 <= latest_year - first_year + 1 <= max_years and every index, row in @rows {
+    year = @first_year + index
+    row.is_empty() or (first_year <= year and year + row.size - 1 <= latest_year)
+  }
+}
+
 // The same payments under other accident years, as when another year has passed.
 pub fn Triangle.with_years(self, first_year: Year, latest_year: Year) -> Triangle {
+  claim succeeds == @fits_in(first_year, latest_year)
+  claim if succeeds {
+    result.first_year == first_year and result.latest_year() == latest_year
+  }
+
   claim if succeeds {
     every cell: Cell { result.entry(cell, :cumulative) == @entry(cell, :cumulative) }
   }
