@@ -48,10 +48,28 @@ pub type App {
     (old @estimates).size <= @estimates.size
       and every index, earlier in old @estimates { identical(@estimates[index], earlier) }
   }
+  // The study only changes by a step that can be undone, or by undoing one.
+  claim every method except [adopt, undo] {
+    if identical(@study, old @study) {
+      identical(@past, old @past)
+    } else {
+      @past.last() is some(latest)
+        and identical(latest.value, old @study)
+        and identical(@past[..@past.size - 1], old @past)
+    }
+  }
+
+// Whether the study is now what that change makes of it, or as it was if the change is refused.
+spec fn has_made(before: App, change: Change, after: App) -> Bool {
+  after.study == (before.study.after(change) catch _ { before.study })
+}
 
 data Unreadable { hint: Text }
 
 pub fn App.new(book: Workbook) -> App {
+  claim identical(result.workbook(), book)
+  claim result.past.is_empty()
+
   opened = book.study
   first_missing = opened.paid.missing().first()
   App {
@@ -64,7 +82,11 @@ pub fn App.new(book: Workbook) -> App {
   }
 }
 
-pub fn App.workbook(self) -> Workbook { Workbook { study: @study, estimates: @estimates } }
+pub fn App.workbook(self) -> Workbook {
+  claim identical(result.study, @study) and identical(result.estimates, @estimates)
+
+  Workbook { study: @study, estimates: @estimates }
+}
 
 pub fn App.paid(self) -> read Triangle { @study.paid }
 
@@ -114,6 +136,8 @@ fn App.adopt(edit self, take next: Study) {
 }
 
 fn App.apply(edit self, change: Change) {
+  claim has_made(old self, change, self)
+
   next = @study.after(change)
   if next == @study { return }
   awaited = @awaited_judgment()
@@ -127,9 +151,19 @@ pub fn App.awaited_judgment(self) -> Age? {
   if @projection.outcome() is :blocked(:needs_judgment(age)) { age } else { none }
 }
 
-pub fn App.toggle_ratio(edit self) { @attempt(:toggle_ratio(@cursor)) }
+pub fn App.toggle_ratio(edit self) {
+  claim has_made(old self, :toggle_ratio(old @cursor), self)
+
+  @attempt(:toggle_ratio(@cursor))
+}
 
 pub fn App.undo(edit self) {
+  claim if (old @past).last() is some(earlier) {
+    identical(@study, earlier.value) and identical(@past, (old @past)[..old @past.size - 1])
+  } else {
+    identical(@study, old @study) and @past.is_empty()
+  }
+
   if @past.pop() is some(earlier) {
     @adopt(earlier.value)
     @notice = "Undone."
@@ -138,7 +172,11 @@ pub fn App.undo(edit self) {
   }
 }
 
-pub fn App.erase(edit self) { @attempt(:erase(@cursor)) }
+pub fn App.erase(edit self) {
+  claim has_made(old self, :erase(old @cursor), self)
+
+  @attempt(:erase(@cursor))
+}
 
 fn App.attempt(edit self, change: Change) {
   @apply(change) catch e {
@@ -194,6 +232,18 @@ pub fn App.close_prompt(edit self) {
 
 // An answer that's refused stays in the prompt, to be corrected.
 pub fn App.submit(edit self, now: Moment) {
+  claim if answered_change(old self) is some(change) {
+    has_made(old self, change, self)
+  } else {
+    identical(@study, old @study)
+  }
+
+  claim if old @prompt is some(:reasons) {
+    if Estimate.new(old @study, old @typed, now) returns saved {
+      @estimates.size == old @estimates.size + 1 and @estimates[old @estimates.size].value == saved
+    }
+  }
+
   prompt = @prompt.take() else return
   @answer(prompt, now) catch e {
     @prompt = prompt
@@ -203,6 +253,20 @@ pub fn App.submit(edit self, now: Moment) {
       estimate.Refusal(refusal) => refusal.message
       Unreadable(unreadable) => unreadable.hint
     }
+  }
+}
+
+// The change that the typed answer asks for, if it can be read.
+spec fn answered_change(app: App) -> Change? {
+  match try app.prompt {
+    :figure => :enter(app.cursor, app.basis, try money.parse(app.typed))
+    :years => {
+      if app.typed.is_blank() { return none }
+      (first, latest) = try parse_years(app.typed)
+      :set_years(first, latest)
+    }
+    :judgment(age) => :judge(age, try ladder.parse_judgment(app.typed))
+    :reasons => none
   }
 }
 

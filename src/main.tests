@@ -30,6 +30,17 @@ test "q saves and quits, and the next run carries on" {
   expect main() == 0 and Stdout.out.contains("Prudent")
 }
 
+test "exclusions and judgments are still there in the next run" {
+  run_as_written()
+  Stdin.after(1s, typed_triangle + "r\x1b[Ax1.2\rq")
+  expect main() == 0
+
+  Stdout.out.clear()
+  Stdin.after(1s, "r")
+  Stdin.after(2s, "q")
+  expect main() == 0 and Stdout.out.contains("~60.00") and Stdout.out.contains("[1.500]")
+}
+
 test "Ctrl-C isn't a success, but it saves" {
   run_as_written()
   Stdin.after(1s, typed_triangle + "\x03")
