@@ -3,6 +3,7 @@
 // Shows a triangle of claim payments, and projects what's still to be paid. Each change is saved in
 // FILE as it's made.
 import cli
+import file_changes
 import io
 import json
 import screen_io { ScreenIo }
@@ -24,6 +25,9 @@ data Options {
 
 Options is cli.Cli { file as "FILE" }
 
+// A file is only ever written by a save that first checks for someone else's changes.
+claim never uses files except [file_changes.snapshot, file_changes.Snapshot.replace_if_unchanged]
+
 // How long the program has to finish after a signal such as SIGTERM.
 const time_to_stop = 5s
 const save_delay = 100ms
@@ -35,6 +39,12 @@ type Failure { message: LogLine }
 type State { app: App, file: WorkbookFile, saved: Workbook? }
 
 fn load(path: Path, wants_example: Bool) -> State {
+  claim if succeeds {
+    any workbook.open(_) returned opened {
+      if opened.1 is some(book) { identical(result.app.workbook(), book) }
+    }
+  }
+
   (file, found) = workbook.open(path) catch e {
     fail match e {
       io.Error(reason) => Failure { message: "triangle: can't read {reason}" }
@@ -70,6 +80,13 @@ fn last_ten_years() -> Triangle {
 fn State.has_unsaved_work(self) -> Bool { @saved != some(@app.workbook()) }
 
 fn State.save(edit self) {
+  claim before WorkbookFile.save(_, book) { identical(book, old @app.workbook()) }
+  claim if succeeds {
+    WorkbookFile.save returned _ and not @has_unsaved_work()
+  } else {
+    @has_unsaved_work()
+  }
+
   book = @app.workbook()
   @saved = none
   @file.save(book)
@@ -85,7 +102,20 @@ fn autosave(edit state: State) {
   }
 }
 
+// The last chance to save. If that fails too, the work is printed.
+fn State.finish(edit self) {
+  claim if succeeds { not @has_unsaved_work() } else { Console.print called }
+
+  if not @has_unsaved_work() { return }
+  @save() catch e {
+    Console.print(json.encode(@app.workbook()))
+    fail Failure { message: "triangle: can't save, so copy the workbook above to a new file: {e}" }
+  }
+}
+
 fn run(path: Path, wants_example: Bool) -> ui.Ending {
+  claim if succeeds { State.finish returned _ }
+
   var state = load(path, wants_example)
 
   // With the mouse off, the terminal lets her select and copy figures.
@@ -102,15 +132,7 @@ fn run(path: Path, wants_example: Bool) -> ui.Ending {
   // If a signal stopped the program, it exits by that signal once main has returned.
   if received is some(signal) { Signals.exit_with_signal(signal) }
 
-  if state.has_unsaved_work() {
-    state.save() catch e {
-      Console.print(json.encode(state.app.workbook()))
-      fail Failure {
-        message: "triangle: can't save, so copy the workbook above to a new file: {e}",
-      }
-    }
-  }
-
+  state.finish()
   ending
 }
 

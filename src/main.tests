@@ -85,6 +85,18 @@ test "work that can't be saved is flagged, and printed at the end" {
   expect Stdout.out.contains(`"rows":[[100.00,150.00],[300.00]]`)
 }
 
+test "the workbook that's printed can be opened, choices and estimates included" {
+  run_as_written()
+  Fs.free_bytes = 0
+  Stdin.after(1s, typed_triangle + "r\x1b[Ax1.2\rsPrudent\rq")
+  expect main() == 1
+
+  printed = Stdout.out[Stdout.out.find_bytes(`{"study"`) else panic("nothing was printed")..]
+  book = json.decode_saved<Workbook>(printed)
+  expect book.study.project().outcome() == :needed(60)
+  expect book.estimates.map(saved => saved.reasons) == ["Prudent"]
+}
+
 test "it says so if there's no terminal" {
   Terminal.attached = false
   expect main() == 1 and Log.lines.any(line => line.contains("can't use the terminal"))

@@ -25,6 +25,8 @@ pub fn open(path: Path) -> (WorkbookFile, Workbook?) {
 
 // Fails with `changed`, and leaves the file alone, if someone else has saved it since.
 pub fn WorkbookFile.save(edit self, book: Workbook) {
+  claim if succeeds { Snapshot.replace_if_unchanged returned _ }
+
   if @unconfirmed is not none {
     current = file_changes.snapshot(@path)
     if current.bytes == @unconfirmed { @snapshot = current }
