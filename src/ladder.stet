@@ -91,10 +91,47 @@ pub type Obstacle = missing(Cell) | needs_judgment(Age) | too_large
 // The totals that follow an accident year's actual ones.
 pub data Future { totals: List<Total> = [], obstacle: Obstacle? = none }
 
+// A total times a factor, to the nearest cent. Half a cent goes up.
+spec fn grown_cents(total: Money, factor: Factor) -> Int? {
+  match factor {
+    :learned(growth) =>
+      (2 * total.units * growth.to.units + growth.from.units) / (2 * growth.from.units)
+    :judged(judgment) => (total.units * judgment.units + 500_000) / 1_000_000
+    :needs_judgment => none
+  }
+}
+
+// Each projected total is the one before it times that column's factor, and the row stops short
+// only for the reason that it gives.
+spec fn follows_factors(paid: Triangle, index: Int, factors: [Factor], future: Future) -> Bool {
+  actual = paid.rows.get(index) else return false
+  if future.obstacle is some(:missing(cell)) {
+    return cell.year == paid.first_year + index
+      and cell.age == actual.size
+      and index + actual.size < paid.rows.size
+  }
+
+  totals = actual + future.totals
+  if actual.is_empty() or totals.size > factors.size + 1 { return false }
+  grows = every age in actual.size..totals.size {
+    grown_cents(totals[age - 1], factors[age - 1]) == some(totals[age].units)
+  }
+
+  last = totals.size - 1
+  grows and match future.obstacle {
+    some(:needs_judgment(age)) => age == last and factors.get(last) == some(:needs_judgment)
+    some(:too_large) => last < factors.size
+      and grown_cents(totals[last], factors[last]) is some(next)
+      and next > max_total.units
+    else => last == factors.size
+  }
+}
+
 fn future_of(paid: Triangle, index: Size, factors: [Factor]) -> Future {
   require index < paid.rows.size, factors.size == paid.last_age()
 
   claim fits_after(paid, index, result)
+  claim follows_factors(paid, index, factors, result)
   claim if result.obstacle is none {
     every age in factors.size - index..factors.size { factors[age] is not :needs_judgment }
   }
@@ -108,10 +145,25 @@ fn future_of(paid: Triangle, index: Size, factors: [Factor]) -> Future {
 
   var totals = List<Total>(), total = actual[actual.size - 1]
   for age in actual.size - 1..factors.size {
+    invariant totals.size == age + 1 - actual.size and total == (actual + totals)[age]
+    invariant every done in actual.size..=age {
+      grown_cents((actual + totals)[done - 1], factors[done - 1])
+        == some((actual + totals)[done].units)
+    }
+
     grown = match factors[age] {
       :learned(growth) => Money(total).mul_div_decimal(growth.to, growth.from, :half_up)
       :judged(judgment) => Money(total).mul(Rate(judgment), :half_up)
       :needs_judgment => return Future { totals, obstacle: :needs_judgment(age) }
+    }
+
+    prove if grown is some(next) { grown_cents(total, factors[age]) == some(next.units) }
+    prove if grown is none and factors[age] is :judged(_) {
+      grown_cents(total, factors[age]) is some(next) and next > max_total.units
+    }
+
+    prove if grown is none and factors[age] is :learned(_) {
+      grown_cents(total, factors[age]) is some(next) and next > max_total.units
     }
 
     total = Total.of(grown else return Future { totals, obstacle: :too_large })
@@ -144,6 +196,10 @@ spec fn fits_after(paid: Triangle, index: Int, future: Future) -> Bool {
 pub fn project(paid: Triangle, choices: Choices) -> Projection {
   claim result.paid == paid
   claim every age in 0..paid.last_age() { result.factors[age] == factor(paid, choices, age) }
+  claim every index, future in result.futures {
+    follows_factors(paid, index, result.factors, future)
+  }
+
   claim if result.factors.has(:needs_judgment) { result.outcome() is :blocked(_) }
 
   factors = List.filled_by(paid.last_age(), age => factor(paid, choices, age))
@@ -222,6 +278,10 @@ pub fn Projection.outcome(self) -> Outcome {
     amount.units == range_list(0, @futures.size).sum(index => cents_to_come(self, index))
   }
 
+  claim if result is :blocked(obstacle) {
+    any future in @futures { future.obstacle == some(obstacle) }
+  }
+
   obstacles = @futures.filter_map(future => future.obstacle)
   first = obstacles.first_where(obstacle => obstacle is :missing(_)) else obstacles.last()
   if first is some(obstacle) { return :blocked(obstacle) }
@@ -290,4 +350,32 @@ proof fn projected_so_far(projection: Projection, index: Size, count: Size) {
   }
 
   if count > 0 { projected_so_far(projection, index, count - 1) }
+}
+
+// If nothing was ever recovered, and no judgment says that it will be, no projected total falls.
+pub proof fn no_recovery_from_nowhere(paid: Triangle, choices: Choices, index: Size, age: Age) {
+  require every row in paid.rows {
+    every later in 1..row.size { row[later - 1] <= row[later] }
+  }
+
+  require every _, judgment in choices.judgments { judgment >= 1 }
+  require index < paid.rows.size, age < paid.rows.size
+
+  claim if project(paid, choices).figures(index, :yearly)[age] is :projected(payment) {
+    payment >= 0
+  }
+
+  spec projection = project(paid, choices)
+  if projection.figures(index, :yearly)[age] is :projected(_) {
+    prove usable_cents(paid, choices, paid.rows.size, age - 1, 0)
+      <= usable_cents(paid, choices, paid.rows.size, age - 1, 1)
+    never_shrinks(projection.totals(index)[age - 1], factor(paid, choices, age - 1))
+  }
+}
+
+proof fn never_shrinks(total: Total, factor: Factor) {
+  require if factor is :learned(growth) { growth.from <= growth.to }
+  require if factor is :judged(judgment) { judgment >= 1 }
+
+  claim if grown_cents(total, factor) is some(next) { next >= total.units }
 }
