@@ -1,3 +1,5 @@
+import ./ladder { Judgment, Rate }
+import ./model { Model }
 import ./money { Money }
 import ./study { Study }
 import ./triangle { Age, Cell, Triangle, Year }
@@ -19,16 +21,44 @@ pub fn triangle_of(lines: [Str]) -> Triangle {
 type SampleYears = Int where 2 <= it <= 5
 pub data SampleCell { hundreds: u8, cents: u8, is_excluded: (Bool, Bool) }
 
-// Generated values that make a fully entered triangle, with zeros, recoveries and exclusions.
-pub data Sample { years: SampleYears, cells: [[SampleCell; 5]; 5], is_judged: [Bool; 4] }
+// With the largest of these, 255 hundreds come to just under the largest total.
+const scales: [Int; 4] = [1, 1_001, 12_345_678, 3_921_568_627]
+
+type SampleJudgment = absent | modest(hundredths: u8, millionths: u8) | wild(Judgment)
+
+// Generated values that make a fully entered triangle, with zeros, recoveries and choices.
+pub data Sample {
+  years: SampleYears,
+  cells: [[SampleCell; 5]; 5],
+  scale: u8,
+  judgments: [SampleJudgment; 4],
+}
+
+fn Sample.cents(self, index: Size, age: Size) -> Int {
+  cell = @cells[index][age]
+  hundreds = Int(cell.hundreds) * scales[@scale % 4]
+  if hundreds == 0 { 0 } else { hundreds * 10_000 + Int(cell.cents) }
+}
+
+// Two Bools make one ratio in four excluded.
+fn Sample.is_excluded(self, index: Size, age: Size) -> Bool {
+  index + age + 1 < @years and @cells[index][age].is_excluded == (true, true)
+}
+
+fn Sample.judgment(self, age: Size) -> Judgment? {
+  match @judgments[age] {
+    :absent => none
+    :modest(hundredths, millionths) =>
+      Judgment.of(Rate.units(Int(hundredths) * 10_000 + Int(millionths)))
+    :wild(judgment) => judgment
+  }
+}
 
 pub fn Sample.triangle(self) -> Triangle {
   var built = Triangle.new(2001, 2000 + @years)
   for index in 0..@years {
     for age in 0..@years - index {
-      cell = @cells[index][age]
-      cents = if cell.hundreds == 0 { 0 } else { Int(cell.hundreds) * 10_000 + Int(cell.cents) }
-      built.enter(at(2001 + index, age), :cumulative, Money.units(cents))
+      built.enter(at(2001 + index, age), :cumulative, Money.units(@cents(index, age)))
     }
   }
 
@@ -38,16 +68,29 @@ pub fn Sample.triangle(self) -> Triangle {
 pub fn Sample.study(self) -> Study {
   var built = Study.new(@triangle())
   for age in 0..@years - 1 {
-    if @is_judged[age] { built = built.after(:judge(age, 1.25)) }
-    for index in 0..@years - age - 1 {
-      // Two Bools make one ratio in four excluded.
-      if @cells[index][age].is_excluded == (true, true) {
+    if @judgment(age) is some(judgment) { built = built.after(:judge(age, judgment)) }
+    for index in 0..@years {
+      if @is_excluded(index, age) {
         // A ratio from zero can't be excluded, but an excluded one can be corrected to that.
         cell = at(2001 + index, age)
         total = built.paid.rows[index][age]
         built = built.after(:enter(cell, :cumulative, 1)).after(:toggle_ratio(cell))
         built = built.after(:enter(cell, :cumulative, total))
       }
+    }
+  }
+
+  built
+}
+
+pub fn Sample.model(self) -> Model {
+  rows =
+    List.filled_by(@years, index => List.filled_by(@years - index, age => i128(@cents(index, age))))
+  var built = Model { first_year: 2001, rows }
+  for age in 0..@years - 1 {
+    if @judgment(age) is some(judgment) { built.judgments[age] = judgment.units }
+    for index in 0..@years {
+      if @is_excluded(index, age) { built.excluded.add((2001 + index, age)) }
     }
   }
 

@@ -58,34 +58,27 @@ test "a projection that outgrows the largest total is reported" {
   expect project(paid, Choices {}).outcome() == :blocked(:too_large)
 }
 
-// The method as a textbook gives it, a column at a time, in cents.
-fn model_estimate(sample: Sample) -> Int? {
-  var square = sample.triangle().rows.map(row => row.map(total => i128(total.units)))
-  to_date = square.sum(row => row[row.size - 1])
-  for age in 0..sample.years - 1 {
-    known = sample.years - age - 1
-    var from: i128 = 0, to: i128 = 0
-    for index in 0..known {
-      if square[index][age] == 0 or sample.cells[index][age].is_excluded == (true, true) {
-        continue
-      }
-
-      from += square[index][age]
-      to += square[index][age + 1]
-    }
-
-    if from == 0 and not sample.is_judged[age] { return none }
-    if from == 0 { (from, to) = (4, 5) }
-    for edit row in square[known..] { row.push((2 * row[age] * to + from) / (2 * from)) }
-  }
-
-  Int(square.sum(row => row[row.size - 1]) - to_date)
+test "a judged total is rounded to the cent too, however large it is" {
+  var choices = Choices {}
+  choices.judgments[0] = 1.000001
+  expect project(triangle_of(["0 0", "5000"]), choices).futures[1].totals == [5000.01]
+  expect project(triangle_of(["0 0", "99999000004999.99"]), choices).futures[1].totals
+    == [99_999_100_003_999.99]
 }
 
-test "the estimate is the model's" (sample: Sample) {
-  outcome = sample.study().project().outcome()
-  match model_estimate(sample) {
-    some(expected) => expect outcome == :needed(Money.units(expected))
-    none => expect outcome is :blocked(:needs_judgment(_))
+test "every total and the estimate are the model's" (sample: Sample) {
+  (projection, model) = (sample.study().project(), sample.model())
+  for index, row in model.filled() {
+    expect projection.totals(index).map(total => i128(total.units)) == row
   }
+
+  expected: Outcome = if model.estimate() is some(cents) {
+    :needed(Money.units(Int(cents)))
+  } else if model.awaited_judgment() is some(age) {
+    :blocked(:needs_judgment(age))
+  } else {
+    :blocked(:too_large)
+  }
+
+  expect projection.outcome() == expected
 }

@@ -1,0 +1,54 @@
+// The method as a textbook gives it, a column at a time, in cents. It shares no code with the
+// program, so that one slip can't change both.
+
+pub data Model {
+  first_year: Int,
+  // The running totals that are entered, for each accident year.
+  rows: List<List<i128>>,
+  // The year and the age that each excluded ratio grows from.
+  excluded: Set<(Int, Int)> = Set(),
+  // In millionths, by age.
+  judgments: Map<Int, i128> = Map(),
+}
+
+pub const cents_limit: i128 = 10_000_000_000_000_000
+
+// The column's factor, as a fraction.
+fn Model.factor(self, age: Int) -> (i128, i128)? {
+  var from: i128 = 0, to: i128 = 0
+  for index, row in @rows {
+    if row.size > age + 1 and row[age] != 0 and not @excluded.has((@first_year + index, age)) {
+      from += row[age]
+      to += row[age + 1]
+    }
+  }
+
+  if from > 0 { (to, from) } else { (try @judgments.get(age), 1_000_000) }
+}
+
+// The rows, each carried forward as far as it can be.
+pub fn Model.filled(self) -> List<List<i128>> {
+  var square = copy @rows
+  for age in 0..@rows.size - 1 {
+    (to, from) = @factor(age) else continue
+    for edit row in square[@rows.size - age - 1..] {
+      if row.size != age + 1 { continue }
+      next = (2 * row[age] * to + from) / (2 * from)
+      if next < cents_limit { row.push(next) }
+    }
+  }
+
+  square
+}
+
+pub fn Model.estimate(self) -> i128? {
+  square = @filled()
+  if square.any(row => row.size < square.size) { return none }
+  square.sum(row => row[row.size - 1]) - @rows.sum(row => row[row.size - 1])
+}
+
+// The first column that the newest year can't pass, if that's for want of a judgment.
+pub fn Model.awaited_judgment(self) -> Int? {
+  age = @filled()[@rows.size - 1].size - 1
+  if 0 <= age < @rows.size - 1 and @factor(age) is none { age } else { none }
+}
