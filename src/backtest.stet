@@ -12,6 +12,13 @@ pub fn can_test(paid: Triangle, year: Int) -> Bool { paid.first_year < year < pa
 fn forecast(current: Study, year: Year, uses_exclusions: Bool) -> Projection {
   require can_test(current.paid, year)
 
+  // It's what the program would have projected then.
+  claim result.paid == current.paid.as_of(year)
+  claim every age, factor in result.factors {
+    choices = Choices { excluded: if uses_exclusions { current.choices.excluded } else { Set() } }
+    factor == ladder.factor(current.paid.as_of(year), choices, age)
+  }
+
   excluded = if uses_exclusions { current.choices.excluded } else { Set<Cell>() }
   ladder.project(current.paid.as_of(year), Choices { excluded })
 }
@@ -77,12 +84,57 @@ pub data Line { year: Year, span: Span?, obstacle: Obstacle? }
 pub fn run(current: Study, year: Year, uses_exclusions: Bool) -> List<Line> {
   require can_test(current.paid, year)
 
+  claim result.size == year - current.paid.first_year + 1
+  claim every index, line in result {
+    past = forecast(current, year, uses_exclusions)
+    line.year == current.paid.first_year + index
+      and line.obstacle == past.futures[index].obstacle
+      and compares(past, current.paid, index, line.span)
+  }
+
   past = forecast(current, year, uses_exclusions)
   List.filled_by(past.futures.size, index => Line {
     year: past.paid.first_year + index,
     span: span_of(past, current.paid, index),
     obstacle: past.futures[index].obstacle,
   })
+}
+
+// Whether the span runs from the test year to the last age that's both projected and paid, and
+// gives the growth in each total over those ages. That's below zero after a net recovery.
+spec fn compares(past: Projection, paid: Triangle, index: Int, span: Span?) -> Bool {
+  known = past.paid.rows.get(index) else return false
+  actual = paid.rows.get(index) else return false
+  projected = known + past.futures[index].totals
+  from_age = past.paid.rows.size - 1 - index
+  to_age = min(projected.size, actual.size) - 1
+  compared = span else return to_age <= from_age
+
+  compared.from_age == from_age < to_age
+    and compared.to_age == to_age
+    and compared.comparison.forecast.units == projected[to_age].units - actual[from_age].units
+    and compared.comparison.actual.units == actual[to_age].units - actual[from_age].units
+}
+
+// So what's shown has no hindsight either. Later payments only decide how many ages are compared.
+pub proof fn run_has_no_hindsight(a: Study, b: Study, year: Year, uses_exclusions: Bool) {
+  require can_test(a.paid, year), can_test(b.paid, year), a.paid.first_year == b.paid.first_year
+  require every cell: Cell {
+    cell.year + cell.age > year
+      or a.paid.entry(cell, :cumulative) == b.paid.entry(cell, :cumulative)
+  }
+
+  require not uses_exclusions or identical(a.choices.excluded, b.choices.excluded)
+
+  claim every index, line in run(a, year, uses_exclusions) {
+    other = run(b, year, uses_exclusions)[index]
+    line.obstacle == other.obstacle
+      and if line.span is some(x) and other.span is some(y) and x.to_age == y.to_age {
+        x.comparison.forecast == y.comparison.forecast
+      }
+  }
+
+  forecast_has_no_hindsight(a, b, year, uses_exclusions)
 }
 
 fn span_of(past: Projection, paid: Triangle, index: Size) -> Span? {
@@ -104,6 +156,12 @@ fn span_of(past: Projection, paid: Triangle, index: Size) -> Span? {
 
 // Returns none if no accident year could be compared.
 pub fn total(lines: [Line]) -> Comparison? {
+  claim (result is none) == every line in lines { line.span is none }
+  claim if result is some(all) {
+    all.forecast.units == lines.sum(line => (line.span?.comparison.forecast else 0).units)
+      and all.actual.units == lines.sum(line => (line.span?.comparison.actual else 0).units)
+  }
+
   compared = lines.filter_map(line => line.span?.comparison)
   if compared.is_empty() { return none }
   Comparison {

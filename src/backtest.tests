@@ -21,6 +21,16 @@ test "several years since are compared together" {
     == some(Span { from_age: 0, to_age: 2, comparison: Comparison { forecast: 360, actual: 420 } })
 }
 
+test "a net recovery since the test year is a negative amount paid" {
+  paid = triangle_of(["100 90 90", "200 150", "300"])
+  expect total(run(Study.new(paid), 2002, false)) == some(Comparison { forecast: -20, actual: -50 })
+}
+
+test "a payment that isn't entered yet isn't compared" {
+  expect total(run(four_years().after(:erase(at(2003, 1))), 2003, false))
+    == some(Comparison { forecast: 45, actual: 50 })
+}
+
 test "ages that no year had reached aren't compared" {
   expect total(run(four_years(), 2002, false)) == some(Comparison { forecast: 100, actual: 250 })
 }

@@ -19,7 +19,11 @@ pub const clear_line = "\x15"
 pub data Driver { app: App, session: ui.Session }
 
 pub fn Driver.new(paid: Triangle, size: (Int, Int) = (80, 24)) -> Driver {
-  Driver { app: App.new(Workbook { study: Study.new(paid) }), session: ui.Session.new(size) }
+  Driver.of(Study.new(paid), size)
+}
+
+pub fn Driver.of(opened: Study, size: (Int, Int)) -> Driver {
+  Driver { app: App.new(Workbook { study: opened }), session: ui.Session.new(size) }
 }
 
 // Its factors are 2 and 1.1, and it needs 405.

@@ -52,3 +52,17 @@ pub fn Model.awaited_judgment(self) -> Int? {
   age = @filled()[@rows.size - 1].size - 1
   if 0 <= age < @rows.size - 1 and @factor(age) is none { age } else { none }
 }
+
+// What was on the books at the end of an earlier year.
+pub fn Model.as_of(self, year: Int, uses_exclusions: Bool) -> Model {
+  var past = Model { first_year: @first_year, rows: [] }
+  for index, row in @rows[..year - @first_year + 1] {
+    past.rows.push([])
+    for age, total in row {
+      if @first_year + index + age <= year { past.rows[index].push(total) }
+    }
+  }
+
+  if uses_exclusions { past.excluded = @excluded }
+  past
+}

@@ -1,5 +1,7 @@
 import ../driver { Driver, down, left, right }
-import ../helpers { triangle_of }
+import ../helpers { Sample, at, triangle_of }
+import ../model { Model }
+import ../money { Money }
 
 fn four_years() -> Driver {
   Driver.new(triangle_of(["100 150 165 170", "200 450 500", "300 700", "400"]))
@@ -33,4 +35,66 @@ test "it says why there's no test, or why one stops short" {
   var zeros = Driver.new(triangle_of(["0 2 3", "4 5", "6"]))
   expect short.press("t" + left).contains("A test takes three accident years.")
   expect zeros.press("t").contains("It stops short: Age 0→1 has no usable ratios.\n")
+}
+
+test "a forecast that missed a recovery was too high" {
+  var screen = Driver.new(triangle_of(["100 90 90", "200 150", "300"]))
+  expect screen.press("t").contains("2002 0→1 ~-20.00 -50.00 +30.00 +60.0%")
+}
+
+fn amounts(forecast: i128, actual: i128) -> Text {
+  [expected, paid, miss] = [forecast, actual, forecast - actual].map(
+    cents => money.exact(Money.units(Int(cents)))
+  ) else panic("there are three")
+  "~{expected} {paid} {if forecast > actual { "+" } else { "" }}{miss} "
+}
+
+// How each line of the table should begin.
+fn model_lines(today: Model, year: Int, uses_exclusions: Bool) -> List<Text> {
+  var lines = List<Text>(), forecasts = List<i128>(), actuals = List<i128>()
+  for index, projected in today.as_of(year, uses_exclusions).filled() {
+    paid = today.rows[index]
+    (from, to) = (year - 2001 - index, min(projected.size, paid.size) - 1)
+    if to <= from {
+      lines.push("{2001 + index} none\n")
+      continue
+    }
+
+    (forecast, actual) = (projected[to] - paid[from], paid[to] - paid[from])
+    lines.push("{2001 + index} {from}→{to} {amounts(forecast, actual)}")
+    forecasts.push(forecast)
+    actuals.push(actual)
+  }
+
+  lines
+    + [if actuals.is_empty() { "All\n" } else { "All {amounts(forecasts.sum(), actuals.sum())}" }]
+}
+
+test "every test on the screen is the model's" (
+  sample: Sample,
+  erased: [u8; 2],
+  uses_exclusions: Bool,
+) {
+  var (opened, model) = (sample.study(), sample.model())
+  for index in erased {
+    if index < sample.years and model.rows[index].pop() is not none {
+      opened = opened.after(:erase(at(2001 + index, model.rows[index].size)))
+    }
+  }
+
+  var screen = Driver.of(opened, (200, 24))
+  var shown = screen.press(if uses_exclusions { "tx" } else { "t" })
+  for year in reverse 2002..2000 + sample.years {
+    for line in model_lines(model, year, uses_exclusions) { expect shown.contains("\n{line}") }
+
+    // The overview gives the same miss as the table's last line.
+    all = words_of(shown, "All")
+    expect words_of(shown, "Miss")[year - 2001] == if all.size == 1 { "n/a" } else { all[4] }
+    shown = screen.press(left)
+  }
+}
+
+fn words_of(shown: Str, first: Str) -> List<Text> {
+  line = shown.lines().first_where(line => line.starts_with(first)) else panic("no such line")
+  line.words().map(word => Text(word))
 }
