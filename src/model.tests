@@ -13,8 +13,8 @@ pub data Model {
 
 pub const cents_limit: i128 = 10_000_000_000_000_000
 
-// The column's factor, as a fraction.
-fn Model.factor(self, age: Int) -> (i128, i128)? {
+// What the column's usable ratios give, as a fraction.
+pub fn Model.learned(self, age: Int) -> (i128, i128)? {
   var from: i128 = 0, to: i128 = 0
   for index, row in @rows {
     if row.size > age + 1 and row[age] != 0 and not @excluded.has((@first_year + index, age)) {
@@ -23,7 +23,11 @@ fn Model.factor(self, age: Int) -> (i128, i128)? {
     }
   }
 
-  if from > 0 { (to, from) } else { (try @judgments.get(age), 1_000_000) }
+  if from > 0 { (to, from) } else { none }
+}
+
+fn Model.factor(self, age: Int) -> (i128, i128)? {
+  @learned(age) else (try @judgments.get(age), 1_000_000)
 }
 
 // The rows, each carried forward as far as it can be.

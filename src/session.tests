@@ -1,0 +1,191 @@
+// Types whole sessions into the screen, and compares each step with a plain model of NOTES.md.
+import json
+import ./app { App, Page }
+import ./driver { Driver, clear_line, delete, escape }
+import ./helpers { Sample }
+import ./ladder { Rate }
+import ./model { Model, cents_limit }
+import ./money { Money }
+import ./study { Study }
+import ./triangle { Basis }
+import ./workbook { Workbook }
+
+// There are few places and years, so that steps often meet each other.
+type Few = Int where 0 <= it <= 4
+
+type Step =
+  | enter(index: Few, age: Few, basis: Basis, cents: i16)
+  | erase(index: Few)
+  | set_years(earlier: Few, later: Few)
+  | toggle(index: Few, age: Few)
+  | judge(age: Few, hundredths: u8)
+  | undo
+  | save_estimate
+  | reopen
+
+type Steps = List<Step> where it.size <= 16
+
+fn Model.with_figure(self, index: Size, age: Size, basis: Basis, cents: i128) -> Model? {
+  if index + age >= @rows.size or age > @rows[index].size { return none }
+  var next = copy self
+  edit row = next.rows[index]
+  total = if basis is :yearly and age > 0 { row[age - 1] + cents } else { cents }
+  if age == row.size { row.push(total) }
+  shift = total - row[age]
+  for later in age..if basis is :yearly { row.size } else { age + 1 } { row[later] += shift }
+  if row.all(moved => 0 <= moved < cents_limit) { next } else { none }
+}
+
+fn Model.with_years(self, first: Int, latest: Int) -> Model? {
+  if latest <= first { return none }
+  var next = Model { ..self, first_year: first, rows: List.filled(latest - first + 1, []) }
+  for index, row in @rows {
+    year = @first_year + index
+    if row.is_empty() { continue }
+    if year < first or year + row.size - 1 > latest { return none }
+    next.rows[year - first] = row
+  }
+
+  next.judgments.retain((age, _) => age < latest - first)
+  next
+}
+
+fn amount(cents: i128) -> Text { money.exact(Money.units(Int(cents))) }
+
+// What the top of the screen should say of the entry that sways the estimate most.
+fn Model.greatest_sway(self, basis: Basis) -> Text {
+  estimate = @estimate() else return "There's no estimate yet"
+  var text = "No entry moves it", greatest: i128 = 0
+  for index, row in @rows {
+    for age, total in row {
+      entry = if basis is :yearly and age > 0 { total - row[age - 1] } else { total }
+      larger = (11 * entry + if entry < 0 { -5 } else { 5 }) / 10
+      change = (@with_figure(index, age, basis, larger)?.estimate() else continue) - estimate
+      if max(change, -change) > greatest {
+        greatest = max(change, -change)
+        text = "*{@first_year + index} at age {age}: {if change > 0 { "+" } else { "" }}{amount(change)} if"
+      }
+    }
+  }
+
+  text
+}
+
+fn Model.headline(self) -> Text {
+  if @estimate() is some(cents) { return "~{amount(cents)} after" }
+  for index, row in @rows {
+    if index + row.size < @rows.size {
+      return "{@first_year + index} at age {row.size} isn't entered yet."
+    }
+  }
+
+  if @awaited_judgment() is some(age) { return "Age {age}→{age + 1} has no usable ratios. Press j" }
+  "A projected total reaches 100 trillion."
+}
+
+fn model_of(shown: Study) -> Model {
+  Model {
+    first_year: shown.paid.first_year,
+    rows: shown.paid.rows.map(row => row.map(total => i128(total.units))),
+    excluded: Set.of(shown.choices.excluded.map(cell => (Int(cell.year), Int(cell.age)))),
+    judgments: Map.of_pairs(
+      shown.choices.judgments.map((age, rate) => (Int(age), i128(rate.units)))
+    ),
+  }
+}
+
+type Session {
+  screen: Driver,
+  model: Model,
+  past: List<Model> = [],
+  estimates: List<(i128, Model)> = [],
+}
+
+// Only a change that's made, and makes a difference, can be undone.
+fn Session.expect_next(edit self, take next: Model) {
+  if next != @model { @past.push(replace(edit @model, next)) }
+}
+
+fn Session.type_at(edit self, page: Page, index: Int, age: Int, keys: Str) {
+  @screen.app.open(page)
+  @screen.app.move(index - @screen.app.cursor_row(), age - @screen.app.cursor.age)
+  _ = @screen.press(keys)
+}
+
+fn Session.take_step(edit self, step: Step) {
+  count = @model.rows.size
+  match step {
+    :enter(row, column, basis, cents) => {
+      (index, age) = (row % count, column % count)
+      switch = if basis == @screen.app.basis { "" } else { "v" }
+      @type_at(:payments, index, age, "{switch}{amount(cents)}\r")
+      if @model.with_figure(index, age, basis, cents) is some(next) { @expect_next(next) }
+    }
+    :erase(row) => {
+      var next = copy @model
+      index = row % count
+      _ = next.rows[index].pop()
+      age = next.rows[index].size
+      next.excluded.retain(ratio => ratio != (next.first_year + index, age - 1))
+      @type_at(:payments, index, age, delete)
+      @expect_next(next)
+    }
+    :set_years(earlier, later) => {
+      (first, latest) = (2002 - earlier, 2002 + later)
+      @type_at(:payments, 0, 0, "y{first}-{latest}\r")
+      if @model.with_years(first, latest) is some(next) { @expect_next(next) }
+    }
+    :toggle(row, column) => {
+      (index, age) = (row % count, column % (count - 1))
+      @type_at(:ratios, index, age, "x")
+      if age + 1 >= @model.rows[index].size or @model.rows[index][age] == 0 { return }
+      var next = copy @model
+      ratio = (next.first_year + index, Int(age))
+      if next.excluded.has(ratio) {
+        next.excluded.retain(other => other != ratio)
+      } else {
+        next.excluded.add(ratio)
+      }
+
+      @expect_next(next)
+    }
+    :judge(column, hundredths) => {
+      age = column % (count - 1)
+      if @model.learned(age) is not none { return }
+      @type_at(:ratios, 0, age, "j{clear_line}{Rate.units(hundredths * 10_000)}\r")
+      var next = copy @model
+      if hundredths > 0 { next.judgments[age] = i128(hundredths) * 10_000 }
+      @expect_next(next)
+    }
+    :undo => {
+      _ = @screen.press("u")
+      if @past.pop() is some(earlier) { @model = earlier }
+    }
+    :save_estimate => {
+      _ = @screen.press("s")
+      cents = @model.estimate() else return
+      _ = @screen.press("Prudent\r")
+      @estimates.push((cents, @model))
+    }
+    :reopen => {
+      book = json.decode_saved<Workbook>(json.encode(@screen.app.workbook()))
+      @screen.app = App.new(book)
+      @past.clear()
+    }
+  }
+}
+
+test "a session agrees with the model after every step" (sample: Sample, steps: Steps) {
+  set_time_limit(120s)
+  var session = Session { screen: Driver.of(sample.study(), (120, 12)), model: sample.model() }
+  for step in steps {
+    session.take_step(step)
+    shown = session.screen.press(escape)
+    (state, model) = (session.screen.app, session.model)
+    expect model_of(state.study) == model
+    expect shown.contains("Still needed {model.headline()}")
+    expect shown.contains("Sways most {model.greatest_sway(state.basis)}")
+    expect state.estimates.map(saved => (i128(saved.needed.units), model_of(saved.study)))
+      == session.estimates
+  }
+}
