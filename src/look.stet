@@ -35,6 +35,8 @@ pub fn most_swaying_tile(text: Str) -> Tile {
 pub const unknown_tile = Tile { text: "?", style: muted }
 
 pub fn figure_tile(figure: Figure, unit: Unit = :cents) -> Tile {
+  claim result.text.starts_with("~") == (figure is :projected(_))
+
   match figure {
     :actual(amount) => Tile { text: unit.format(amount) }
     :projected(amount) => projected_tile(amount, unit)
