@@ -44,3 +44,29 @@ test "saving resumes once the disk has room, and survives a power cut" with scen
     expect scenarios.holds(scenarios.read_file("book.json"), "300.00")
   })
 }
+
+test "each kind of work is saved without quitting, and is there after a power cut" with scenarios {
+  scenarios.run(main.main, autostart: false, () => {
+    process = start_command("book.json", has_terminal: true)
+    process.type_text(typed_triangle + "r\x1b[A")
+    expect becomes_true(1s, () => scenarios.holds(scenarios.read_file("book.json"), "300.00"))
+
+    // The last keys are typed after the others were saved, so they need a save of their own.
+    (earlier, last, kept) = each(
+      ("", "x", "Age 0→1 has no usable ratios"),
+      ("x", "1.2\r", "~60.00"),
+      ("x1.2\r", "uu", "~150.00"),
+      ("", "sPrudent\r", "Prudent"),
+    )
+
+    for keys in [earlier, last] {
+      process.type_text(keys)
+      scenarios.wait(1s)
+    }
+
+    scenarios.power_loss()
+    next = start_command("book.json", has_terminal: true)
+    next.type_text("e")
+    expect becomes_true(1s, () => shows(next, kept))
+  })
+}

@@ -86,6 +86,12 @@ test "an edited file can't bring in an estimate that couldn't have been saved" {
   expect on_disk() fails json.Error { .. }
 }
 
+test "a field that isn't known is refused, since the next save would lose it" {
+  field = each(`"study": {`, `"choices": {`, `"estimates": [{`)
+  io.save("book.json", with_estimate.replace(field, field + `"tail": 1.05, `))
+  expect on_disk() fails json.Error { .. }
+}
+
 test "a save works again after one that failed at any point" {
   var file = open("book.json").0
   Fs.failing_changes = [each(0..10)]
@@ -93,6 +99,18 @@ test "a save works again after one that failed at any point" {
   Fs.failing_changes = []
   file.save(book_with("4"))
   expect on_disk() == some(book_with("4"))
+}
+
+test "a retry doesn't overwrite what someone else saved since the failure" {
+  var file = open("book.json").0
+  Fs.failing_changes = [each(0..10)]
+  file.save(book_with("3")) catch _ {}
+  Fs.failing_changes = []
+
+  var other = open("book.json").0
+  other.save(book_with("5"))
+  expect file.save(book_with("4")) fails io.Error { reason: :changed, .. }
+  expect on_disk() == some(book_with("5"))
 }
 
 test "a power cut leaves the old workbook or the new, and the new if the save succeeded" {
