@@ -70,3 +70,9 @@ pub fn Model.as_of(self, year: Int, uses_exclusions: Bool) -> Model {
   if uses_exclusions { past.excluded = @excluded }
   past
 }
+
+// As the screen writes it, to the cent.
+pub fn amount(cents: i128) -> Text {
+  size = Int(cents).abs()
+  "{if cents < 0 { "-" } else { "" }}{(size / 100).with_commas()}.{(size % 100).zero_pad(2)}"
+}

@@ -4,8 +4,7 @@ import ./app { App, Page }
 import ./driver { Driver, clear_line, delete, escape }
 import ./helpers { Sample }
 import ./ladder { Rate }
-import ./model { Model, cents_limit }
-import ./money { Money }
+import ./model { Model, amount, cents_limit }
 import ./study { Study }
 import ./triangle { Basis }
 import ./workbook { Workbook }
@@ -49,8 +48,6 @@ fn Model.with_years(self, first: Int, latest: Int) -> Model? {
   next.judgments.retain((age, _) => age < latest - first)
   next
 }
-
-fn amount(cents: i128) -> Text { money.exact(Money.units(Int(cents))) }
 
 // What the top of the screen should say of the entry that sways the estimate most.
 fn Model.greatest_sway(self, basis: Basis) -> Text {

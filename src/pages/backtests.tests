@@ -1,7 +1,6 @@
 import ../driver { Driver, down, left, right }
 import ../helpers { Sample, at, triangle_of }
-import ../model { Model }
-import ../money { Money }
+import ../model { Model, amount }
 
 fn four_years() -> Driver {
   Driver.new(triangle_of(["100 150 165 170", "200 450 500", "300 700", "400"]))
@@ -43,10 +42,8 @@ test "a forecast that missed a recovery was too high" {
 }
 
 fn amounts(forecast: i128, actual: i128) -> Text {
-  [expected, paid, miss] = [forecast, actual, forecast - actual].map(
-    cents => money.exact(Money.units(Int(cents)))
-  ) else panic("there are three")
-  "~{expected} {paid} {if forecast > actual { "+" } else { "" }}{miss} "
+  sign = if forecast > actual { "+" } else { "" }
+  "~{amount(forecast)} {amount(actual)} {sign}{amount(forecast - actual)} "
 }
 
 // How each line of the table should begin.

@@ -33,3 +33,11 @@ test "a long record scrolls" {
   expect not screen.press("sFirst\r" + "sLater\r".repeat(5)).contains("First")
   expect screen.press("\x1b[6~".repeat(3)).contains("First")
 }
+
+test "an estimate keeps its own years, and lists only the judgments that it used" {
+  var screen = small()
+  _ = screen.press("r" + right + "x1.2\rxsRestored\r")
+  expect screen.press("py2001-2004\re").contains(
+    "Estimate 1 ~405.00 after 2003, up to age 2\nReasons Restored\nExcluded none\nJudged none"
+  )
+}

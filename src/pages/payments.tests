@@ -1,6 +1,7 @@
 import ../driver { Driver, down, right, small }
 import ../example
-import ../helpers { Sample }
+import ../helpers { Sample, triangle_of }
+import ../model { amount }
 import ../money
 
 test "projected cells are marked in both views" {
@@ -42,4 +43,36 @@ test "what's on the screen adds up, and exactly the future is marked" (sample: S
       expect money.parse(totals[age].trim_prefix("~")) == some(sum)
     }
   }
+}
+
+test "every figure and need on the screen is the model's" (sample: Sample) {
+  var screen = Driver.of(sample.study(), (200, 24))
+  shown = screen.press("")
+  for index, row in sample.model().filled() {
+    known = sample.years - index
+    var expected = List.filled(sample.years + 1, Text("?"))
+    for age, total in row {
+      expected[age] = "{if age < known { "" } else { "~" }}{amount(total)}"
+    }
+
+    if row.size == sample.years {
+      expected[row.size] = "~{amount(row[row.size - 1] - row[known - 1])}"
+    }
+
+    expect shown_row(shown, 2001 + index) == expected
+  }
+}
+
+test "a rounded sheet keeps its marks and signs" {
+  paid = triangle_of(["20000000 15000000 15000000", "40000000 30000000", "80000000"])
+  var screen = Driver.new(paid, (44, 24))
+  shown = screen.press("v")
+  expect shown_row(shown, 2002) == ["40,000", "-10,000", "~0", "~0"]
+  expect shown_row(shown, 2003) == ["80,000", "~-20,000", "~0", "~-20,000"]
+}
+
+test "the cursor's cell is marked if it's projected, with a warning if that's from zero" {
+  var screen = small(), unpaid = Driver.new(triangle_of(["1 2", "0"]))
+  expect screen.press(down + down + right).contains("\n~300.00 in 2004, making ~600.00 in all")
+  expect unpaid.press(down + right).contains("Projected. Zero can't grow, so this may be too low.")
 }

@@ -41,3 +41,15 @@ test "there's nothing to exclude in an empty cell, or to judge in a column with 
   expect screen.press("j").contains("Exclude them all")
   expect screen.app.study == small().app.study
 }
+
+test "a column shows how its factor came about" {
+  var screen = small()
+  expect screen.press("r").contains("Column 600.00 / 300.00 = 2.000000")
+  expect screen.press(right + "x1.000001\r").contains("your judgment of 1.000001 is used.")
+  expect screen.press("j\r").contains("your judgment of 1.000001 is used.")
+}
+
+test "what excluding a ratio would do allows for the judgments" {
+  var screen = small()
+  expect screen.press("r" + right + "x1.2\rx").contains("Without it the estimate would be ~510.00.")
+}

@@ -1,4 +1,4 @@
-import ../driver { Driver, down }
+import ../driver { Driver, down, left, right }
 import ../example
 import ../helpers { at, triangle_of }
 
@@ -19,7 +19,8 @@ test "the map follows the view and the payments" {
   expect screen.press("")
     .contains("If 100.00 were 110.00,\nthe estimate would move by -40.91. That ranks 2 of 3.")
   expect screen.press("v").contains("2001 -13.64 *+15.00\n2002 +15.00")
-  expect screen.press("p" + down + "600\rw").contains("2002 +30.00")
+  expect screen.press(right).contains("If 50.00 were 55.00,\nthe estimate would move by +15.00.")
+  expect screen.press("p" + left + down + "600\rw").contains("2002 +30.00")
 }
 
 test "it says what couldn't be measured" {
@@ -27,6 +28,7 @@ test "it says what couldn't be measured" {
   var recovered = Driver.new(triangle_of(["100 0", "300"]))
   expect blocked.press("w").contains("no estimate to sway")
   expect recovered.press("vw").replace("\n", " ").contains("(1 entry not measured)")
+  expect recovered.press("").contains(" n/a\n2002 ")
 }
 
 test "the map of ten years fits in 80 columns" {
