@@ -146,6 +146,8 @@ fn future_of(paid: Triangle, index: Size, factors: [Factor]) -> Future {
   var totals = List<Total>(), total = actual[actual.size - 1]
   for age in actual.size - 1..factors.size {
     invariant totals.size == age + 1 - actual.size and total == (actual + totals)[age]
+
+    // Each total so far has grown from the one before it.
     invariant every done in actual.size..=age {
       grown_cents((actual + totals)[done - 1], factors[done - 1])
         == some((actual + totals)[done].units)
@@ -158,10 +160,8 @@ fn future_of(paid: Triangle, index: Size, factors: [Factor]) -> Future {
     }
 
     prove if grown is some(next) { grown_cents(total, factors[age]) == some(next.units) }
-    prove if grown is none and factors[age] is :judged(_) {
-      grown_cents(total, factors[age]) is some(next) and next > max_total.units
-    }
 
+    // A product that overflows is past the largest total too.
     prove if grown is none and factors[age] is :learned(_) {
       grown_cents(total, factors[age]) is some(next) and next > max_total.units
     }
@@ -286,7 +286,6 @@ pub fn Projection.outcome(self) -> Outcome {
   first = obstacles.first_where(obstacle => obstacle is :missing(_)) else obstacles.last()
   if first is some(obstacle) { return :blocked(obstacle) }
 
-  prove every future in @futures { future.obstacle is none }
   var needed: Money = 0
   for index in 0..@futures.size {
     invariant -index * max_total.units <= needed.units <= index * max_total.units
@@ -367,8 +366,6 @@ pub proof fn no_recovery_from_nowhere(paid: Triangle, choices: Choices, index: S
 
   spec projection = project(paid, choices)
   if projection.figures(index, :yearly)[age] is :projected(_) {
-    prove usable_cents(paid, choices, paid.rows.size, age - 1, 0)
-      <= usable_cents(paid, choices, paid.rows.size, age - 1, 1)
     never_shrinks(projection.totals(index)[age - 1], factor(paid, choices, age - 1))
   }
 }
