@@ -200,6 +200,10 @@ pub fn project(paid: Triangle, choices: Choices) -> Projection {
     follows_factors(paid, index, result.factors, future)
   }
 
+  claim if result.outcome() is :blocked(:needs_judgment(age)) {
+    result.factors.get(age) == some(:needs_judgment)
+  }
+
   claim if result.factors.has(:needs_judgment) { result.outcome() is :blocked(_) }
 
   factors = List.filled_by(paid.last_age(), age => factor(paid, choices, age))
@@ -349,6 +353,20 @@ proof fn projected_so_far(projection: Projection, index: Size, count: Size) {
   }
 
   if count > 0 { projected_so_far(projection, index, count - 1) }
+}
+
+// In the cumulative view, a projected total is the one to its left times that column's factor.
+pub proof fn view_follows_factors(paid: Triangle, choices: Choices, index: Size, age: Age) {
+  require index < paid.rows.size, age < paid.rows.size
+
+  claim {
+    row = project(paid, choices).figures(index, :cumulative)
+    if row[age] is :projected(total) {
+      age > 0
+        and row[age - 1] is :actual(before) | :projected(before)
+        and grown_cents(before, factor(paid, choices, age - 1)) == some(total.units)
+    }
+  }
 }
 
 // If nothing was ever recovered, and no judgment says that it will be, no projected total falls.
