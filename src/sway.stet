@@ -26,7 +26,7 @@ pub fn measure(current: Study, basis: Basis) -> List<Sway> {
   :needed(estimate) = current.project().outcome() else return []
   var sways = List<Sway>()
   for index, row in current.paid.rows {
-    // The rows above are done. The prover can work this out, but takes twice as long.
+    // Every entry in the rows above is listed.
     invariant lists_entries_before(current.paid, sways, index, 0)
 
     for age in 0..row.size {
