@@ -36,6 +36,12 @@ test "an answer that's refused stays to be corrected, and Escape drops it" {
   expect screen.app.prompt is none and screen.app.paid() == small().app.paid()
 }
 
+test "a decimal comma is refused, and not read as a far larger amount" {
+  var screen = small()
+  expect screen.press(each(",50\r", "0,500\r")).contains("Type an amount such as")
+  expect screen.app.paid() == small().app.paid()
+}
+
 test "other keys do nothing while an answer is being typed" {
   var screen = small()
   _ = screen.press("7" + down + "vq")
