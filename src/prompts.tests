@@ -1,5 +1,6 @@
 import ./driver { Driver, clear_line, delete, down, escape, right, small }
 import ./helpers { at, triangle_of }
+import ./model { amount }
 
 test "a whole triangle is typed in without an arrow key, on either basis" {
   var screen = Driver.new(triangle_of(["", "", ""]))
@@ -40,6 +41,26 @@ test "a decimal comma is refused, and not read as a far larger amount" {
   var screen = small()
   expect screen.press(each(",50\r", "0,500\r")).contains("Type an amount such as")
   expect screen.app.paid() == small().app.paid()
+}
+
+test "an amount is taken as written, with its commas where the screen puts them or with none" {
+  set_time_limit(120s)
+  (sign, fraction) = each(("", ""), ("-", ""), ("", ".50"), ("", ".5,0"))
+  whole =
+    each("", "0", "5", "05", "500", "5000") + each("", ",", ",50", ",050", ",5000", ",500,000")
+  text = sign + whole + fraction
+
+  digits = whole.replace(",", "")
+  cents = 100 * (digits.to_int() else 0) + if fraction.is_empty() { 0 } else { 50 }
+  has_digits = not digits.is_empty() or not fraction.is_empty()
+  is_grouped = not whole.has(',') or amount(cents).starts_with("{whole}.")
+  is_amount = has_digits and is_grouped and not fraction.has(',')
+
+  // The yearly view takes a recovery, and the first total is large enough for any of these.
+  var screen = Driver.new(triangle_of(["9000000000", "1"]), (80, 12))
+  _ = screen.press("v" + each(text, "\x1b[200~{text}\x1b[201~") + "\r")
+  expect screen.app.paid().entry(at(2001, 1), :yearly).map(entered => entered.units)
+    == if not is_amount { none } else if sign == "-" { some(-cents) } else { some(cents) }
 }
 
 test "other keys do nothing while an answer is being typed" {
