@@ -8,14 +8,18 @@ pub const max_total: Money = 99_999_999_999_999.99
 // All that an accident year has paid up to some age.
 pub type Total = Money where 0 <= it <= max_total
 
-// Reads an amount such as 1,234.50 or -80. A comma has to separate thousands, so that 12,50 is
-// refused and not read as 1250.
+// Each of these keys begins an answer, since dropping one would change what the rest means.
+pub const amount_chars = "0123456789,.-"
+
+// Reads an amount such as 1,234.50 or -80. A comma has to separate thousands, so that 12,50 and
+// 0,500 are refused, and not read as 1250 and 500.
 pub fn parse(typed: Str) -> Money? {
   text = typed.trim()
-  if not text.bytes.all(byte => byte is '0'..='9' | ',' | '.' | '-') { return none }
+  if not text.bytes.all(byte => amount_chars.has(byte)) { return none }
   plain = text.replace(",", "")
   amount = try Money.read(plain)
-  if text.has(',') and plain.with_commas() != text { return none }
+  is_grouped = plain.with_commas() == text and not text.trim_prefix("-").starts_with("0")
+  if text.has(',') and not is_grouped { return none }
   amount
 }
 

@@ -24,7 +24,7 @@ pub fn show(app: App) {
 }
 
 pub fn keys(edit app: App) {
-  for start in "0123456789.-".chars {
+  for start in money.amount_chars.chars {
     if ui.is_pressed(:char(start)) { app.ask_for_figure("{start}") }
   }
 
