@@ -1,4 +1,5 @@
-import ../driver { Driver, down, left, right }
+import extra/term_ui as ui
+import ../driver { Driver, down, left, right, up }
 import ../helpers { Sample, at, triangle_of }
 import ../model { Model, amount }
 
@@ -15,6 +16,14 @@ test "the latest test opens first, and the arrows choose another" {
   )
   expect screen.press(left + left).contains("All ~100.00 250.00 -150.00 -60.0%")
   expect screen.press(right) == latest
+}
+
+test "Up moves at once, after a step back to a test with fewer rows" {
+  var screen = four_years()
+  _ = screen.press("t" + down.repeat(3) + left)
+  expect ui.highlighted_text(screen.frame()).ends_with("0→1")
+  _ = screen.press(up)
+  expect ui.highlighted_text(screen.frame()).ends_with("none")
 }
 
 test "correcting a later payment changes what was paid, and not the forecast" {

@@ -1,4 +1,4 @@
-import ../driver { Driver, escape, right, small }
+import ../driver { Driver, down, end, escape, home, right, small }
 import ../helpers { triangle_of }
 
 test "an estimate is saved with its reasons and choices, and outlasts later changes" {
@@ -32,6 +32,13 @@ test "a long record scrolls" {
   var screen = small()
   expect not screen.press("sFirst\r" + "sLater\r".repeat(5)).contains("First")
   expect screen.press("\x1b[6~".repeat(3)).contains("First")
+}
+
+test "Down, End and Home scroll it too" {
+  var screen = small()
+  _ = screen.press("sFirst\r" + "sLater\r".repeat(3))
+  expect screen.press(each(down.repeat(30), end)).contains("First")
+  expect screen.press(home).contains("Estimate 4")
 }
 
 test "an estimate keeps its own years, and lists only the judgments that it used" {
