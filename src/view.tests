@@ -1,4 +1,5 @@
-import ./driver { Driver, delete, down, escape, left, right, small, up }
+import ./driver { Driver, delete, down, end, escape, home, left, right, small, up }
+import ./example
 import ./helpers { Sample, triangle_of }
 
 test "the estimate heads the screen, or what stands in its way does" {
@@ -19,6 +20,47 @@ test "Tab and Shift-Tab go around the pages" {
   for page in Page.all {
     _ = screen.press("\t")
     expect screen.app.page == page
+  }
+}
+
+const moves: List<Text> = [up, down, left, right, home, end, "\x1b[5~", "\x1b[6~"]
+
+// Ten years and three estimates, so that no page fits on a short screen.
+fn long_pages(rows: Int) -> Driver {
+  var screen = Driver.new(example.taylor_ashe(), (80, rows))
+  _ = screen.press("sFirst\rsSecond\rsThird\rp")
+  screen
+}
+
+fn appearance(edit screen: Driver) -> (Text, Text) {
+  frame = screen.frame()
+  (frame.text(), ui.highlighted_text(frame))
+}
+
+test "a move either shows at once, or does nothing however often it's pressed" {
+  set_time_limit(120s)
+  var screen = long_pages(16)
+  without_estimate = end + delete
+  _ = screen.press(each("", without_estimate) + "{each(Page.all).key}")
+  _ = screen.press(each("", down.repeat(9) + left.repeat(4)))
+  for key in moves {
+    (before, cursor) = (appearance(edit screen), screen.app.cursor)
+    _ = screen.press(key)
+    has_shown = appearance(edit screen) != before
+    _ = screen.press(key.repeat(9))
+    expect has_shown or (appearance(edit screen) == before and screen.app.cursor == cursor)
+  }
+}
+
+test "Down alone brings every line of every page into view" {
+  page = each(Page.all)
+  var tall = long_pages(40), short = long_pages(16)
+  var seen = short.press("{page.key}")
+  for _ in 0..20 { seen.add(short.press(down)) }
+
+  // A sheet's corner has arrows in place of its first word while there's more to see.
+  for line in tall.press("{page.key}").lines() {
+    expect seen.contains(line.trim_prefix("Age").trim_prefix("Year"))
   }
 }
 
