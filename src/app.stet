@@ -32,6 +32,7 @@ pub type App {
   pub shows_cents: Bool,
   // The year that was picked to test from, if one was.
   picked_year: Int? = none,
+  picked_row: Size = 0,
   pub tests_exclusions: Bool = false,
   pub readonly prompt: Prompt? = none,
   pub typed: Text = "",
@@ -125,7 +126,14 @@ pub fn App.test_year(self) -> Year? {
   if earliest > latest { none } else { (@picked_year else latest).clamp(earliest, latest) }
 }
 
-pub fn App.move_test(edit self, by: Int) { @picked_year = @test_year().map(year => year + by) }
+// The nearest row to the one that was picked that the test from that year has.
+pub fn App.test_row(self, year: Year) -> Size { min(@picked_row, year - @paid().first_year) }
+
+pub fn App.move_test(edit self, down: Int, later: Int) {
+  year = @test_year() else return
+  @picked_year = year + later
+  @picked_row = max(@test_row(year) + down, 0)
+}
 
 // Every change to the study comes through here, so that what's worked out from it keeps up.
 fn App.adopt(edit self, take next: Study) {

@@ -92,6 +92,17 @@ pub fn field(name: Str, text: Str) {
   })
 }
 
+const more_rows_than_any_text = 1 << 32
+
+// It leaves the focus to the prompt, so `scroll` itself takes only Page Up and Page Down.
+pub fn scrolling(name: Str, children: fn()) {
+  ui.scroll(name, takes_focus: false, children)
+  if ui.is_pressed(:up) { ui.scroll_by(name, -1) }
+  if ui.is_pressed(:down) { ui.scroll_by(name, 1) }
+  if ui.is_pressed(:home) { ui.scroll_by(name, -more_rows_than_any_text) }
+  if ui.is_pressed(:end) { ui.scroll_by(name, more_rows_than_any_text) }
+}
+
 pub fn nothing_to_show(reason: Str) {
   ui.text(reason)
   ui.spacer()

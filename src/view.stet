@@ -61,6 +61,7 @@ fn keys(edit app: App) {
     if ui.is_pressed(:char('j'), help: "judge") { app.ask_for_judgment() }
   }
 
+  page_keys(edit app)
   movement_keys(edit app)
   if ui.is_pressed(:char('s'), help: "save estimate") { app.ask_for_reasons() }
   if ui.is_pressed(:char('u'), help: "undo") { app.undo() }
@@ -116,19 +117,32 @@ fn sway_line(app: App) {
   look.line(tiles)
 }
 
-fn movement_keys(edit app: App) {
+fn page_keys(edit app: App) {
   for page in Page.all {
     if ui.is_pressed(:char(page.key)) { app.open(page) }
   }
 
   if ui.is_pressed(:tab) { app.turn_page(1) }
   if ui.is_pressed(:tab, mods: :shift) { app.turn_page(-1) }
-  if ui.is_pressed(:up) { app.move(-1, 0) }
-  if ui.is_pressed(:down) { app.move(1, 0) }
-  if ui.is_pressed(:left) { app.move(0, -1) }
-  if ui.is_pressed(:right) { app.move(0, 1) }
-  if ui.is_pressed(:page_up) { app.move(-rows_per_page, 0) }
-  if ui.is_pressed(:page_down) { app.move(rows_per_page, 0) }
-  if ui.is_pressed(:home) { app.move(0, -max_years) }
-  if ui.is_pressed(:end) { app.move(0, max_years) }
+}
+
+// Only a cursor that's on the screen moves. The pages of text scroll by themselves.
+fn movement_keys(edit app: App) {
+  match app.page {
+    :payments | :ratios => on_move((down, right) => app.move(down, right))
+    :sways => if not app.sways.is_empty() { on_move((down, right) => app.move(down, right)) }
+    :backtests => on_move((down, later) => app.move_test(down, later))
+    :estimates | :help => {}
+  }
+}
+
+fn on_move(move: fn(Int, Int)) {
+  if ui.is_pressed(:up) { move(-1, 0) }
+  if ui.is_pressed(:down) { move(1, 0) }
+  if ui.is_pressed(:left) { move(0, -1) }
+  if ui.is_pressed(:right) { move(0, 1) }
+  if ui.is_pressed(:page_up) { move(-rows_per_page, 0) }
+  if ui.is_pressed(:page_down) { move(rows_per_page, 0) }
+  if ui.is_pressed(:home) { move(0, -max_years) }
+  if ui.is_pressed(:end) { move(0, max_years) }
 }

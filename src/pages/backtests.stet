@@ -12,7 +12,7 @@ pub fn show(app: App) {
 
   overview(app).show(0, year - app.paid().first_year - 1, height: :fixed(2))
   ui.separator()
-  detail(lines).show(min(app.cursor_row(), lines.size - 1), 0)
+  detail(lines).show(app.test_row(year), 0)
   look.detail("As of {year}", "It uses payments to {year}, and only ages reached by then.")
   if lines.filter_map(line => line.obstacle).last() is some(obstacle) {
     ui.text("It stops short: {look.obstacle_text(obstacle)}", style: look.wanted)
@@ -29,8 +29,8 @@ pub fn show(app: App) {
 }
 
 pub fn keys(edit app: App) {
-  if ui.is_pressed(:left, help: "earlier") { app.move_test(-1) }
-  if ui.is_pressed(:right, help: "later") { app.move_test(1) }
+  if ui.is_pressed(:left, help: "earlier") { app.move_test(0, -1) }
+  if ui.is_pressed(:right, help: "later") { app.move_test(0, 1) }
   if ui.is_pressed(:char('x'), help: "exclusions") {
     app.tests_exclusions = not app.tests_exclusions
   }

@@ -12,7 +12,7 @@ pub fn show(app: App) {
   }
 
   // The name changes with the count, so that a new estimate scrolls the page back to the top.
-  ui.scroll("estimates {app.estimates.size}", takes_focus: false, () => {
+  look.scrolling("estimates {app.estimates.size}", () => {
     for index, saved in reverse app.estimates { show_one(app, index + 1, saved.value) }
   })
 }

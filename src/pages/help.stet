@@ -1,5 +1,4 @@
 // The keys and the marks.
-import extra/term_ui as ui
 import ../look
 
 const entries: List<(Text, Text)> = [
@@ -22,9 +21,5 @@ const entries: List<(Text, Text)> = [
 ]
 
 pub fn show() {
-  ui.scroll(
-    "help",
-    takes_focus: false,
-    () => for (name, text) in entries { look.field(name, text) },
-  )
+  look.scrolling("help", () => for (name, text) in entries { look.field(name, text) })
 }
