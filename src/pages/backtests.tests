@@ -104,3 +104,12 @@ fn words_of(shown: Str, first: Str) -> List<Text> {
   line = shown.lines().first_where(line => line.starts_with(first)) else panic("no such line")
   line.words().map(word => Text(word))
 }
+
+test "amounts in trillions leave room for the miss" {
+  var screen = Driver.new(triangle_of([
+    "1000000000000 2000000000000 2000000000000",
+    "3000000000000 9000000000000",
+    "1",
+  ]))
+  expect screen.press("t").contains("Paid since Miss %")
+}
