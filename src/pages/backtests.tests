@@ -113,3 +113,30 @@ test "amounts in trillions leave room for the miss" {
   ]))
   expect screen.press("t").contains("Paid since Miss %")
 }
+
+fn cents_in(word: Str) -> Int {
+  (money.parse(word.trim_prefix("~").trim_prefix("+")) else panic("not an amount")).units
+}
+
+test "80 columns show all that 200 do, in the unit that the screen names" (sample: Sample) {
+  var narrow = Driver.of(sample.study(), (80, 24)), wide = Driver.of(sample.study(), (200, 24))
+  var (shown, exact) = (narrow.press("t"), wide.press("t"))
+  for year in reverse 2002..2000 + sample.years {
+    unit = Unit.all.first_where(named => shown.contains(named.caption)) else Unit.cents
+    for row in List.filled_by(year - 2000, index => "{2001 + index}") + ["All"] {
+      (words, exact_words) = (words_of(shown, row), words_of(exact, row))
+      expect words.size == exact_words.size
+      for index, word in exact_words {
+        if word.has('.') and not word.has('%') {
+          error = cents_in(words[index]) * max(unit.in_cents / 100, 1) - cents_in(word)
+          expect 2 * error.abs() <= unit.in_cents
+          expect words[index].starts_with("~") == word.starts_with("~")
+        } else {
+          expect words[index] == word
+        }
+      }
+    }
+
+    (shown, exact) = (narrow.press(left), wide.press(left))
+  }
+}
