@@ -24,7 +24,7 @@
 - A judgment is above zero, with up to six decimals. It's used only while its column has no usable ratios, and is remembered in between.
 - Erasing a payment drops the exclusion of its ratio. Correcting one keeps it.
 - A tie for the greatest sway goes to the oldest year, and then the lowest age. An entry that can't be made 10% larger, or would then leave no estimate, is counted on the screen as not measured.
-- A test of the past compares only ages that some year had reached by then. It stops at a column that had no usable ratios and says so, but doesn't ask for a judgment.
+- A test of the past compares only ages that some year had reached by then. It stops at a column that had no usable ratios and says so, but doesn't ask for a judgment. Its amounts are to the cent, unless they have to be rounded to fit, which the screen then says.
 - A complete triangle opens rounded to fit the screen, and an incomplete one opens in cents. Amounts are always typed in full, and the estimate and the cursor's cell are always shown to the cent.
 - Undo reaches back to the start of the session. A saved estimate can't be undone or deleted, and the file keeps the payments and choices that it rested on.
 - A new file isn't made until something is entered. A file that's damaged, or that someone else has saved meanwhile, is never overwritten.

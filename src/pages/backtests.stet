@@ -3,7 +3,7 @@ import extra/term_ui as ui
 import ../app { App }
 import ../backtest { Comparison, Line }
 import ../look
-import ../money { Unit }
+import ../money { Money, Unit }
 import ../sheet { Sheet, Tile }
 
 pub fn show(app: App) {
@@ -12,7 +12,7 @@ pub fn show(app: App) {
 
   overview(app).show(0, year - app.paid().first_year - 1, height: :fixed(2))
   ui.separator()
-  detail(lines).show(app.test_row(year), 0)
+  show_detail(lines, app.test_row(year))
   look.detail("As of {year}", "It uses payments to {year}, and only ages reached by then.")
   if lines.filter_map(line => line.obstacle).last() is some(obstacle) {
     ui.text("It stops short: {look.obstacle_text(obstacle)}", style: look.wanted)
@@ -48,14 +48,28 @@ fn overview(app: App) -> Sheet {
   Sheet { header, body: [misses] }
 }
 
-fn detail(lines: [Line]) -> Sheet {
+// Left and Right pick the year, so this sheet can't scroll sideways, and is rounded if it must be.
+fn show_detail(lines: [Line], row: Size) {
+  ui.with_size((columns, _) => {
+    (unit, grid) = look.fitted(columns, largest_amount(lines), false, unit => detail(lines, unit))
+    if unit is not :cents { ui.text("Amounts are {unit.caption}.") }
+    grid.show(row, 0)
+  })
+}
+
+fn largest_amount(lines: [Line]) -> Money {
+  compared = lines.filter_map(line => line.span?.comparison)
+  compared.map(one => max(one.forecast.abs(), one.actual.abs())).max() else 0
+}
+
+fn detail(lines: [Line], unit: Unit) -> Sheet {
   titles = ["Year", "Ages", "Forecast", "Paid since", "Miss", "%"]
   body = lines.map(line => {
     ages = line.span.map(span => "{span.from_age}→{span.to_age}") else "none"
-    [look.year_tile(line.year), Tile { text: ages }] + comparison_tiles(line.span?.comparison)
+    [look.year_tile(line.year), Tile { text: ages }] + comparison_tiles(line.span?.comparison, unit)
   })
 
-  footer = [look.heading_tile("All"), Tile {}] + comparison_tiles(backtest.total(lines))
+  footer = [look.heading_tile("All"), Tile {}] + comparison_tiles(backtest.total(lines), unit)
   Sheet {
     header: titles.map(title => look.heading_tile(title)),
     body,
@@ -64,12 +78,12 @@ fn detail(lines: [Line]) -> Sheet {
   }
 }
 
-fn comparison_tiles(comparison: Comparison?) -> List<Tile> {
+fn comparison_tiles(comparison: Comparison?, unit: Unit) -> List<Tile> {
   compared = comparison else return List.filled(4, Tile {})
   [
-    look.projected_tile(compared.forecast),
-    Tile { text: money.exact(compared.actual) },
-    Tile { text: Unit.cents.format_signed(compared.miss()) },
+    look.projected_tile(compared.forecast, unit),
+    Tile { text: unit.format(compared.actual) },
+    Tile { text: unit.format_signed(compared.miss()) },
     Tile { text: percent_missed(compared) },
   ]
 }
