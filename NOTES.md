@@ -1,16 +1,9 @@
 # Notes
 
 ## Open questions
-- **Is the oldest accident year settled?** The spec has no tail factor, so nothing is projected past the last age in the triangle. If old years are still paying, the estimate is too low. The screen says which age the estimate runs to.
-- **Is a corrected payment "known at that time"?** A figure counts as known from the end of the year that it was paid in, and a correction is taken for a mended typing slip. A real restatement would therefore reach back into tests of earlier years.
-- **Do today's exclusions and judgments belong in a test of the past?** Both are hindsight. A judgment is a figure, so it's never used. Exclusions are left out too unless the analyst asks for them, and the screen then says so.
-- **What does "sways most" mean?** Here it's the entry that moves the estimate furthest when it alone is typed 10% larger. An entry is a total in the cumulative view and one year's payment in the yearly view, so the two can name different cells. An entry of zero never sways it, however wrong that zero is.
 - **Should a total of zero ask for a judgment?** A year that has paid nothing adds nothing to the estimate, and only the line under the cursor warns of it. Growth from zero is left out of the factor too, so 0→1,000 beside 100→200 gives 2, where summing the whole column would give 12. Both can make the estimate far too low.
-- **Should an old judgment be asked for again?** If a column regains a ratio and later loses it, even in another session, the judgment from before is used with no prompt. Only its `j` mark shows that.
-- **Should the years be checked against today's date?** They aren't. A triangle may end in a year that hasn't ended or begun, and its figures count as whole years of actual payments.
 - **Where should work go when it can't be saved?** Once the file is changed, moved or deleted by someone else, the screen says NOT SAVED until the end, and the work is only printed. Closing the terminal then loses it. A rescue file would keep it, but the program may write only the file that it's given.
 - **Should Tab and the arrows end an amount, as in a spreadsheet?** Only Enter does, so 100, Tab, 150, Enter goes in as 100,150.
-- **Should more be kept?** Reasons that are half written are dropped on quitting, with no warning, and an undo can't be redone.
 
 ## Rules that must always hold
 1. A projection never overwrites one of my payments, and never passes for one.
@@ -23,16 +16,22 @@
 
 ## Other rules
 - A triangle has 2 to 100 accident years, and payments are known to the end of the last of them. Age 0 is the accident year itself. A year with no business is entered as zeros.
+- The years aren't checked against today's date. A triangle may end in a year that hasn't ended or begun, and its figures count as whole years of actual payments.
 - A total is from zero to just under 100 trillion. A year's payment may be negative, as a recovery is. Commas may only separate thousands, and a point is always the decimal point, so 250.000 is 250.
 - A row is entered from the left with no gaps, and erased from the right. There's no estimate while a past payment is missing, since it would be counted as unpaid.
 - A factor is weighted by volume. Each projected total is rounded to the cent, half up, and the next grows from that.
+- For now there's no tail: nothing is projected past the triangle's last age, which the screen names.
 - A year that has paid nothing is projected to pay nothing, and its cells say that this may be too low.
-- A judgment is above zero, with up to six decimals. It's used only while its column has no usable ratios, and is remembered in between.
+- A judgment is above zero, with up to six decimals. It's used only while its column has no usable ratios, and is remembered in between. When it's needed again, even in another session, it's used with its `j` mark and no prompt.
 - Erasing a payment drops the exclusion of its ratio. Correcting one keeps it, even while a total of zero leaves no ratio to show or restore.
+- An entry's sway is how far the estimate moves when that entry alone is 10% larger, so a zero has none. An entry is a total in the cumulative view and one year's payment in the yearly view, so the two can name different cells.
 - A tie for the greatest sway goes to the oldest year, and then the lowest age. An entry that can't be made 10% larger, or would then leave no estimate, is counted on the screen as not measured.
+- A payment counts as known from the end of the year that it was paid in, even if it was corrected later.
+- A test of the past uses no judgments. It uses exclusions only on request, and the screen then says so.
 - A test of the past compares only ages that some year had reached by then. It stops at a column that had no usable ratios and says so, but doesn't ask for a judgment. Its amounts are to the cent, unless they have to be rounded to fit, which the screen then says.
 - A complete triangle opens rounded to fit the screen, and an incomplete one opens in cents. Amounts are always typed in full, and the estimate and the cursor's cell are always shown to the cent.
-- Undo reaches back to the start of the session. A saved estimate can't be undone or deleted, and the file keeps the payments and choices that it rested on.
+- Undo reaches back to the start of the session, and there's no redo. A saved estimate can't be undone or deleted, and the file keeps the payments and choices that it rested on.
+- Unfinished reasons are dropped on quitting, with no warning.
 - A new file isn't made until something is entered. A file that's damaged, or that someone else has saved meanwhile, is never overwritten.
 - A file counts as damaged if it excludes a ratio whose payments aren't entered, judges a column that the triangle doesn't have, or holds an estimate with blank reasons or an amount that its own payments and choices don't give. So a change to the method has to go on working out old estimates the old way.
 - A failed save is shown and retried. If it still fails at the end, the workbook is printed and the exit code is 1, unless a signal ended the program.
