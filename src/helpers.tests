@@ -6,12 +6,13 @@ import ./triangle { Age, Cell, Triangle, Year }
 
 pub fn at(year: Year, age: Age) -> Cell { Cell { year, age } }
 
-// Builds a triangle that starts in 2001 from a line of running totals for each accident year.
-pub fn triangle_of(lines: [Str]) -> Triangle {
-  var built = Triangle.new(2001, 2000 + lines.size)
+// Builds a triangle from a line of running totals for each accident year.
+pub fn triangle_of(lines: [Str], first_year: Year = 2001) -> Triangle {
+  var built = Triangle.new(first_year, first_year + lines.size - 1)
   for index, line in lines {
     for age, word in line.words().list() {
-      built.enter(at(2001 + index, age), :cumulative, Money.read(word) else panic("not an amount"))
+      total = Money.read(word) else panic("not an amount")
+      built.enter(at(first_year + index, age), :cumulative, total)
     }
   }
 

@@ -1,4 +1,4 @@
-import ./driver { Driver, clear_line, delete, down, escape, right, small }
+import ./driver { Driver, clear_line, delete, down, escape, left, right, small, tab, up }
 import ./helpers { at, triangle_of }
 import ./model { amount }
 
@@ -7,6 +7,34 @@ test "a whole triangle is typed in without an arrow key, on either basis" {
   keys = each("100\r150\r165\r200\r450\r300\r", "v100\r50\r15\r200\r250\r300\r")
   expect screen.press(keys).contains("Still needed ~405.00")
   expect screen.app.paid() == small().app.paid()
+}
+
+test "Tab ends each amount, as in a spreadsheet" {
+  var screen = Driver.new(triangle_of(["", "", ""], 2023))
+  shown = screen.press("100\t150\t165\t200\t450\t300\t")
+  expect screen.app.paid() == triangle_of(["100 150 165", "200 450", "300"], 2023)
+  expect shown.contains("Still needed ~405.00") and not shown.contains("May be too low")
+  expect screen.app.page is :payments and screen.app.cursor == at(2025, 0)
+
+  _ = screen.press("u")
+  expect screen.app.paid() == triangle_of(["100 150 165", "200 450", ""], 2023)
+}
+
+test "so do the arrows, and nothing moves if the amount is refused" {
+  var screen = Driver.new(triangle_of(["", "", ""], 2023))
+  shown = screen.press("100{down}200{right}450{up}150{right}165\r")
+  expect screen.app.paid() == triangle_of(["100 150 165", "200 450", ""], 2023)
+  expect shown.contains("2025 at age 0 Not entered yet.")
+
+  expect screen.press("3,00" + tab).contains("\n3,00\nType an amount such as")
+  expect screen.app.cursor == at(2025, 0)
+}
+
+test "Left moves within a payment that was opened with Enter, and Up ends it" {
+  var screen = Driver.new(triangle_of(["100 150 165", "200 450", "300"], 2023))
+  shown = screen.press("{down}{down}\r{left.repeat(5)}1{up}")
+  expect shown.contains("2025 3,100.00") and shown.contains("Still needed ~3,765.00")
+  expect screen.app.cursor == at(2024, 0)
 }
 
 test "Enter edits the figure that's there, and the cursor stays on a correction" {
