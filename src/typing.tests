@@ -1,0 +1,84 @@
+// Types payments as in a spreadsheet, where the key that leaves a cell also ends its amount.
+import ./driver { Driver, clear_line, down, left, page_down, page_up, right, shift_tab, tab, up }
+import ./helpers { at, triangle_of }
+import ./triangle { Cell }
+
+table Way    | key: Str {
+  next       | tab
+  previous   | shift_tab
+  above      | up
+  below      | down
+  younger    | left
+  older      | right
+  page_above | page_up
+  page_below | page_down
+}
+
+// The past cells of 2001-2003, in the order that Tab visits them.
+const past: List<Cell> = [
+  at(2001, 0),
+  at(2001, 1),
+  at(2001, 2),
+  at(2002, 0),
+  at(2002, 1),
+  at(2003, 0),
+]
+
+fn Way.target(self, from: Cell) -> Cell {
+  position = past.find(from) else panic("not a past cell")
+  match self {
+    :next => past.get(position + 1) else from
+    :previous => past.get(position - 1) else from
+    :above => at(max(from.year - 1, 2001), from.age)
+    :below => at(min(from.year + 1, 2003), from.age)
+    :younger => at(from.year, max(from.age - 1, 0))
+    :older => at(from.year, min(from.age + 1, 2))
+    :page_above => at(2001, from.age)
+    :page_below => at(2003, from.age)
+  }
+}
+
+fn screen_at(cell: Cell) -> Driver {
+  var screen = Driver.new(triangle_of(["100 150 165", "200", ""]), (80, 12))
+  screen.app.move(cell.year - screen.app.cursor.year, cell.age - screen.app.cursor.age)
+  screen
+}
+
+test "a move does what Enter does, and then leaves that cell unless the amount was refused" {
+  set_time_limit(120s)
+  (cell, way) = (each(past), each(Way.all))
+  opened = "\r" + clear_line
+  keys = each("7", "v-7", "3,00", "\x1b[200~7\x1b[201~", opened + "7", opened)
+  var entered = screen_at(cell), moved = screen_at(cell)
+  is_editing = keys.starts_with(opened) and moved.app.paid().entry(cell, :cumulative) is not none
+  with_enter = entered.press(keys + "\r")
+  with_move = moved.press(keys + way.key)
+
+  if is_editing and way is :younger | :older {
+    expect moved.app.study == screen_at(cell).app.study
+    expect moved.app.prompt is not none and moved.app.cursor == cell
+  } else if entered.app.prompt is none {
+    expect moved.app.study == entered.app.study and moved.app.page is :payments
+    expect moved.app.prompt is none and moved.app.cursor == way.target(cell)
+  } else {
+    expect with_move == with_enter and moved.app.cursor == cell
+  }
+}
+
+test "each amount goes into its own cell, however quickly they're typed" (steps: List<(u8, Way)>) {
+  var rows: List<List<Int>> = [[100, 150, 165], [200, 450], [300]]
+  var screen = Driver.new(triangle_of(["100 150 165", "200 450", "300"]), (80, 12))
+  var cell = at(2001, 0), keys = ""
+  for (number, way) in steps {
+    // No amount can be typed in the future, and a zero might bring up the prompt for a judgment.
+    if not past.has(way.target(cell)) { continue }
+    amount = Int(number) + 1
+    keys.add("{amount}{way.key}")
+    rows[cell.year - 2001][cell.age] = amount
+    cell = way.target(cell)
+  }
+
+  _ = screen.press(keys)
+  expect screen.app.paid().rows.map(row => row.map(total => total.units / 100)) == rows
+  expect screen.app.cursor == cell
+}
