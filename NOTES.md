@@ -3,7 +3,6 @@
 ## Open questions
 - **Should a total of zero ask for a judgment?** A year that has paid nothing adds nothing to the estimate, and only the line under the cursor warns of it. Growth from zero is left out of the factor too, so 0→1,000 beside 100→200 gives 2, where summing the whole column would give 12. Both can make the estimate far too low.
 - **Where should work go when it can't be saved?** Once the file is changed, moved or deleted by someone else, the screen says NOT SAVED until the end, and the work is only printed. Closing the terminal then loses it. A rescue file would keep it, but the program may write only the file that it's given.
-- **Should Tab and the arrows end an amount, as in a spreadsheet?** Only Enter does, so 100, Tab, 150, Enter goes in as 100,150.
 
 ## Rules that must always hold
 1. A projection never overwrites one of my payments, and never passes for one.
@@ -13,12 +12,15 @@
 5. A ratio that I exclude has no part in its column's growth factor.
 6. The entry that's named as swaying the estimate most really does, by the amount shown.
 7. My work isn't lost, and an estimate that I saved keeps its amount and reasons whatever I change later.
+8. Two amounts with a move to another cell between them never go in as one.
 
 ## Other rules
 - A triangle has 2 to 100 accident years, and payments are known to the end of the last of them. Age 0 is the accident year itself. A year with no business is entered as zeros.
 - The years aren't checked against today's date. A triangle may end in a year that hasn't ended or begun, and its figures count as whole years of actual payments.
 - A total is from zero to just under 100 trillion. A year's payment may be negative, as a recovery is. Commas may only separate thousands, and a point is always the decimal point, so 250.000 is 250.
 - A row is entered from the left with no gaps, and erased from the right. There's no estimate while a past payment is missing, since it would be counted as unpaid.
+- While a payment is being typed, Tab, Shift-Tab, the arrows, Page Up and Page Down end it with Enter's checks, and then move from its cell. If it's refused, it stays in the prompt and nothing moves. Tab goes through the past cells row by row, Shift-Tab goes back, and each stays put at its end.
+- Home and End move within the amount. So do Left and Right, if Enter opened a payment that was already there.
 - A factor is weighted by volume. Each projected total is rounded to the cent, half up, and the next grows from that.
 - For now there's no tail: nothing is projected past the triangle's last age, which the screen names.
 - A year that has paid nothing is projected to pay nothing, and its cells say that this may be too low.

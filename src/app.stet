@@ -16,8 +16,9 @@ pub table Page | title: Str      | key: Char {
   help         | "Help"          | '?'
 }
 
-// A question that's answered by typing a line.
-pub type Prompt = figure | years | judgment(Age) | reasons
+// A question that's answered by typing a line. `is_editing` is whether it opened with the payment
+// that's already there.
+pub type Prompt = figure(is_editing: Bool) | years | judgment(Age) | reasons
 
 pub type App {
   pub readonly study: Study,
@@ -99,6 +100,23 @@ pub fn App.move(edit self, down: Int, right: Int) {
   @cursor = Cell {
     year: (@cursor.year + down).clamp(@paid().first_year, @paid().latest_year()),
     age: (@cursor.age + right).clamp(0, last_age),
+  }
+}
+
+// Goes through the past cells in the order that they're read, and stops at either end.
+pub fn App.move_to_next(edit self) {
+  if @cursor.paid_in() < @paid().latest_year() {
+    @move(0, 1)
+  } else if @cursor.year < @paid().latest_year() {
+    @move(1, -@cursor.age)
+  }
+}
+
+pub fn App.move_to_previous(edit self) {
+  if @cursor.age > 0 {
+    @move(0, -1)
+  } else if @cursor.year > @paid().first_year {
+    @move(-1, @paid().latest_year() - (@cursor.year - 1))
   }
 }
 
@@ -200,16 +218,17 @@ fn App.ask(edit self, prompt: Prompt, start: Str) {
   @typed = start
 }
 
-pub fn App.ask_for_figure(edit self, start: Str) {
+pub fn App.ask_for_figure(edit self, start: Str, is_editing: Bool = false) {
   if @paid().refusal_at(@cursor) is some(refusal) {
     @notice = refusal.message
   } else {
-    @ask(:figure, start)
+    @ask(:figure(is_editing), start)
   }
 }
 
 pub fn App.edit_figure(edit self) {
-  @ask_for_figure(@paid().entry(@cursor, @basis).map(amount => money.exact(amount)) else "")
+  entry = @paid().entry(@cursor, @basis)
+  @ask_for_figure(entry.map(amount => money.exact(amount)) else "", is_editing: entry is not none)
 }
 
 pub fn App.ask_for_years(edit self) { @ask(:years, "") }
@@ -264,10 +283,18 @@ pub fn App.submit(edit self, now: Moment) {
   }
 }
 
+// Submits a payment, but leaves the cursor on its cell. Returns false if it's refused.
+pub fn App.submit_in_place(edit self, now: Moment) -> Bool {
+  cell = @cursor
+  @submit(now)
+  @cursor = cell
+  @prompt is not some(:figure(_))
+}
+
 // The change that the typed answer asks for, if it can be read.
 spec fn answered_change(app: App) -> Change? {
   match try app.prompt {
-    :figure => :enter(app.cursor, app.basis, try money.parse(app.typed))
+    :figure(_) => :enter(app.cursor, app.basis, try money.parse(app.typed))
     :years => {
       if app.typed.is_blank() { return none }
       (first, latest) = try parse_years(app.typed)
@@ -280,7 +307,7 @@ spec fn answered_change(app: App) -> Change? {
 
 fn App.answer(edit self, prompt: Prompt, now: Moment) {
   match prompt {
-    :figure => @enter_figure()
+    :figure(_) => @enter_figure()
     :years => if not @typed.is_blank() { @set_years() }
     :judgment(age) => {
       judgment = ladder.parse_judgment(@typed)

@@ -1,4 +1,7 @@
-import ./driver { Driver, clear_line, delete, down, escape, left, right, small, tab, up }
+import ./driver {
+  Driver, clear_line, delete, down, end, escape, home, left, page_down, page_up, right, shift_tab,
+  small, tab, up,
+}
 import ./helpers { at, triangle_of }
 import ./model { amount }
 
@@ -93,9 +96,35 @@ test "an amount is taken as written, with its commas where the screen puts them 
 
 test "other keys do nothing while an answer is being typed" {
   var screen = small()
-  _ = screen.press("7" + down + "vq")
+  _ = screen.press("7vq")
   expect screen.app.cursor == at(2001, 0) and screen.app.typed == "7vq"
   expect not screen.session.has_quit()
+}
+
+test "Home and End move within an amount" {
+  var screen = small()
+  _ = screen.press("2{home}1{end}3\r")
+  expect screen.app.paid().rows[0] == [123, 150, 165]
+}
+
+test "no move ends an answer that isn't a payment" {
+  var screen = small()
+  _ = screen.press(each("y2001-2004", "sPrudent", "r{right}x1.2"))
+  before = copy screen.app
+  _ = screen.press(each(tab, shift_tab, up, down, left, right, page_up, page_down))
+  expect screen.app == before
+}
+
+test "a move out of the last payment still brings up a judgment that's needed" {
+  var screen = Driver.new(triangle_of(["0 5", ""]))
+  expect screen.press("8" + up).contains("What factor do you judge")
+  expect screen.press("1.5\r").contains("Still needed ~4.00") and screen.app.cursor == at(2001, 0)
+}
+
+test "a paste into an open prompt doesn't run two cells together" {
+  var screen = small()
+  _ = screen.press("1\x1b[200~00{each("\t", "\r", "\r\n", "\n")}150\x1b[201~\r")
+  expect screen.app.paid() == small().app.paid()
 }
 
 test "a new year is added, and its diagonal typed in" {

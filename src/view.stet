@@ -4,6 +4,7 @@ import extra/tui { Style }
 import ./app { App, Page }
 import ./look
 import ./money { Unit }
+import ./moves
 import ./pages/backtests
 import ./pages/estimates
 import ./pages/help
@@ -13,9 +14,6 @@ import ./pages/sways
 import ./prompts
 import ./sheet { Tile }
 import ./sway { percent_larger }
-import ./triangle { max_years }
-
-const rows_per_page = 10
 
 pub fn show(edit app: App, now: Moment) {
   ui.intercept_keys(_ => {
@@ -137,12 +135,7 @@ fn movement_keys(edit app: App) {
 }
 
 fn on_move(move: fn(Int, Int)) {
-  if ui.is_pressed(:up) { move(-1, 0) }
-  if ui.is_pressed(:down) { move(1, 0) }
-  if ui.is_pressed(:left) { move(0, -1) }
-  if ui.is_pressed(:right) { move(0, 1) }
-  if ui.is_pressed(:page_up) { move(-rows_per_page, 0) }
-  if ui.is_pressed(:page_down) { move(rows_per_page, 0) }
-  if ui.is_pressed(:home) { move(0, -max_years) }
-  if ui.is_pressed(:end) { move(0, max_years) }
+  for step in moves.by_key {
+    if ui.is_pressed(step.key) { move(step.down, step.right) }
+  }
 }

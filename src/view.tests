@@ -23,7 +23,7 @@ test "Tab and Shift-Tab go around the pages" {
   }
 }
 
-const moves: List<Text> = [up, down, left, right, home, end, "\x1b[5~", "\x1b[6~"]
+const moving: List<Text> = [up, down, left, right, home, end, "\x1b[5~", "\x1b[6~"]
 
 // Ten years and three estimates, so that no page fits on a short screen.
 fn long_pages(rows: Int) -> Driver {
@@ -43,7 +43,7 @@ test "a move either shows at once, or does nothing however often it's pressed" {
   without_estimate = end + delete
   _ = screen.press(each("", without_estimate) + "{each(Page.all).key}")
   _ = screen.press(each("", down.repeat(9) + left.repeat(4)))
-  for key in moves {
+  for key in moving {
     (before, cursor) = (appearance(edit screen), screen.app.cursor)
     _ = screen.press(key)
     has_shown = appearance(edit screen) != before

@@ -5,6 +5,7 @@ const entries: List<(Text, Text)> = [
   ("Arrows", "Move. So do Home, End, Page Up and Page Down."),
   ("Tab", "Turn the page, or press the letter beside its name."),
   ("0-9, Enter", "Type or edit a payment. Delete erases a year's last one."),
+  ("Tab, arrows", "While you type a payment, enter it and go to another cell."),
   ("y", "Change the accident years, as when another year has passed."),
   ("v", "Switch between cumulative totals and yearly payments."),
   ("c", "Show every cent, or round the sheet to fit."),
