@@ -1,7 +1,10 @@
 // These tests run the real main on a simulated machine, where copies of it race and the disk fails.
+import json
 import extra/tui
 import server/scenarios { HostProcess, becomes_true, start_command }
+import ./driver { down }
 import ./main
+import ./workbook { Workbook }
 
 const typed_triangle = "2001-2002\r100\r150\r300\r"
 
@@ -69,4 +72,65 @@ test "each kind of work is saved without quitting, and is there after a power cu
     next.type_text("e")
     expect becomes_true(1s, () => shows(next, kept))
   })
+}
+
+const small = `{"study":{"paid":{"first_year":2023,"rows":[[100,150,165],[200,450],[300]]}}}`
+
+// Leaves the cursor on 2025's payment.
+fn open_small(path: Str = "book.json") -> HostProcess {
+  process = start_command(path, has_terminal: true)
+  process.type_text(down + down)
+  expect becomes_true(1s, () => shows(process, "2025 at age 0"))
+  process
+}
+
+fn book_in(path: Str) -> Workbook {
+  json.decode_saved<Workbook>(scenarios.read_file(path) else panic("{path} is missing"))
+}
+
+// 2025's payment, and then each saved estimate.
+fn summary(path: Str) -> Text {
+  book = book_in(path)
+  estimates = book.estimates.map(saved => "{saved.reasons} {saved.needed}")
+  (["{book.study.paid.rows[2][0]}"] + estimates).join(", ")
+}
+
+test "closing the terminal keeps work that another copy's save has shut out" with scenarios {
+  scenarios.run(main.main, autostart: false, files: [("book.json", small)], () => {
+    (first, second) = (open_small(), open_small())
+    first.type_text("sFirst\r")
+    scenarios.wait(1s)
+    second.type_text("330\rsSecond\r")
+    expect becomes_true(1s, () => shows(second, "Estimate 1"))
+    second.signal(:hup)
+    expect second.wait_for_exit(5s) is not none
+
+    expect summary("book.json") == "300.00, First 405.00"
+    expect summary("triangle-rescue-1.json") == "330.00, Second 441.00"
+  })
+}
+
+test "work whose file is deleted goes to the next free rescue file, which is named" with scenarios {
+  files = [("book.json", small.bytes), ("triangle-rescue-1.json", "earlier work".bytes)]
+  scenarios.run(main.main, autostart: false, files: files, () => {
+    process = open_small()
+    scenarios.remove_file("book.json")
+    process.type_text("330\r")
+    expect becomes_true(
+      1s,
+      () => shows(process, "NOT SAVED: your work is in triangle-rescue-2.json"),
+    )
+    process.type_text("400\rq")
+
+    expect process.wait_for_exit(5s) == 1
+    expect last_line(process).contains("your work is in triangle-rescue-2.json")
+    expect not process.terminal_output().contains(`"study"`)
+    expect book_in("triangle-rescue-2.json").study.project().outcome() == :needed(525)
+    expect scenarios.read_file("triangle-rescue-1.json") == "earlier work"
+    expect scenarios.read_file("book.json") is none
+  })
+}
+
+fn last_line(process: HostProcess) -> Text {
+  process.terminal_output().trim().lines().last() else panic("nothing was printed")
 }
