@@ -1,4 +1,6 @@
 // These tests run the real main on a simulated machine, where copies of it race and the disk fails.
+import file_details
+import io
 import json
 import extra/tui
 import server/scenarios { HostProcess, becomes_true, start_command }
@@ -133,4 +135,95 @@ test "work whose file is deleted goes to the next free rescue file, which is nam
 
 fn last_line(process: HostProcess) -> Text {
   process.terminal_output().trim().lines().last() else panic("nothing was printed")
+}
+
+// What someone else can do to a file.
+type Meddling = overwrite | delete | make_read_only | put_folder | put_broken_link
+
+// Returns what's then at that name.
+fn meddle(name: Str, how: Meddling) -> Text? {
+  scenarios.main_host().run_function(() => {
+    path: Path = "./{name}"
+    if how is not :make_read_only { io.remove(path) }
+    match how {
+      :overwrite => io.save(path, "someone else's")
+      :delete => {}
+      :make_read_only => if io.stat(path)?.kind == some(:file) { file_details.chmod(path, 0o444) }
+      :put_folder => io.make_folders(path)
+      :put_broken_link => file_details.make_symlink("nowhere", path)
+    }
+  })
+
+  contents(name)
+}
+
+fn contents(name: Str) -> Text? {
+  scenarios.main_host().run_function(() => {
+    if not io.exists("./{name}") { return none }
+    scenarios.read_file(name) else "not a file"
+  })
+}
+
+fn rescue_name(number: Int) -> Text { "triangle-rescue-{number}.json" }
+
+type RescueNumber = Int where 1 <= it <= 3
+type Step = correct | save_estimate | meddle_with(RescueNumber, Meddling) | pause(is_long: Bool)
+type Steps = List<Step> where it.size <= 8
+type Leaving = close_terminal | terminate | quit | ctrl_c
+
+test "whatever is done to the files, one ends up with all the work, and none is overwritten" (
+  own: Meddling?,
+  steps: Steps,
+  leaving: Leaving,
+) with scenarios {
+  set_time_limit(120s)
+  scenarios.run(main.main, autostart: false, files: [("book.json", small)], () => {
+    process = open_small()
+    var theirs = Map<Text, Text?>(), payment = 300, estimates = List<Text>()
+    if own is some(how) { theirs["book.json"] = meddle("book.json", how) }
+    for step in [Step.correct] + steps {
+      match step {
+        :correct => {
+          payment += 10
+          process.type_text("{payment}\r")
+        }
+        :save_estimate => {
+          estimates.push("Prudent {45 + payment * 12 / 10}.00")
+          process.type_text("sPrudent\rp")
+        }
+        :meddle_with(number, how) => {
+          name = rescue_name(number)
+          if meddle(name, how) is some(left) {
+            theirs[name] = left
+          } else {
+            _ = theirs.swap_remove(name)
+          }
+        }
+        :pause(is_long) => scenarios.wait(if is_long { 3s } else { 200ms })
+      }
+
+      // This is time for the keys to be read, but not for a save.
+      scenarios.wait(10ms)
+    }
+
+    match leaving {
+      :close_terminal => process.signal(:hup)
+      :terminate => process.signal(:term)
+      :quit => process.type_text("q")
+      :ctrl_c => process.type_text("\x03")
+    }
+
+    expect process.wait_for_exit(5s) is not none
+    kept = if own is none {
+      "book.json"
+    } else {
+      List
+          .filled_by(9, index => rescue_name(index + 1))
+          .first_where(name => last_line(process).contains(name))
+        else panic("no rescue file is named")
+    }
+
+    expect summary(kept) == (["{payment}.00"] + estimates).join(", ")
+    for name, left in theirs { expect contents(name) == left }
+  })
 }
