@@ -2,7 +2,7 @@
 
 ## Open questions
 - **Should a total of zero ask for a judgment?** A year that has paid nothing adds nothing to the estimate, and only the line under the cursor warns of it. Growth from zero is left out of the factor too, so 0→1,000 beside 100→200 gives 2, where summing the whole column would give 12. Both can make the estimate far too low.
-- **Where should work go when it can't be saved?** Once the file is changed, moved or deleted by someone else, the screen says NOT SAVED until the end, and the work is only printed. Closing the terminal then loses it. A rescue file would keep it, but the program may write only the file that it's given.
+- **Should a second failure go back to the same rescue file?** Once my own file is saved again, the rescue file is left as it is for good, so a later failure takes a new N. A disk that comes and goes leaves one file each time.
 
 ## Rules that must always hold
 1. A projection never overwrites one of my payments, and never passes for one.
@@ -13,6 +13,7 @@
 6. The entry that's named as swaying the estimate most really does, by the amount shown.
 7. My work isn't lost, and an estimate that I saved keeps its amount and reasons whatever I change later.
 8. Two amounts with a move to another cell between them never go in as one.
+9. If either my file or a rescue file can be written, closing the terminal loses no finished change, and nobody else's work is overwritten.
 
 ## Other rules
 - A triangle has 2 to 100 accident years, and payments are known to the end of the last of them. Age 0 is the accident year itself. A year with no business is entered as zeros.
@@ -36,4 +37,7 @@
 - Unfinished reasons are dropped on quitting, with no warning.
 - A new file isn't made until something is entered. A file that's damaged, or that someone else has saved meanwhile, is never overwritten.
 - A file counts as damaged if it excludes a ratio whose payments aren't entered, judges a column that the triangle doesn't have, or holds an estimate with blank reasons or an amount that its own payments and choices don't give. So a change to the method has to go on working out old estimates the old way.
-- A failed save is shown and retried. If it still fails at the end, the workbook is printed and the exit code is 1, unless a signal ended the program.
+- Whenever my file can't be saved, the whole workbook is kept in `triangle-rescue-N.json` in the folder where I started, with the lowest N from 1 that isn't taken. The program writes no other new file. It's brought up to date with each change, and if someone changes, moves or locks it, the lowest free N is taken again.
+- The NOT SAVED line names the rescue file once that holds my work, or says that the rescue failed too. My own file is retried every 2 seconds. When that succeeds, the warning goes and the rescue file is left as it is.
+- The last save may wait 5 seconds, as for another copy that's stopped in the middle of its own. If it fails, the last message names the rescue file, or the workbook is printed if the rescue failed too. The exit code is then 1, unless a signal ended the program.
+- A file that's moved, deleted or overwritten after my last change was saved in it isn't noticed until my next change.

@@ -1,17 +1,20 @@
 // triangle [--example] FILE
 //
 // Shows a triangle of claim payments, and projects what's still to be paid. Each change is saved in
-// FILE as it's made.
+// FILE as it's made, or else in a rescue file.
 import cli
 import file_changes
 import io
 import json
 import screen_io { ScreenIo }
+import sockets
+import tasks
 import terminal
 import time
 import extra/term_ui as ui
 import ./app { App }
 import ./example
+import ./rescue { Rescue }
 import ./study { Study }
 import ./triangle { Triangle }
 import ./view
@@ -26,17 +29,30 @@ data Options {
 Options is cli.Cli { file as "FILE" }
 
 // A file is only ever written by a save that first checks for someone else's changes.
-claim never uses files except [file_changes.snapshot, file_changes.Snapshot.replace_if_unchanged]
+claim never uses files except [
+  io.exists,
+  file_changes.snapshot,
+  file_changes.Snapshot.replace_if_unchanged,
+]
 
-// How long the program has to finish after a signal such as SIGTERM.
-const time_to_stop = 5s
+// How long the program has to finish after a signal such as SIGTERM. The last save gets only a part
+// of that, so that there's time for a rescue if it's held up.
+const time_to_stop = 10s
+const time_for_last_save = 5s
 const save_delay = 100ms
 const retry_delay = 2s
 
 type Failure { message: LogLine }
 
-// `saved` is the work that needs no saving, or none if a save is due whatever the work is.
-type State { app: App, file: WorkbookFile, saved: Workbook? }
+type State {
+  app: App,
+  file: WorkbookFile,
+  // The work that needs no saving, or none if a save is due whatever the work is.
+  saved: Workbook?,
+  // The work at the last autosave, whether or not that succeeded.
+  tried: Workbook? = none,
+  rescue: Rescue = Rescue.new(),
+}
 
 fn load(path: Path, wants_example: Bool) -> State {
   claim if succeeds {
@@ -91,25 +107,47 @@ fn State.save(edit self) {
   @saved = none
   @file.save(book)
   @saved = book
+  @rescue = Rescue.new()  // Any rescue file is left as it is from now on.
 }
 
 // She can go on working after a failure. The screen warns her until a retry succeeds.
 fn autosave(edit state: State) {
-  delay = if state.app.save_failure is none { save_delay } else { retry_delay }
-  if state.has_unsaved_work() and ui.every("save", delay) {
-    state.app.save_failure = none
-    state.save() catch e { state.app.save_failure = "{e}" }
+  if not state.has_unsaved_work() { return }
+  book = state.app.workbook()
+  if not ui.every("save", if state.tried == some(book) { retry_delay } else { save_delay }) {
+    return
+  }
+
+  state.tried = book
+  state.app.save_failure = none
+  state.save() catch e {
+    outcome = "your work is in {state.rescue.save(book)}" catch failure {
+      "the rescue failed too ({failure.reason})"
+    }
+
+    state.app.save_failure = "{outcome}. {e}"
   }
 }
 
-// The last chance to save. If that fails too, the work is printed.
+// The last chance to save. The work is printed only if it can't be rescued either.
 fn State.finish(edit self) {
-  claim if succeeds { not @has_unsaved_work() } else { Console.print called }
+  claim before Rescue.save(_, book) { identical(book, old @app.workbook()) }
+  claim if succeeds {
+    not @has_unsaved_work()
+  } else {
+    Rescue.save called and (Console.print called) != (Rescue.save returned _)
+  }
 
   if not @has_unsaved_work() { return }
-  @save() catch e {
-    Console.print(json.encode(@app.workbook()))
-    fail Failure { message: "triangle: can't save, so copy the workbook above to a new file: {e}" }
+  tasks.limit_waits(time_for_last_save, () => @save()) catch e {
+    name = @rescue.save(@app.workbook()) catch _ {
+      Console.print(json.encode(@app.workbook()))
+      fail Failure {
+        message: "triangle: can't save, so copy the workbook above to a new file: {e}",
+      }
+    }
+
+    fail Failure { message: "triangle: can't save, so your work is in {name}: {e}" }
   }
 }
 
@@ -132,7 +170,8 @@ fn run(path: Path, wants_example: Bool) -> ui.Ending {
   // If a signal stopped the program, it exits by that signal once main has returned.
   if received is some(signal) { Signals.exit_with_signal(signal) }
 
-  state.finish()
+  // She may close the terminal as soon as she has quit.
+  sockets.ignore_signals([:hup], () => state.finish())
   ending
 }
 

@@ -26,14 +26,9 @@ test "two copies that save at once don't overwrite each other" with scenarios {
 
     codes = (first.wait_for_exit(5s), second.wait_for_exit(5s))
     expect codes == (some(0), some(1)) or codes == (some(1), some(0))
-    (kept, printed, loser) = if codes.0 == some(0) {
-      ("First", "Second", second)
-    } else {
-      ("Second", "First", first)
-    }
-
+    (kept, rescued) = if codes.0 == some(0) { ("First", "Second") } else { ("Second", "First") }
     expect scenarios.holds(scenarios.read_file("book.json"), kept)
-    expect loser.terminal_output().contains(`"reasons":"` + printed)
+    expect scenarios.holds(scenarios.read_file("triangle-rescue-1.json"), rescued)
   })
 }
 
@@ -137,6 +132,168 @@ fn last_line(process: HostProcess) -> Text {
   process.terminal_output().trim().lines().last() else panic("nothing was printed")
 }
 
+fn rescue_name(number: Int) -> Text { "triangle-rescue-{number}.json" }
+
+fn named_rescue(process: HostProcess) -> Text {
+  names = List.filled_by(9, index => rescue_name(index + 1))
+  names.first_where(name => last_line(process).contains(name)) else panic("no rescue file is named")
+}
+
+fn rescue_files() -> List<Text> {
+  scenarios.main_host()
+    .run_function(() => io.list_names(".").filter(name => name.contains("rescue")))
+}
+
+test "work is printed, and the screen says why, if the folder can't be written" with scenarios {
+  scenarios.run(main.main, autostart: false, files: [("book.json", small)], () => {
+    process = open_small()
+    scenarios.remove_file("book.json")
+    scenarios.main_host().run_function(() => file_details.chmod(".", 0o555))
+    process.type_text("330\r")
+    expect becomes_true(
+      1s,
+      () => shows(process, "NOT SAVED: the rescue failed too (access is denied)."),
+    )
+    expect not shows(process, "triangle-rescue")
+    process.type_text("400\rq")
+
+    expect process.wait_for_exit(5s) == 1
+    expect process.terminal_output().contains("[200.00,450.00],[400.00]]")
+    expect rescue_files().is_empty()
+  })
+}
+
+test "no rescue file is made while every save succeeds" with scenarios {
+  scenarios.run(main.main, autostart: false, files: [("book.json", small)], () => {
+    process = open_small()
+    process.type_text("330\r")
+    scenarios.wait(5s)
+    process.type_text("400\rq")
+    expect process.wait_for_exit(5s) == 0 and rescue_files().is_empty()
+  })
+}
+
+// Its file has been deleted, and 330 has gone to the first rescue file.
+fn open_rescued() -> HostProcess {
+  process = open_small()
+  scenarios.remove_file("book.json")
+  process.type_text("330\r")
+  expect becomes_true(1s, () => shows(process, "triangle-rescue-1.json"))
+  process
+}
+
+test "each change is rescued as promptly as it would be saved" with scenarios {
+  scenarios.run(main.main, autostart: false, files: [("book.json", small)], () => {
+    process = open_rescued()
+    scenarios.wait(each(0s, 1s))
+    process.type_text("400\r")
+    scenarios.wait(400ms)
+    scenarios.power_loss()
+    expect summary("triangle-rescue-1.json") == "400.00" and rescue_files().size == 1
+  })
+}
+
+test "once her own file is saved again, the rescue file is left as it is" with scenarios {
+  scenarios.run(main.main, autostart: false, files: [("book.json", small)], () => {
+    process = open_rescued()
+    scenarios.write_file("book.json", small)
+    expect becomes_true(3s, () => not shows(process, "NOT SAVED"))
+    process.type_text("400\r")
+    expect becomes_true(1s, () => summary("book.json") == "400.00")
+
+    scenarios.remove_file("book.json")
+    process.type_text("500\r")
+    expect becomes_true(1s, () => shows(process, "triangle-rescue-2.json"))
+    expect summary("triangle-rescue-1.json") == "330.00"
+  })
+}
+
+test "a rescue file that someone changes is replaced with no key pressed" with scenarios {
+  scenarios.run(main.main, autostart: false, files: [("book.json", small)], () => {
+    process = open_rescued()
+    other = open_small("triangle-rescue-1.json")
+    other.type_text("900\rq")
+    expect other.wait_for_exit(5s) == 0
+    expect becomes_true(3s, () => shows(process, "triangle-rescue-2.json"))
+    expect summary("triangle-rescue-1.json") == "900.00"
+    expect summary("triangle-rescue-2.json") == "330.00"
+  })
+}
+
+test "work on a rescue file is kept when that file is deleted in its turn" with scenarios {
+  scenarios.run(main.main, autostart: false, files: [("triangle-rescue-1.json", small)], () => {
+    process = open_small("triangle-rescue-1.json")
+    scenarios.remove_file("triangle-rescue-1.json")
+    for keys in ["330\r", "400\r"] {
+      process.type_text(keys)
+      scenarios.wait(500ms)
+    }
+
+    process.signal(:hup)
+    expect process.wait_for_exit(5s) is not none
+    expect summary("triangle-rescue-1.json") == "400.00"
+  })
+}
+
+test "a rescue file is named only while it holds the work" with scenarios {
+  scenarios.run(main.main, autostart: false, files: [("book.json", small)], () => {
+    process = open_rescued()
+    scenarios.set_disk_fault(:full)
+    expect scenarios.consistently(3s, () => shows(process, "triangle-rescue-1.json"))
+    process.type_text("400\r")
+    expect becomes_true(1s, () => shows(process, "the rescue failed too"))
+    expect not shows(process, "triangle-rescue")
+
+    scenarios.set_disk_fault(:ok)
+    expect becomes_true(3s, () => shows(process, "triangle-rescue-1.json"))
+    expect summary("triangle-rescue-1.json") == "400.00"
+  })
+}
+
+test "copies that rescue their work at once each get a file" with scenarios {
+  scenarios.run(main.main, autostart: false, files: [("book.json", small)], () => {
+    copies = [open_small(), open_small(), open_small()]
+    scenarios.remove_file("book.json")
+    for index, process in copies { process.type_text("{index + 1}\rq") }
+
+    for index, process in copies {
+      expect process.wait_for_exit(5s) == 1
+      expect summary(named_rescue(process)) == "{index + 1}.00"
+    }
+
+    expect rescue_files() == [1, 2, 3].map(number => rescue_name(number))
+  })
+}
+
+test "closing the terminal keeps work whose save is waiting for a stopped copy" with scenarios {
+  scenarios.run(main.main, autostart: false, files: [("book.json", small)], () => {
+    (stopped, waiting) = (open_small(), open_small())
+    scenarios.set_disk_fault(:slow(1s))
+    stopped.type_text("1\r")
+    scenarios.wait(500ms)
+    stopped.signal(:stop)
+    scenarios.set_disk_fault(:ok)
+
+    waiting.type_text("330\r")
+    scenarios.wait(3s)
+    waiting.signal(:hup)
+    expect waiting.wait_for_exit(20s) is not none
+    expect summary("triangle-rescue-1.json") == "330.00"
+    stopped.signal(:kill)
+  })
+}
+
+test "closing the terminal just after q doesn't cut the last save short" with scenarios {
+  scenarios.run(main.main, autostart: false, files: [("book.json", small)], () => {
+    process = open_small()
+    scenarios.set_disk_fault(:slow(1s))
+    process.type_text("330\rq")
+    scenarios.wait(500ms)
+    process.signal(:hup)
+    expect process.wait_for_exit(5s) == 0 and summary("book.json") == "330.00"
+  })
+}
+
 // What someone else can do to a file.
 type Meddling = overwrite | delete | make_read_only | put_folder | put_broken_link
 
@@ -163,8 +320,6 @@ fn contents(name: Str) -> Text? {
     scenarios.read_file(name) else "not a file"
   })
 }
-
-fn rescue_name(number: Int) -> Text { "triangle-rescue-{number}.json" }
 
 type RescueNumber = Int where 1 <= it <= 3
 type Step = correct | save_estimate | meddle_with(RescueNumber, Meddling) | pause(is_long: Bool)
@@ -214,15 +369,7 @@ test "whatever is done to the files, one ends up with all the work, and none is 
     }
 
     expect process.wait_for_exit(5s) is not none
-    kept = if own is none {
-      "book.json"
-    } else {
-      List
-          .filled_by(9, index => rescue_name(index + 1))
-          .first_where(name => last_line(process).contains(name))
-        else panic("no rescue file is named")
-    }
-
+    kept = if own is none { "book.json" } else { named_rescue(process) }
     expect summary(kept) == (["{payment}.00"] + estimates).join(", ")
     for name, left in theirs { expect contents(name) == left }
   })

@@ -23,6 +23,18 @@ pub fn open(path: Path) -> (WorkbookFile, Workbook?) {
   (WorkbookFile { path, snapshot }, book)
 }
 
+// For a file that isn't there yet.
+pub fn WorkbookFile.new(path: Path) -> WorkbookFile {
+  WorkbookFile { path, snapshot: Snapshot { bytes: none } }
+}
+
+fn encode(book: Workbook) -> List<u8> { "{json.pretty(json.encode(book))}\n".into_bytes() }
+
+// Whether that workbook was the last to be saved here, and nobody has changed the file since.
+pub fn WorkbookFile.holds(self, book: Workbook) -> Bool {
+  @snapshot.bytes == some(encode(book)) and file_changes.snapshot(@path).bytes == @snapshot.bytes
+}
+
 // Fails with `changed`, and leaves the file alone, if someone else has saved it since.
 pub fn WorkbookFile.save(edit self, book: Workbook) {
   claim if succeeds { Snapshot.replace_if_unchanged returned _ }
@@ -32,7 +44,7 @@ pub fn WorkbookFile.save(edit self, book: Workbook) {
     if current.bytes == @unconfirmed { @snapshot = current }
   }
 
-  bytes = "{json.pretty(json.encode(book))}\n".into_bytes()
+  bytes = encode(book)
   @unconfirmed = bytes
   @snapshot.replace_if_unchanged(@path, bytes)
   @snapshot = Snapshot { bytes: @unconfirmed.take() }
