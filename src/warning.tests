@@ -1,8 +1,9 @@
 // Reads the warning that an estimate may be too low back from the screen.
 import json
-import ./app { App }
+import ./app { App, Page }
 import ./driver { Driver, down }
-import ./helpers { triangle_of }
+import ./helpers { Sample, triangle_of }
+import ./model { Model }
 import ./workbook { Workbook }
 
 fn warnings(shown: Str) -> List<Text> {
@@ -33,4 +34,48 @@ test "growth from zero is named with its ages, and is still left out of the fact
   shown = screen.press("")
   expect shown.contains("× 2.000 1.100") and shown.contains("Still needed ~160.00")
   expect warnings(shown) == ["May be too low: 2024 grew from zero at ages 0→1"]
+}
+
+// All that the ticket says to name.
+fn Model.zeros(self) -> List<Text> {
+  var latest = List<Text>(), grown = List<Text>()
+  for index, row in @rows {
+    year = @first_year + index
+    if row.size < @rows.size and row.last() == some(0) { latest.push("{year} totals zero") }
+    for age in 1..row.size {
+      if row[age - 1] == 0 and row[age] > 0 {
+        grown.push("{year} grew from zero at ages {age - 1}→{age}")
+      }
+    }
+  }
+
+  latest + grown
+}
+
+test "each zero is named or counted whenever there's an estimate, and nothing else is" (
+  sample: Sample,
+  zeroed: List<(u8, u8)>,
+  page: Page,
+  columns: u8,
+) {
+  set_time_limit(120s)
+  var drawn = sample
+  for (index, age) in zeroed.first_items(8) { drawn.cells[index % 5][age % 5].hundreds = 0 }
+  var screen = Driver.of(drawn.study(), (80 + Int(columns), 24))
+  shown = warnings(screen.press("{page.key}"))
+  zeros = drawn.model().zeros()
+  if drawn.model().estimate() is none or zeros.is_empty() {
+    expect shown.is_empty()
+    return
+  }
+
+  named = zeros.filter(zero => shown.any(line => line.contains(zero)))
+  rest = if named.size < zeros.size { ", and {zeros.size - named.size} more" } else { "" }
+  expect shown == ["May be too low: {named.join(", ")}{rest}"] and not named.is_empty()
+  fits = "May be too low: {zeros.join(", ")}".char_count() <= 80 + Int(columns)
+  expect fits == rest.is_empty()
+
+  // A saved estimate keeps the warning when a new year leaves no current one.
+  _ = screen.press("sPrudent\rpy2001-2006\r")
+  expect warnings(screen.press("e")) == shown
 }
