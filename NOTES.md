@@ -1,7 +1,7 @@
 # Notes
 
 ## Open questions
-- **Should a total of zero ask for a judgment?** A year that has paid nothing adds nothing to the estimate, and only the line under the cursor warns of it. Growth from zero is left out of the factor too, so 0→1,000 beside 100→200 gives 2, where summing the whole column would give 12. Both can make the estimate far too low.
+- **Should Home and End end an amount too?** The ticket doesn't list them, so they still move within its text and never to another cell. So 100, End, 150, Enter goes in as 100,150.
 - **Should a second failure go back to the same rescue file?** Once my own file is saved again, the rescue file is left as it is for good, so a later failure takes a new N. A disk that comes and goes leaves one file each time.
 
 ## Rules that must always hold
@@ -14,6 +14,7 @@
 7. My work isn't lost, and an estimate that I saved keeps its amount and reasons whatever I change later.
 8. Two amounts with a move to another cell between them never go in as one.
 9. If either my file or a rescue file can be written, closing the terminal loses no finished change, and nobody else's work is overwritten.
+10. Every estimate, saved or not, keeps its amount from one version of the program to the next.
 
 ## Other rules
 - A triangle has 2 to 100 accident years, and payments are known to the end of the last of them. Age 0 is the accident year itself. A year with no business is entered as zeros.
@@ -21,10 +22,11 @@
 - A total is from zero to just under 100 trillion. A year's payment may be negative, as a recovery is. Commas may only separate thousands, and a point is always the decimal point, so 250.000 is 250.
 - A row is entered from the left with no gaps, and erased from the right. There's no estimate while a past payment is missing, since it would be counted as unpaid.
 - While a payment is being typed, Tab, Shift-Tab, the arrows, Page Up and Page Down end it with Enter's checks, and then move from its cell. If it's refused, it stays in the prompt and nothing moves. Tab goes through the past cells row by row, Shift-Tab goes back, and each stays put at its end.
-- Home and End move within the amount. So do Left and Right, if Enter opened a payment that was already there.
+- Left and Right move within the amount instead, if Enter opened a payment that was already there.
 - A factor is weighted by volume. Each projected total is rounded to the cent, half up, and the next grows from that.
 - For now there's no tail: nothing is projected past the triangle's last age, which the screen names.
-- A year that has paid nothing is projected to pay nothing, and its cells say that this may be too low.
+- A year that has paid nothing is projected to pay nothing, and its cells say that this may be too low. Growth from zero is left out of its factor.
+- Whenever there's an estimate, every page has a line under it that begins "May be too low" if a year with ages still to project has a latest total of zero, or a total grew from zero, even in a column that's judged. It names the years at zero and then each growth with its year and ages, oldest first, and counts those that don't fit. A saved estimate has the same line, from its own payments. Nothing is asked before saving.
 - A judgment is above zero, with up to six decimals. It's used only while its column has no usable ratios, and is remembered in between. When it's needed again, even in another session, it's used with its `j` mark and no prompt.
 - Erasing a payment drops the exclusion of its ratio. Correcting one keeps it, even while a total of zero leaves no ratio to show or restore.
 - An entry's sway is how far the estimate moves when that entry alone is 10% larger, so a zero has none. An entry is a total in the cumulative view and one year's payment in the yearly view, so the two can name different cells.

@@ -5,6 +5,7 @@ import ./ladder { Factor, Figure, Growth, Obstacle, Projection }
 import ./money { Money, Unit }
 import ./sheet { Sheet, Tile }
 import ./triangle { Cell, Triangle }
+import ./zeros { Zero }
 
 pub const heading = Style { bold: true }
 pub const muted = Style { dim: true }
@@ -26,6 +27,34 @@ pub fn estimate_tiles(needed: Money, paid: Triangle) -> List<Tile> {
     projected_tile(needed),
     Tile { text: " after {paid.latest_year()}, up to age {paid.last_age()}" },
   ]
+}
+
+// Draws the line that goes under an estimate from these payments, if it needs one.
+pub fn zero_warning(paid: Triangle) {
+  found = zeros.find(paid)
+  if found.is_empty() { return }
+  ui.canvas(height: :fixed(1), (edit frame) => {
+    frame.put(0, 0, zero_warning_text(found, frame.columns), wanted)
+  })
+}
+
+// Names as many as fit, and counts the rest.
+fn zero_warning_text(found: [Zero], room: Int) -> Text {
+  opening = "May be too low: "
+  var text = opening + found.size.with_noun("zero", "zeros"), named = List<Text>()
+  for zero in found {
+    named.push(match zero {
+      :latest(year) => "{year} totals zero"
+      :grew_from(cell) => "{cell.year} grew from zero at ages {step_name(cell.age)}"
+    })
+
+    rest = if named.size < found.size { ", and {found.size - named.size} more" } else { "" }
+    longer = opening + named.join(", ") + rest
+    if longer.char_count() > room { break }
+    text = longer
+  }
+
+  text
 }
 
 pub fn most_swaying_tile(text: Str) -> Tile {

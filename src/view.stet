@@ -88,7 +88,10 @@ fn page_titles(app: App) {
 fn estimate_line(app: App) {
   label = look.heading_tile("Still needed  ")
   match app.projection.outcome() {
-    :needed(amount) => look.line([label] + look.estimate_tiles(amount, app.paid()))
+    :needed(amount) => {
+      look.line([label] + look.estimate_tiles(amount, app.paid()))
+      look.zero_warning(app.paid())
+    }
     :blocked(obstacle) => {
       request = if obstacle is :needs_judgment(_) { " Press j to judge it." } else { "" }
       look.line([label, Tile { text: look.obstacle_text(obstacle) + request, style: look.wanted }])

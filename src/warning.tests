@@ -79,3 +79,19 @@ test "each zero is named or counted whenever there's an estimate, and nothing el
   _ = screen.press("sPrudent\rpy2001-2006\r")
   expect warnings(screen.press("e")) == shown
 }
+
+test "the oldest year has no ages to project, and a recovery can bring a year back to zero" {
+  var screen = Driver.new(triangle_of(["100 50 0", "200 0", "300"]))
+  expect warnings(screen.press(each("", "v"))) == ["May be too low: 2002 totals zero"]
+}
+
+test "zeros that don't fit are counted, however narrow the screen" {
+  (columns, text) = each(
+    (80, "2002 totals zero, 2003 totals zero, 2004 totals zero, and 1 more"),
+    (50, "2002 totals zero, and 3 more"),
+    (30, "4 zeros"),
+  )
+
+  var screen = Driver.new(triangle_of(["100 150 165 170", "0 5 0", "0 0", "0"]), (columns, 24))
+  expect warnings(screen.press("")) == ["May be too low: {text}"]
+}

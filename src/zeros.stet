@@ -1,0 +1,65 @@
+// The zeros that can make an estimate too low, since the method only ever multiplies a total.
+import ./ladder { Choices }
+import ./triangle { Cell, Triangle, Year }
+
+pub type Zero =
+  // A year with ages still to project has a latest total of zero.
+  | latest(Year)
+  // This total is zero and the next isn't, which is growth that no factor includes.
+  | grew_from(Cell)
+
+// The latest totals come first, since each of those loses a year's whole future.
+pub fn find(paid: Triangle) -> List<Zero> {
+  claim every zero: Zero { result.has(zero) == is_in(paid, zero) }
+
+  var latest = List<Zero>(), grown = List<Zero>()
+  for index, row in paid.rows {
+    invariant every zero: Zero {
+      latest.has(zero)
+        == (zero is :latest(year) and year < paid.first_year + index and is_in(paid, zero))
+    }
+
+    invariant has_growth_before(paid, grown, paid.first_year + index, 0)
+
+    year = paid.first_year + index
+    if index > 0 and row.get(paid.last_age() - index) == some(0) { latest.push(:latest(year)) }
+    for age in 0..row.size {
+      invariant has_growth_before(paid, grown, year, age)
+
+      if row[age] == 0 and row.get(age + 1) is some(next) and next > 0 {
+        grown.push(:grew_from(Cell { year, age }))
+      }
+    }
+  }
+
+  latest + grown
+}
+
+spec fn is_in(paid: Triangle, zero: Zero) -> Bool {
+  match zero {
+    :latest(year) => paid.first_year < year <= paid.latest_year()
+      and paid.entry(Cell { year, age: paid.latest_year() - year }, :cumulative) == some(0)
+    :grew_from(cell) => paid.entry(cell, :cumulative) == some(0) and rises(paid, cell)
+  }
+}
+
+spec fn has_growth_before(paid: Triangle, found: [Zero], year: Int, age: Int) -> Bool {
+  every zero: Zero {
+    found.has(zero)
+      == (zero is :grew_from(cell)
+        and (cell.year < year or (cell.year == year and cell.age < age))
+        and is_in(paid, zero))
+  }
+}
+
+spec fn rises(paid: Triangle, cell: Cell) -> Bool {
+  totals = paid.rows.get(cell.year - paid.first_year) else return false
+  cell.age + 1 < totals.size and totals[cell.age] < totals[cell.age + 1]
+}
+
+// No rise in a total is left out of its factor silently, unless she has excluded it herself.
+pub proof fn every_rise_counts_or_is_found(paid: Triangle, choices: Choices, cell: Cell) {
+  require rises(paid, cell), not choices.excluded.has(cell)
+
+  claim ladder.ratio(paid, choices, cell) is :usable(_) or find(paid).has(:grew_from(cell))
+}
