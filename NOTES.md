@@ -41,5 +41,6 @@
 - A file counts as damaged if it excludes a ratio whose payments aren't entered, judges a column that the triangle doesn't have, or holds an estimate with blank reasons or an amount that its own payments and choices don't give. So a change to the method has to go on working out old estimates the old way.
 - Whenever my file can't be saved, the whole workbook is kept in `triangle-rescue-N.json` in the folder where I started, with the lowest N from 1 that isn't taken. The program writes no other new file. It's brought up to date with each change, and if someone changes, moves or locks it, the lowest free N is taken again.
 - The NOT SAVED line names the rescue file once that holds my work, or says that the rescue failed too. My own file is retried every 2 seconds. When that succeeds, the warning goes and the rescue file is left as it is.
-- The last save may wait 5 seconds, as for another copy that's stopped in the middle of its own. If it fails, the last message names the rescue file, or the workbook is printed if the rescue failed too. The exit code is then 1, unless a signal ended the program.
+- A save waits, and so does the screen, for another copy that's stopped in the middle of its own. The last save gives up after 5 seconds.
+- If the last save fails, the last message names the rescue file, or the workbook is printed if the rescue failed too. The exit code is then 1, unless a signal ended the program.
 - A file that's moved, deleted or overwritten after my last change was saved in it isn't noticed until my next change.

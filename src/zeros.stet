@@ -14,11 +14,13 @@ pub fn find(paid: Triangle) -> List<Zero> {
 
   var latest = List<Zero>(), grown = List<Zero>()
   for index, row in paid.rows {
+    // The latest totals of the rows above have been found.
     invariant every zero: Zero {
       latest.has(zero)
         == (zero is :latest(year) and year < paid.first_year + index and is_in(paid, zero))
     }
 
+    // So has their growth from zero.
     invariant has_growth_before(paid, grown, paid.first_year + index, 0)
 
     year = paid.first_year + index
