@@ -120,7 +120,7 @@ test "work whose file is deleted goes to the next free rescue file, which is nam
     process.type_text("400\rq")
 
     expect process.wait_for_exit(5s) == 1
-    expect last_line(process).contains("your work is in triangle-rescue-2.json")
+    expect last_words(process).contains("your work is in triangle-rescue-2.json")
     expect not process.terminal_output().contains(`"study"`)
     expect book_in("triangle-rescue-2.json").study.project().outcome() == :needed(525)
     expect scenarios.read_file("triangle-rescue-1.json") == "earlier work"
@@ -128,15 +128,17 @@ test "work whose file is deleted goes to the next free rescue file, which is nam
   })
 }
 
-fn last_line(process: HostProcess) -> Text {
-  process.terminal_output().trim().lines().last() else panic("nothing was printed")
+// What's printed once the full screen has been left.
+fn last_words(process: HostProcess) -> Text {
+  process.terminal_output().cut_text("\x1b[?1049l").1 else panic("the screen is still shown")
 }
 
 fn rescue_name(number: Int) -> Text { "triangle-rescue-{number}.json" }
 
 fn named_rescue(process: HostProcess) -> Text {
   names = List.filled_by(9, index => rescue_name(index + 1))
-  names.first_where(name => last_line(process).contains(name)) else panic("no rescue file is named")
+  names.first_where(name => last_words(process).contains(name))
+    else panic("no rescue file is named")
 }
 
 fn rescue_files() -> List<Text> {
