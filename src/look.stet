@@ -30,11 +30,11 @@ pub fn estimate_tiles(needed: Money, paid: Triangle) -> List<Tile> {
 }
 
 // Draws the line that goes under an estimate from these payments, if it needs one.
-pub fn zero_warning(paid: Triangle) {
+pub fn zero_warning(paid: Triangle, margin: Int = 0) {
   found = zeros.find(paid)
   if found.is_empty() { return }
   ui.canvas(height: :fixed(1), (edit frame) => {
-    frame.put(0, 0, zero_warning_text(found, frame.columns), wanted)
+    frame.put(0, 0, zero_warning_text(found, frame.columns - margin), wanted)
   })
 }
 

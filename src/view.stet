@@ -90,7 +90,9 @@ fn estimate_line(app: App) {
   match app.projection.outcome() {
     :needed(amount) => {
       look.line([label] + look.estimate_tiles(amount, app.paid()))
-      look.zero_warning(app.paid())
+
+      // A saved estimate has a scroll bar beside it, and its warning has to read the same.
+      look.zero_warning(app.paid(), margin: 1)
     }
     :blocked(obstacle) => {
       request = if obstacle is :needs_judgment(_) { " Press j to judge it." } else { "" }

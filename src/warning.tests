@@ -72,7 +72,7 @@ test "each zero is named or counted whenever there's an estimate, and nothing el
   named = zeros.filter(zero => shown.any(line => line.contains(zero)))
   rest = if named.size < zeros.size { ", and {zeros.size - named.size} more" } else { "" }
   expect shown == ["May be too low: {named.join(", ")}{rest}"] and not named.is_empty()
-  fits = "May be too low: {zeros.join(", ")}".char_count() <= 80 + Int(columns)
+  fits = "May be too low: {zeros.join(", ")}".char_count() < 80 + Int(columns)
   expect fits == rest.is_empty()
 
   // A saved estimate keeps the warning when a new year leaves no current one.
@@ -87,11 +87,18 @@ test "the oldest year has no ages to project, and a recovery can bring a year ba
 
 test "zeros that don't fit are counted, however narrow the screen" {
   (columns, text) = each(
-    (80, "2002 totals zero, 2003 totals zero, 2004 totals zero, and 1 more"),
+    (81, "2002 totals zero, 2003 totals zero, 2004 totals zero, and 1 more"),
+    (80, "2002 totals zero, 2003 totals zero, and 2 more"),
     (50, "2002 totals zero, and 3 more"),
     (30, "4 zeros"),
   )
 
   var screen = Driver.new(triangle_of(["100 150 165 170", "0 5 0", "0 0", "0"]), (columns, 24))
   expect warnings(screen.press("")) == ["May be too low: {text}"]
+}
+
+test "a warning that would just fill the line reads the same once it's saved" {
+  var screen = Driver.new(triangle_of(["0 100 100 100", "0 0 100", "100 100", "100"]))
+  shown = warnings(screen.press("sPrudent\r"))
+  expect shown.size == 2 and shown[0] == shown[1]
 }
