@@ -43,4 +43,5 @@
 - The NOT SAVED line names the rescue file once that holds my work, or says that the rescue failed too. My own file is retried every 2 seconds. When that succeeds, the warning goes and the rescue file is left as it is.
 - A save waits, and so does the screen, for another copy that's stopped in the middle of its own. The last save gives up after 5 seconds.
 - If the last save fails, the last message names the rescue file, or the workbook is printed if the rescue failed too. The exit code is then 1, unless a signal ended the program.
+- A change is finished once the screen shows it. Keys that the program hasn't read yet go with the terminal.
 - A file that's moved, deleted or overwritten after my last change was saved in it isn't noticed until my next change.

@@ -323,6 +323,17 @@ fn contents(name: Str) -> Text? {
   })
 }
 
+// Returns as soon as the change shows, which is before its autosave is due.
+fn finish_change(process: HostProcess, keys: Str, text: Str) {
+  process.type_text(keys)
+  for _ in 0..200 {
+    scenarios.wait(5ms)
+    if shows(process, text) { return }
+  }
+
+  panic("it didn't show {text}")
+}
+
 type RescueNumber = Int where 1 <= it <= 3
 type Step = correct | save_estimate | meddle_with(RescueNumber, Meddling) | pause(is_long: Bool)
 type Steps = List<Step> where it.size <= 8
@@ -342,11 +353,12 @@ test "whatever is done to the files, one ends up with all the work, and none is 
       match step {
         :correct => {
           payment += 10
-          process.type_text("{payment}\r")
+          finish_change(process, "{payment}\r", "{payment}.00 in 2025")
         }
         :save_estimate => {
           estimates.push("Prudent {45 + payment * 12 / 10}.00")
-          process.type_text("sPrudent\rp")
+          finish_change(process, "sPrudent\r", "Estimate {estimates.size}")
+          process.type_text("p")
         }
         :meddle_with(number, how) => {
           name = rescue_name(number)
@@ -358,9 +370,6 @@ test "whatever is done to the files, one ends up with all the work, and none is 
         }
         :pause(is_long) => scenarios.wait(if is_long { 3s } else { 200ms })
       }
-
-      // This is time for the keys to be read, but not for a save.
-      scenarios.wait(10ms)
     }
 
     match leaving {
