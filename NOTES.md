@@ -1,46 +1,56 @@
 # Notes
 
 ## Open questions
-- **Should Home and End end an amount too?** The ticket doesn't list them, so they still move within its text and never to another cell. So 100, End, 150, Enter goes in as 100,150.
-- **Should a second failure go back to the same rescue file?** Once my own file is saved again, the rescue file is left as it is for good, so a later failure takes a new N. A disk that comes and goes leaves one file each time.
+- **Should the prompt for the tail open by itself, as the one for a judgment does?** It doesn't, since Enter alone there would remove the tail, just after I've typed a year's payments with Enter. The top of every page asks for it instead, and `l` then works on every page.
+- **Should a saved estimate list a judgment that's overridden?** A judgment under an override has no part in the estimate, but the base rests on it. So it's listed, and marked as overridden.
 
 ## Rules that must always hold
 1. A projection never overwrites one of my payments, and never passes for one.
 2. The yearly and cumulative views agree to the cent, with each other and with the estimate.
 3. A test against the past uses only figures that were known at that time.
-4. A column with no usable ratios asks for my judgment, and there's no estimate until I give it.
+4. A column with no usable ratios and no override asks for my judgment, and there's no estimate until I give it.
 5. A ratio that I exclude has no part in its column's growth factor.
 6. The entry that's named as swaying the estimate most really does, by the amount shown.
 7. My work isn't lost, and an estimate that I saved keeps its amount and reasons whatever I change later.
 8. Two amounts with a move to another cell between them never go in as one.
 9. If either my file or a rescue file can be written, closing the terminal loses no finished change, and nobody else's work is overwritten.
 10. Every estimate, saved or not, keeps its amount from one version of the program to the next.
+11. Base, Selections and Tail add up to the estimate, to the cent.
+12. Removing every selection gives exactly the base.
+13. A selection never changes a payment or a saved estimate.
 
 ## Other rules
 - A triangle has 2 to 100 accident years, and payments are known to the end of the last of them. Age 0 is the accident year itself. A year with no business is entered as zeros.
 - The years aren't checked against today's date. A triangle may end in a year that hasn't ended or begun, and its figures count as whole years of actual payments.
 - A total is from zero to just under 100 trillion. A year's payment may be negative, as a recovery is. Commas may only separate thousands, and a point is always the decimal point, so 250.000 is 250.
 - A row is entered from the left with no gaps, and erased from the right. There's no estimate while a past payment is missing, since it would be counted as unpaid.
-- While a payment is being typed, Tab, Shift-Tab, the arrows, Page Up and Page Down end it with Enter's checks, and then move from its cell. If it's refused, it stays in the prompt and nothing moves. Tab goes through the past cells row by row, Shift-Tab goes back, and each stays put at its end.
-- Left and Right move within the amount instead, if Enter opened a payment that was already there.
+- While a payment is being typed, Tab, Shift-Tab, the arrows, Home, End, Page Up and Page Down end it with Enter's checks, and then move from its cell. If it's refused, it stays in the prompt and nothing moves. Tab goes through the past cells row by row, Shift-Tab goes back, and each stays put at its end.
+- Left, Right, Home and End move within the amount instead, if Enter opened a payment that was already there.
 - A factor is weighted by volume. Each projected total is rounded to the cent, half up, and the next grows from that.
-- For now there's no tail: nothing is projected past the triangle's last age, which the screen names.
+- A selection is an average, an override or the tail. Its prompt names the present one and starts empty. A blank answer removes it, and a bad one stays in the prompt with a hint. It's saved and undone like any change.
+- An average uses its column's N newest usable ratios, or all of them if there are fewer, where N is from 1 to 99. A ratio that's excluded or starts from zero takes up no place. `A` sets or removes the average of every present column, as one change.
+- An override wins over its column's ratios, average and judgment, which are all kept. An average or override stays until I remove it or its column is gone. An override and the tail are written as a judgment is, so they may be under 1.
+- Ratios shows each column's all-years average, which leaves out my exclusions, above the factor used. A usable ratio that an average leaves out is in parentheses, even under an override. On Ratios and Payments, a factor is marked `a` for an average, `o` for an override and `j` for a judgment.
+- Without a tail, nothing is projected past the triangle's last age, which the estimate's line names. With one, that line names it too, and every year has a Later total: its last age's total times the tail, rounded and limited like any other. The cursor can visit Later, but nothing can be entered there.
+- A tail belongs to the last age that it was given for. While the triangle has another, there's no estimate, and the screen asks me to give the tail again or remove it, after any missing payment or judgment.
+- Base is the estimate with only my exclusions and judgments, Selections is what averages and overrides add to that with no tail, and Tail is the rest. If the base has no estimate, the split says so and gives the first two as one figure. A saved estimate with any selection lists them all, with its own split.
+- Sways, and the effect shown for excluding a ratio, are measured with my selections in force.
 - A year that has paid nothing is projected to pay nothing, and its cells say that this may be too low. Growth from zero is left out of its factor.
-- Whenever there's an estimate, every page has a line under it that begins "May be too low" if a year with ages still to project has a latest total of zero, or a total grew from zero, even in a column that's judged. It names the years at zero and then each growth with its year and ages, oldest first, and counts those that don't fit. A saved estimate has the same line, from its own payments. Nothing is asked before saving.
-- A judgment is above zero, with up to six decimals. It's used only while its column has no usable ratios, and is remembered in between. When it's needed again, even in another session, it's used with its `j` mark and no prompt.
+- Whenever there's an estimate, every page has a line under it that begins "May be too low" if a year with ages still to project has a latest total of zero, or a total grew from zero, even in a column that's judged or overridden. With a tail, the oldest year has some to project too. It names the years at zero and then each growth with its year and ages, oldest first, and counts those that don't fit. A saved estimate has the same line, from its own payments and tail. Nothing is asked before saving.
+- A judgment is above zero, with up to six decimals. It's used only while its column has no usable ratios and no override, and is remembered in between. When it's needed again, even in another session, it's used with its `j` mark and no prompt. `j` still takes one for an overridden column with no usable ratios, which gives the split a base.
 - Erasing a payment drops the exclusion of its ratio. Correcting one keeps it, even while a total of zero leaves no ratio to show or restore.
 - An entry's sway is how far the estimate moves when that entry alone is 10% larger, so a zero has none. An entry is a total in the cumulative view and one year's payment in the yearly view, so the two can name different cells.
 - A tie for the greatest sway goes to the oldest year, and then the lowest age. An entry that can't be made 10% larger, or would then leave no estimate, is counted on the screen as not measured.
 - A payment counts as known from the end of the year that it was paid in, even if it was corrected later.
-- A test of the past uses no judgments. It uses exclusions only on request, and the screen then says so.
+- A test of the past uses no judgments, overrides or tail. It uses exclusions and averages only on request, counting the latest ratios as of that year, and the screen then says so.
 - A test of the past compares only ages that some year had reached by then. It stops at a column that had no usable ratios and says so, but doesn't ask for a judgment. Its amounts are to the cent, unless they have to be rounded to fit, which the screen then says.
 - A complete triangle opens rounded to fit the screen, and an incomplete one opens in cents. Amounts are always typed in full, and the estimate and the cursor's cell are always shown to the cent.
 - Undo reaches back to the start of the session, and there's no redo. A saved estimate can't be undone or deleted, and the file keeps the payments and choices that it rested on.
 - Unfinished reasons are dropped on quitting, with no warning.
 - A new file isn't made until something is entered. A file that's damaged, or that someone else has saved meanwhile, is never overwritten.
-- A file counts as damaged if it excludes a ratio whose payments aren't entered, judges a column that the triangle doesn't have, or holds an estimate with blank reasons or an amount that its own payments and choices don't give. So a change to the method has to go on working out old estimates the old way.
+- A file counts as damaged if it excludes a ratio whose payments aren't entered, has a judgment, average or override for a column that the triangle doesn't have, or holds an estimate with blank reasons or an amount that its own payments and choices don't give. So a change to the method has to go on working out old estimates the old way.
 - Whenever my file can't be saved, the whole workbook is kept in `triangle-rescue-N.json` in the folder where I started, with the lowest N from 1 that isn't taken. The program writes no other new file. It's brought up to date with each change, and if someone changes, moves or locks it, the lowest free N is taken again.
-- The NOT SAVED line names the rescue file once that holds my work, or says that the rescue failed too. My own file is retried every 2 seconds. When that succeeds, the warning goes and the rescue file is left as it is.
+- The NOT SAVED line names the rescue file once that holds my work, or says that the rescue failed too. My own file is retried every 2 seconds. When that succeeds, the warning goes and the rescue file is left as it is for good, so a later failure takes a new one.
 - A save waits, and so does the screen, for another copy that's stopped in the middle of its own. The last save gives up after 5 seconds.
 - If the last save fails, the last message names the rescue file, or the workbook is printed if the rescue failed too. The exit code is then 1, unless a signal ended the program.
 - A change is finished once the screen shows it. Keys that the program hasn't read yet go with the terminal.
