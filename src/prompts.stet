@@ -12,12 +12,11 @@ pub fn show(edit app: App, prompt: Prompt, now: Moment) {
   if ui.is_pressed(:escape, help: "cancel") { app.close_prompt() }
 }
 
-// The keys are intercepted, since the input would take Left and Right.
+// The keys are intercepted, since the input would take Left, Right, Home and End.
 fn end_figure_at_a_move(edit app: App, is_editing: Bool, now: Moment) {
   ui.intercept_keys(event => {
     match event {
-      :key(:home | :end, _) => return false
-      :key(:left | :right, _) if is_editing => return false
+      :key(:left | :right | :home | :end, _) if is_editing => return false
       :key(:tab, :plain) => if app.submit_in_place(now) { app.move_to_next() }
       :key(:tab, :shift) => if app.submit_in_place(now) { app.move_to_previous() }
       :key(key, :plain) => {

@@ -2,6 +2,7 @@ import ./driver {
   Driver, clear_line, delete, down, end, escape, home, left, page_down, page_up, right, shift_tab,
   small, tab, up,
 }
+import ./example
 import ./helpers { at, triangle_of }
 import ./model { amount }
 
@@ -101,17 +102,24 @@ test "other keys do nothing while an answer is being typed" {
   expect not screen.session.has_quit()
 }
 
-test "Home and End move within an amount" {
+test "Home and End move within a payment that was opened with Enter" {
   var screen = small()
-  _ = screen.press("2{home}1{end}3\r")
+  _ = screen.press("\r{clear_line}2{home}1{end}3\r")
   expect screen.app.paid().rows[0] == [123, 150, 165]
+}
+
+test "Home ends an amount that was typed over a payment" {
+  var screen = Driver.new(example.taylor_ashe())
+  _ = screen.press("{right}1124788{home}")
+  expect screen.app.paid() == example.taylor_ashe()
+  expect screen.app.prompt is none and screen.app.cursor == at(2016, 0)
 }
 
 test "no move ends an answer that isn't a payment" {
   var screen = small()
   _ = screen.press(each("y2001-2004", "sPrudent", "r{right}x1.2"))
   before = copy screen.app
-  _ = screen.press(each(tab, shift_tab, up, down, left, right, page_up, page_down))
+  _ = screen.press(each(tab, shift_tab, up, down, left, right, home, end, page_up, page_down))
   expect screen.app == before
 }
 

@@ -1,5 +1,7 @@
 // Types payments as in a spreadsheet, where the key that leaves a cell also ends its amount.
-import ./driver { Driver, clear_line, down, left, page_down, page_up, right, shift_tab, tab, up }
+import ./driver {
+  Driver, clear_line, down, end, home, left, page_down, page_up, right, shift_tab, tab, up,
+}
 import ./helpers { at, triangle_of }
 import ./triangle { Cell }
 
@@ -10,6 +12,8 @@ table Way    | key: Str {
   below      | down
   younger    | left
   older      | right
+  youngest   | home
+  oldest     | end
   page_above | page_up
   page_below | page_down
 }
@@ -33,6 +37,8 @@ fn Way.target(self, from: Cell) -> Cell {
     :below => at(min(from.year + 1, 2003), from.age)
     :younger => at(from.year, max(from.age - 1, 0))
     :older => at(from.year, min(from.age + 1, 2))
+    :youngest => at(from.year, 0)
+    :oldest => at(from.year, 2)
     :page_above => at(2001, from.age)
     :page_below => at(2003, from.age)
   }
@@ -54,7 +60,7 @@ test "a move does what Enter does, and then leaves that cell unless the amount w
   with_enter = entered.press(keys + "\r")
   with_move = moved.press(keys + way.key)
 
-  if is_editing and way is :younger | :older {
+  if is_editing and way is :younger | :older | :youngest | :oldest {
     expect moved.app.study == screen_at(cell).app.study
     expect moved.app.prompt is not none and moved.app.cursor == cell
   } else if entered.app.prompt is none {
