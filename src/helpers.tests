@@ -19,6 +19,11 @@ pub fn triangle_of(lines: [Str], first_year: Year = 2001) -> Triangle {
   built
 }
 
+// Its factors are 2, 1.1 and 1.05, and it needs 589.
+pub fn four_years() -> Triangle {
+  triangle_of(["100 150 180 189", "200 350 370", "100 300", "400"], 2022)
+}
+
 type SampleYears = Int where 2 <= it <= 5
 pub data SampleCell { hundreds: u8, cents: u8, is_excluded: (Bool, Bool) }
 
@@ -27,12 +32,16 @@ const scales: [Int; 4] = [1, 1_001, 12_345_678, 3_921_568_627]
 
 type SampleJudgment = absent | modest(hundredths: u8, millionths: u8) | wild(Judgment)
 
+// Up to more than any column has.
+type SampleCount = Int where 1 <= it <= 5
+
 // Generated values that make a fully entered triangle, with zeros, recoveries and choices.
 pub data Sample {
   years: SampleYears,
   cells: [[SampleCell; 5]; 5],
   scale: u8,
   judgments: [SampleJudgment; 4],
+  averages: [SampleCount?; 4],
 }
 
 fn Sample.cents(self, index: Size, age: Size) -> Int {
@@ -70,6 +79,7 @@ pub fn Sample.study(self) -> Study {
   var built = Study.new(@triangle())
   for age in 0..@years - 1 {
     if @judgment(age) is some(judgment) { built = built.after(:judge(age, judgment)) }
+    if @averages[age] is some(count) { built = built.after(:average(age, count)) }
     for index in 0..@years {
       if @is_excluded(index, age) {
         // A ratio from zero can't be excluded, but an excluded one can be corrected to that.
@@ -90,6 +100,7 @@ pub fn Sample.model(self) -> Model {
   var built = Model { first_year: 2001, rows }
   for age in 0..@years - 1 {
     if @judgment(age) is some(judgment) { built.judgments[age] = judgment.units }
+    if @averages[age] is some(count) { built.averages[age] = count }
     for index in 0..@years {
       if @is_excluded(index, age) { built.excluded.add((2001 + index, age)) }
     }

@@ -15,12 +15,24 @@ pub fn parse_judgment(typed: Str) -> Judgment? {
 
 pub fn judgment_text(judgment: Rate) -> Text { judgment.text().without_trailing_zeros() }
 
+// How many of a column's newest usable ratios an average uses.
+pub type Count = Int where 1 <= it <= 99
+
+// What the analyst puts in place of the all-years averages.
+pub data Selections {
+  // By the age that each column grows from.
+  averages: Map<Age, Count> = Map(),
+}
+
 pub data Choices {
   // A ratio is named by the cell that it grows from.
   excluded: Set<Cell> = Set(),
   // By the age that each grows from.
   judgments: Map<Age, Judgment> = Map(),
+  selections: Selections = Selections {},
 }
+
+pub fn Choices.without_selections(self) -> Choices { Choices { ..self, selections: Selections {} } }
 
 pub fn Choices.toggle(edit self, cell: Cell) {
   if @excluded.has(cell) { @excluded.retain(other => other != cell) } else { @excluded.add(cell) }
@@ -42,7 +54,9 @@ pub fn ratio(paid: Triangle, choices: Choices, cell: Cell) -> Ratio {
   if choices.excluded.has(cell) { :excluded(growth) } else { :usable(growth) }
 }
 
-pub type Factor = learned(Growth) | judged(Judgment) | needs_judgment
+// `learned` is from all of a column's usable ratios, and `averaged` from the latest that she asked
+// for.
+pub type Factor = learned(Growth) | averaged(Growth) | judged(Judgment) | needs_judgment
 
 spec fn is_usable(paid: Triangle, choices: Choices, index: Int, age: Age) -> Bool {
   0 <= index < paid.rows.size
@@ -51,10 +65,43 @@ spec fn is_usable(paid: Triangle, choices: Choices, index: Int, age: Age) -> Boo
     and not choices.excluded.has(Cell { year: paid.first_year + index, age })
 }
 
-// The cents at `age + step` in those of the first `count` rows whose ratio from `age` is usable.
-spec fn usable_cents(paid: Triangle, choices: Choices, count: Int, age: Age, step: Int) -> Int {
+// How many of the column's usable ratios are in newer years than that row's.
+spec fn newer_usable(paid: Triangle, choices: Choices, index: Int, age: Age) -> Int {
+  range_list(index + 1, paid.rows.size).count(newer => is_usable(paid, choices, newer, age))
+}
+
+// Whether the ratio is usable, and among the newest of those if its column has an average.
+spec fn is_counted(paid: Triangle, choices: Choices, index: Int, age: Age) -> Bool {
+  is_usable(paid, choices, index, age)
+    and if choices.selections.averages.get(age) is some(count) {
+      newer_usable(paid, choices, index, age) < count
+    }
+}
+
+// The row from which a column's usable ratios count. An average leaves out those above it.
+pub fn first_counted_row(paid: Triangle, choices: Choices, age: Age) -> Size {
+  claim result < paid.rows.size
+  claim every index in 0..paid.rows.size {
+    is_counted(paid, choices, index, age)
+      == (index >= result and is_usable(paid, choices, index, age))
+  }
+
+  count = choices.selections.averages.get(age) else return 0
+  var found = 0
+  for index in reverse 0..paid.rows.size {
+    if ratio(paid, choices, Cell { year: paid.first_year + index, age }) is :usable(_) {
+      found += 1
+      if found == count { return index }
+    }
+  }
+
+  0
+}
+
+// The cents at `age + step` in those of the first `count` rows whose ratio from `age` is counted.
+spec fn counted_cents(paid: Triangle, choices: Choices, count: Int, age: Age, step: Int) -> Int {
   range_list(0, count).sum(index => {
-    if 0 <= step <= 1 and is_usable(paid, choices, index, age) {
+    if 0 <= step <= 1 and is_counted(paid, choices, index, age) {
       paid.rows[index][age + step].units
     } else {
       0
@@ -62,26 +109,32 @@ spec fn usable_cents(paid: Triangle, choices: Choices, count: Int, age: Age, ste
   })
 }
 
-// The growth from `age` to the next age: the column's usable ratios, weighted by volume.
+// The growth from `age` to the next age: the ratios that count in the column, weighted by volume.
 pub fn factor(paid: Triangle, choices: Choices, age: Age) -> Factor {
-  claim (result is :learned(_))
+  claim (result is :learned(_) | :averaged(_))
     == any index in 0..paid.rows.size { is_usable(paid, choices, index, age) }
   claim match result {
-    :learned(growth) => growth.from.units == usable_cents(paid, choices, paid.rows.size, age, 0)
-      and growth.to.units == usable_cents(paid, choices, paid.rows.size, age, 1)
+    :learned(growth) | :averaged(growth) => growth.from.units
+        == counted_cents(paid, choices, paid.rows.size, age, 0)
+      and growth.to.units == counted_cents(paid, choices, paid.rows.size, age, 1)
+      and (result is :averaged(_)) == choices.selections.averages.has(age)
     :judged(judgment) => choices.judgments.get(age) == some(judgment)
     :needs_judgment => not choices.judgments.has(age)
   }
 
   var from: Money = 0, to: Money = 0
-  for index in 0..paid.rows.size {
+  for index in first_counted_row(paid, choices, age)..paid.rows.size {
     if ratio(paid, choices, Cell { year: paid.first_year + index, age }) is :usable(growth) {
       from += growth.from
       to += growth.to
     }
   }
 
-  if from > 0 { return :learned(Growth { from, to }) }
+  if from > 0 {
+    growth = Growth { from, to }
+    return if choices.selections.averages.has(age) { :averaged(growth) } else { :learned(growth) }
+  }
+
   if choices.judgments.get(age) is some(judgment) { :judged(judgment) } else { :needs_judgment }
 }
 
@@ -94,7 +147,7 @@ pub data Future { totals: List<Total> = [], obstacle: Obstacle? = none }
 // A total times a factor, to the nearest cent. Half a cent goes up.
 spec fn grown_cents(total: Money, factor: Factor) -> Int? {
   match factor {
-    :learned(growth) =>
+    :learned(growth) | :averaged(growth) =>
       (2 * total.units * growth.to.units + growth.from.units) / (2 * growth.from.units)
     :judged(judgment) => (total.units * judgment.units + 500_000) / 1_000_000
     :needs_judgment => none
@@ -154,7 +207,8 @@ fn future_of(paid: Triangle, index: Size, factors: [Factor]) -> Future {
     }
 
     grown = match factors[age] {
-      :learned(growth) => Money(total).mul_div_decimal(growth.to, growth.from, :half_up)
+      :learned(growth) | :averaged(growth) =>
+        Money(total).mul_div_decimal(growth.to, growth.from, :half_up)
       :judged(judgment) => Money(total).mul(Rate(judgment), :half_up)
       :needs_judgment => return Future { totals, obstacle: :needs_judgment(age) }
     }
@@ -162,7 +216,7 @@ fn future_of(paid: Triangle, index: Size, factors: [Factor]) -> Future {
     prove if grown is some(next) { grown_cents(total, factors[age]) == some(next.units) }
 
     // A product that overflows is past the largest total too.
-    prove if grown is none and factors[age] is :learned(_) {
+    prove if grown is none and factors[age] is :learned(_) | :averaged(_) {
       grown_cents(total, factors[age]) is some(next) and next > max_total.units
     }
 
@@ -389,7 +443,7 @@ pub proof fn no_recovery_from_nowhere(paid: Triangle, choices: Choices, index: S
 }
 
 proof fn never_shrinks(total: Total, factor: Factor) {
-  require if factor is :learned(growth) { growth.from <= growth.to }
+  require if factor is :learned(growth) | :averaged(growth) { growth.from <= growth.to }
   require if factor is :judged(judgment) { judgment >= 1 }
 
   claim if grown_cents(total, factor) is some(next) { next >= total.units }

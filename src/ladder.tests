@@ -1,5 +1,5 @@
 import ./example
-import ./helpers { Sample, at, triangle_of }
+import ./helpers { Sample, at, four_years, triangle_of }
 
 fn small() -> Triangle { triangle_of(["100 150 165", "200 450", "300"]) }
 
@@ -30,6 +30,27 @@ test "a ratio from zero isn't usable" {
   paid = triangle_of(["0 150 165", "200 300", "300"])
   expect factor(paid, Choices {}, 0) == :learned(Growth { from: 200, to: 300 })
   expect project(triangle_of(["0 5", "7"]), Choices {}).outcome() == :blocked(:needs_judgment(0))
+}
+
+test "an average takes the newest usable ratios, or all of them if there are fewer" {
+  (count, growth) = each(
+    (1, Growth { from: 100, to: 300 }),
+    (2, Growth { from: 300, to: 650 }),
+    (3, Growth { from: 400, to: 800 }),
+    (99, Growth { from: 400, to: 800 }),
+  )
+
+  var choices = Choices {}
+  choices.selections.averages[0] = count
+  expect factor(four_years(), choices, 0) == :averaged(growth)
+  expect factor(four_years(), choices, 1) == :learned(Growth { from: 500, to: 550 })
+}
+
+test "a ratio that's excluded, starts from zero or isn't entered takes up no place in an average" {
+  var choices = Choices { excluded: Set.of([at(2003, 0)]) }
+  choices.selections.averages[0] = 2
+  paid = triangle_of(["1 2", "10 20", "100 200", "0 2000", "10000 30000", "7", "7"])
+  expect factor(paid, choices, 0) == :averaged(Growth { from: 10_010, to: 30_020 })
 }
 
 test "a column with no usable ratios stops the projection until it's judged" {

@@ -12,6 +12,7 @@ pub const muted = Style { dim: true }
 pub const projected = Style { color: :cyan, italic: true }
 pub const wanted = Style { color: :yellow, bold: true }
 pub const judged = Style { color: :green }
+pub const selected = Style { color: :green, bold: true }
 
 pub fn cell_name(cell: Cell) -> Text { "{cell.year} at age {cell.age}" }
 
@@ -81,6 +82,7 @@ pub fn growth_text(growth: Growth, places: u8 = 3) -> Text {
 fn factor_tile(factor: Factor) -> Tile {
   match factor {
     :learned(growth) => Tile { text: growth_text(growth), style: heading }
+    :averaged(growth) => Tile { text: "a{growth_text(growth)}", style: selected }
     :judged(judgment) => Tile { text: "j{F64(judgment).to_fixed(3)}", style: judged }
     :needs_judgment => Tile { text: "?", style: wanted }
   }

@@ -9,21 +9,33 @@ pub data Model {
   excluded: Set<(Int, Int)> = Set(),
   // In millionths, by age.
   judgments: Map<Int, i128> = Map(),
+  // How many of the latest ratios each column uses, by age.
+  averages: Map<Int, Int> = Map(),
 }
 
 pub const cents_limit: i128 = 10_000_000_000_000_000
 
-// What the column's usable ratios give, as a fraction.
-pub fn Model.learned(self, age: Int) -> (i128, i128)? {
-  var from: i128 = 0, to: i128 = 0
+// The rows whose ratio in that column is usable, oldest first.
+pub fn Model.usable(self, age: Int) -> List<Int> {
+  var found = List<Int>()
   for index, row in @rows {
     if row.size > age + 1 and row[age] != 0 and not @excluded.has((@first_year + index, age)) {
-      from += row[age]
-      to += row[age + 1]
+      found.push(index)
     }
   }
 
-  if from > 0 { (to, from) } else { none }
+  found
+}
+
+pub fn Model.counted(self, age: Int) -> List<Int> {
+  copy @usable(age).last_items(@averages.get(age) else @rows.size)
+}
+
+// What the column's ratios give, as a fraction.
+pub fn Model.learned(self, age: Int) -> (i128, i128)? {
+  counted = @counted(age)
+  if counted.is_empty() { return none }
+  (counted.sum(index => @rows[index][age + 1]), counted.sum(index => @rows[index][age]))
 }
 
 fn Model.factor(self, age: Int) -> (i128, i128)? {

@@ -46,6 +46,7 @@ fn Model.with_years(self, first: Int, latest: Int) -> Model? {
   }
 
   next.judgments.retain((age, _) => age < latest - first)
+  next.averages.retain((age, _) => age < latest - first)
   next
 }
 
@@ -87,6 +88,9 @@ fn model_of(shown: Study) -> Model {
     excluded: Set.of(shown.choices.excluded.map(cell => (Int(cell.year), Int(cell.age)))),
     judgments: Map.of_pairs(
       shown.choices.judgments.map((age, rate) => (Int(age), i128(rate.units)))
+    ),
+    averages: Map.of_pairs(
+      shown.choices.selections.averages.map((age, count) => (Int(age), Int(count)))
     ),
   }
 }

@@ -1,6 +1,6 @@
 // All that an estimate rests on: the payments, and the analyst's choices about them.
 import json { Json }
-import ./ladder { Choices, Judgment, Projection, Ratio }
+import ./ladder { Choices, Count, Judgment, Projection, Ratio }
 import ./money { Money }
 import ./triangle { Age, Basis, Cell, Triangle, Year }
 
@@ -8,6 +8,7 @@ import ./triangle { Age, Basis, Cell, Triangle, Year }
 pub type Study { pub readonly paid: Triangle, pub readonly choices: Choices = Choices {} }
   claim every cell in @choices.excluded { spans_payments(@paid, cell) }
   claim every age, _ in @choices.judgments { age < @paid.rows.size - 1 }
+  claim every age, _ in @choices.selections.averages { age < @paid.rows.size - 1 }
 
 pub Study is Json
 
@@ -23,6 +24,9 @@ pub type Change =
   | set_years(first: Year, latest: Year)
   | toggle_ratio(Cell)
   | judge(Age, Judgment)
+  // With none, each of these removes its selection.
+  | average(Age, Count?)
+  | average_all(Count?)
 
 pub table Refusal | message: Str {
   no_ratio        | "There's no ratio here to exclude."
@@ -43,7 +47,8 @@ pub fn Study.after(take self, change: Change) -> Study {
     :set_years(first, latest) => succeeds == @paid.fits_in(first, latest)
     :toggle_ratio(cell) =>
       succeeds == (spans_payments(@paid, cell) and @paid.entry(cell, :cumulative) != some(0))
-    :judge(age, _) => succeeds == (age < @paid.last_age())
+    :judge(age, _) | :average(age, _) => succeeds == (age < @paid.last_age())
+    :average_all(_) => succeeds
   }
 
   claim if succeeds { changes_payments(@paid, change, result.paid) }
@@ -74,6 +79,17 @@ pub fn Study.after(take self, change: Change) -> Study {
     }
   }
 
+  claim if succeeds {
+    every age: Age {
+      result.choices.selections.averages.get(age) == match change {
+        _ if age >= result.paid.last_age() => none
+        :average(column, count) if column == age => count
+        :average_all(count) => count
+        else => @choices.selections.averages.get(age)
+      }
+    }
+  }
+
   match change {
     :enter(cell, basis, amount) => @paid.enter(cell, basis, amount)
     :erase(cell) => {
@@ -85,6 +101,7 @@ pub fn Study.after(take self, change: Change) -> Study {
     :set_years(first, latest) => {
       paid = @paid.with_years(first, latest)
       @choices.judgments.retain((age, _) => age < paid.last_age())
+      @choices.selections.averages.retain((age, _) => age < paid.last_age())
       @paid = paid
     }
     :toggle_ratio(cell) => {
@@ -95,9 +112,24 @@ pub fn Study.after(take self, change: Change) -> Study {
       if age >= @paid.last_age() { fail Refusal.no_column }
       @choices.judgments[age] = judgment
     }
+    :average(age, count) => {
+      if age >= @paid.last_age() { fail Refusal.no_column }
+      set_or_remove(edit @choices.selections.averages, age, count)
+    }
+    :average_all(count) => for age in 0..@paid.last_age() {
+      set_or_remove(edit @choices.selections.averages, age, count)
+    }
   }
 
   self
+}
+
+fn set_or_remove<T: Plain>(edit by_age: Map<Age, T>, age: Age, selection: T?) {
+  if selection is some(value) {
+    by_age[age] = value
+  } else {
+    by_age.retain((other, _) => other != age)
+  }
 }
 
 // A change does what it says to the payments and the years, and nothing else.
@@ -117,6 +149,6 @@ spec fn changes_payments(before: Triangle, change: Change, after: Triangle) -> B
       and every cell: Cell {
         after.entry(cell, :cumulative) == before.entry(cell, :cumulative)
       }
-    :toggle_ratio(_) | :judge(_, _) => after == before
+    :toggle_ratio(_) | :judge(_, _) | :average(_, _) | :average_all(_) => after == before
   }
 }

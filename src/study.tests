@@ -30,7 +30,15 @@ test "a judgment goes with its column" {
   expect wider.after(:set_years(2001, 2003)).choices.judgments.keys() == [1]
 }
 
+test "so does an average, and a new column has none" {
+  wider = small().after(:average_all(2)).after(:set_years(2001, 2005)).after(:average(3, 1))
+  expect wider.choices.selections.averages.keys() == [0, 1, 3]
+  expect wider.after(:set_years(2001, 2003)) == small().after(:average_all(2))
+  expect wider.after(:average_all(none)) == small().after(:set_years(2001, 2005))
+}
+
 test "a choice is refused where there's nothing to choose" {
   expect small().after(:toggle_ratio(each(at(2001, 2), at(2003, 0)))) fails Refusal.no_ratio
   expect small().after(:judge(each(2, 50), 1.5)) fails Refusal.no_column
+  expect small().after(:average(each(2, 50), 1)) fails Refusal.no_column
 }

@@ -33,7 +33,12 @@ test "nor choices about a ratio or a column that isn't there" {
   holding = `{"study":{"paid":{"first_year":2001,"rows":[[0,2,3],[4],[5]]},"choices":{CHOICES}}}`
 
   // The ratio from zero could have been excluded before its first total was corrected.
-  allowed = each(`"excluded":[{"year":2001,"age":0},{"year":2001,"age":1}]`, `"judgments":[[1,2]]`)
+  allowed = each(
+    `"excluded":[{"year":2001,"age":0},{"year":2001,"age":1}]`,
+    `"judgments":[[1,2]]`,
+    `"selections":{"averages":[[0,1],[1,99]]}`,
+  )
+
   io.save("book.json", holding.replace("CHOICES", allowed))
   expect on_disk() is not none
 
@@ -45,6 +50,9 @@ test "nor choices about a ratio or a column that isn't there" {
     `"judgments":[[2,1.5]]`,
     `"judgments":[[50,1.5]]`,
     `"judgments":[[1,0]]`,
+    `"selections":{"averages":[[2,1]]}`,
+    `"selections":{"averages":[[1,0]]}`,
+    `"selections":{"averages":[[1,100]]}`,
   )
 
   io.save("book.json", holding.replace("CHOICES", stray))

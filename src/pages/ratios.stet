@@ -71,7 +71,7 @@ fn effect_of_toggle(app: App, opening: Str) -> Text {
 
 fn describe_factor(app: App) -> Text {
   match app.projection.factors[app.cursor.age] {
-    :learned(growth) =>
+    :learned(growth) | :averaged(growth) =>
       "{money.exact(growth.to)} / {money.exact(growth.from)} = {look.growth_text(growth, 6)}"
     :judged(judgment) =>
       "No usable ratios, so your judgment of {ladder.judgment_text(judgment)} is used."
