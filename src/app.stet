@@ -1,6 +1,6 @@
 // The state of the interface, and what the analyst can do to it. Nothing here draws.
 import ./estimate { Estimate }
-import ./ladder { Projection }
+import ./ladder { Count, Projection }
 import ./money
 import ./study { Change, Study }
 import ./sway { Sway }
@@ -18,7 +18,13 @@ pub table Page | title: Str      | key: Char {
 
 // A question that's answered by typing a line. `is_editing` is whether it opened with the payment
 // that's already there.
-pub type Prompt = figure(is_editing: Bool) | years | judgment(Age) | reasons
+pub type Prompt =
+  | figure(is_editing: Bool)
+  | years
+  | judgment(Age)
+  | average(Age)
+  | average_all
+  | reasons
 
 pub type App {
   pub readonly study: Study,
@@ -235,7 +241,7 @@ pub fn App.ask_for_years(edit self) { @ask(:years, "") }
 
 // Asks about the cursor's column if that has no usable ratios, or else the one that's awaited.
 pub fn App.ask_for_judgment(edit self) {
-  is_here = @page is :ratios and @projection.factors[@cursor.age] is not :learned(_)
+  is_here = @page is :ratios and @study.all_years(@cursor.age) is none
   age = (if is_here { some(@cursor.age) } else { @awaited_judgment() }) else {
     @notice = "This column has usable ratios. Exclude them all to use a judgment."
     return
@@ -244,6 +250,10 @@ pub fn App.ask_for_judgment(edit self) {
   current = @study.choices.judgments.get(age)
   @ask(:judgment(age), current.map(judgment => ladder.judgment_text(judgment)) else "")
 }
+
+pub fn App.ask_for_average(edit self) { @ask(:average(@cursor.age), "") }
+
+pub fn App.ask_for_all_averages(edit self) { @ask(:average_all, "") }
 
 pub fn App.ask_for_reasons(edit self) {
   if @projection.outcome() is :needed(_) {
@@ -301,6 +311,8 @@ spec fn answered_change(app: App) -> Change? {
       :set_years(first, latest)
     }
     :judgment(age) => :judge(age, try ladder.parse_judgment(app.typed))
+    :average(age) => :average(age, read_count(app.typed) catch _ { return none })
+    :average_all => :average_all(read_count(app.typed) catch _ { return none })
     :reasons => none
   }
 }
@@ -314,12 +326,22 @@ fn App.answer(edit self, prompt: Prompt, now: Moment) {
         else fail Unreadable { hint: "Type a factor above zero, with up to six decimals." }
       @apply(:judge(age, judgment))
     }
+    :average(age) => @apply(:average(age, read_count(@typed)))
+    :average_all => @apply(:average_all(read_count(@typed)))
     :reasons => {
       @estimates.push(Frozen.of(Estimate.new(@study, @typed, now)))
       @draft_reasons.clear()
       @open(:estimates)
     }
   }
+}
+
+// A blank answer is none, which removes the selection.
+fn read_count(typed: Str) -> Count? {
+  if typed.is_blank() { return none }
+  count = ladder.parse_count(typed)
+    else fail Unreadable { hint: "Type a whole number from 1 to 99." }
+  count
 }
 
 fn App.enter_figure(edit self) {

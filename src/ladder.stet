@@ -18,6 +18,8 @@ pub fn judgment_text(judgment: Rate) -> Text { judgment.text().without_trailing_
 // How many of a column's newest usable ratios an average uses.
 pub type Count = Int where 1 <= it <= 99
 
+pub fn parse_count(typed: Str) -> Count? { Count.of(try typed.trim().parse_digits(10)) }
+
 // What the analyst puts in place of the all-years averages.
 pub data Selections {
   // By the age that each column grows from.

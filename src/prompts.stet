@@ -1,6 +1,7 @@
 // The line at the foot of the screen where the analyst types an answer.
 import extra/term_ui as ui
 import ./app { App, Prompt }
+import ./ladder { Count }
 import ./look
 import ./moves
 
@@ -31,6 +32,7 @@ fn end_figure_at_a_move(edit app: App, is_editing: Bool, now: Moment) {
 }
 
 fn question(app: App, prompt: Prompt) -> Text {
+  selections = app.study.choices.selections
   match prompt {
     :figure(_) => match app.basis {
       :cumulative =>
@@ -39,7 +41,23 @@ fn question(app: App, prompt: Prompt) -> Text {
     }
     :judgment(age) =>
       "What factor do you judge for age {look.step_name(age)}? 1 is no growth, and 1.05 is 5% more."
+    :average(age) => "How many of the latest ratios for {look.step_name(age)}? Now {average_text(selections.averages.get(age))}. Blank is all years."
+    :average_all => "How many of the latest ratios for every column? Now {all_averages_text(app)}. Blank is all years."
     :reasons => "What are your reasons for this estimate? Enter saves it."
     :years => "First and latest accident years? Enter alone keeps {app.paid().first_year}-{app.paid().latest_year()}."
   }
+}
+
+fn average_text(count: Count?) -> Text {
+  count.map(latest => "the latest {latest}") else "all years"
+}
+
+// Names each average that some column has.
+fn all_averages_text(app: App) -> Text {
+  var texts = List<Text>()
+  for age in 0..app.paid().last_age() {
+    texts.push_unique(average_text(app.study.choices.selections.averages.get(age)))
+  }
+
+  texts.join(" or ")
 }

@@ -18,6 +18,8 @@ type Step =
   | set_years(earlier: Few, later: Few)
   | toggle(index: Few, age: Few)
   | judge(age: Few, hundredths: u8)
+  | average(age: Few, count: Few?)
+  | average_all(count: Few?)
   | undo
   | save_estimate
   | reopen
@@ -47,6 +49,19 @@ fn Model.with_years(self, first: Int, latest: Int) -> Model? {
 
   next.judgments.retain((age, _) => age < latest - first)
   next.averages.retain((age, _) => age < latest - first)
+  next
+}
+
+fn Model.with_average(self, from_age: Int, to_age: Int, count: Few?) -> Model {
+  var next = copy self
+  for age in from_age..to_age {
+    if count is some(latest) {
+      next.averages[age] = latest
+    } else {
+      _ = next.averages.swap_remove(age)
+    }
+  }
+
   next
 }
 
@@ -157,6 +172,15 @@ fn Session.take_step(edit self, step: Step) {
       var next = copy @model
       if hundredths > 0 { next.judgments[age] = i128(hundredths) * 10_000 }
       @expect_next(next)
+    }
+    :average(column, latest) => {
+      age = column % (count - 1)
+      @type_at(:ratios, 0, age, "a{latest.map(number => "{number}") else ""}\r")
+      if latest != some(0) { @expect_next(@model.with_average(age, age + 1, latest)) }
+    }
+    :average_all(latest) => {
+      @type_at(:ratios, 0, 0, "A{latest.map(number => "{number}") else ""}\r")
+      if latest != some(0) { @expect_next(@model.with_average(0, count - 1, latest)) }
     }
     :undo => {
       _ = @screen.press("u")

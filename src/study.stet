@@ -1,6 +1,6 @@
 // All that an estimate rests on: the payments, and the analyst's choices about them.
 import json { Json }
-import ./ladder { Choices, Count, Judgment, Projection, Ratio }
+import ./ladder { Choices, Count, Growth, Judgment, Projection, Ratio }
 import ./money { Money }
 import ./triangle { Age, Basis, Cell, Triangle, Year }
 
@@ -38,6 +38,12 @@ pub fn Study.new(take paid: Triangle) -> Study { Study { paid } }
 pub fn Study.project(self) -> Projection { ladder.project(@paid, @choices) }
 
 pub fn Study.ratio(self, cell: Cell) -> Ratio { ladder.ratio(@paid, @choices, cell) }
+
+// The average of all of a column's usable ratios, whatever is selected, or none if it has none.
+pub fn Study.all_years(self, age: Age) -> Growth? {
+  :learned(growth) = ladder.factor(@paid, @choices.without_selections(), age) else return none
+  growth
+}
 
 pub fn Study.after(take self, change: Change) -> Study {
   // A change is made whenever it can be.

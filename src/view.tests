@@ -81,7 +81,9 @@ const looking: List<Text> = [
   "g",
 ]
 
-const choosing: List<Text> = ["rx", "tx", "rj1.5\r", "rj9000000000000\r", "sOK\r"]
+const choosing: List<Text> = [
+  "rx", "tx", "rj1.5\r", "rj9000000000000\r", "ra1\r", "rA2\r", "rA\r", "sOK\r",
+]
 
 const entering: List<Text> = [
   "p0\r",
@@ -111,7 +113,7 @@ test "any keys can be pressed on a screen of any size" (
   }
 }
 
-test "looking, excluding, judging and saving never change a payment" (
+test "looking, excluding, judging, selecting and saving never change a payment" (
   sample: Sample,
   picks: List<u8>,
 ) {

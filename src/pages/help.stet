@@ -12,6 +12,7 @@ const entries: List<(Text, Text)> = [
   ("g", "Go to the entry that sways the estimate most."),
   ("x", "Exclude a ratio, or restore it."),
   ("j", "Judge the factor for a column with no usable ratios."),
+  ("a, A", "On Ratios, average the latest ratios in one column, or in all."),
   ("s", "Save the estimate, with your reasons."),
   ("u", "Undo a change. A saved estimate stays on record."),
   ("q", "Quit. Your work is saved as you go."),
@@ -19,6 +20,11 @@ const entries: List<(Text, Text)> = [
   ("*1,234", "The entry that sways the estimate most."),
   ("___ and ?", "A payment to enter, and a figure that can't be worked out yet."),
   ("×", "The factor that takes a total from that age to the next."),
+  ("All", "The average of all years' usable ratios."),
+  ("a1.234", "A factor that averages the latest ratios."),
+  ("j1.234", "A factor that you judged."),
+  ("(1.234)", "A usable ratio that its column's average leaves out."),
+  ("[1.234]", "A ratio that you excluded."),
 ]
 
 pub fn show() {

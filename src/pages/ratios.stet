@@ -1,56 +1,82 @@
-// The growth from each age to the next, where ratios are excluded and columns judged.
+// The growth from each age to the next, where ratios are excluded and factors selected.
 import extra/term_ui as ui
 import extra/tui { Style }
 import ../app { App }
-import ../ladder { Ratio }
+import ../ladder { Growth, Ratio }
 import ../look
 import ../money
 import ../sheet { Sheet, Tile }
 import ../triangle { Cell }
 
 const excluded = Style { color: :red }
+const no_ratio = Tile { text: "n/a", style: look.muted }
 
 pub fn show(app: App) {
   look.line([
     look.heading_tile("Growth ratios   "),
     Tile { text: "[excluded]   ", style: excluded },
+    Tile { text: "(left out)   ", style: look.muted },
+    Tile { text: "a average   ", style: look.selected },
     Tile { text: "j judged", style: look.judged },
   ])
 
   steps = List.filled_by(app.paid().last_age(), age => look.heading_tile(look.step_name(age)))
+  first_rows =
+    List.filled_by(steps.size, age => ladder.first_counted_row(app.paid(), app.study.choices, age))
   grid = Sheet {
     header: [look.heading_tile("Age")] + steps,
-    body: List.filled_by(app.paid().rows.size, index => row_tiles(app, index)),
-    footer: [look.factor_row(app.projection)],
+    body: List.filled_by(app.paid().rows.size, index => row_tiles(app, index, first_rows)),
+    footer: [all_years_row(app), look.factor_row(app.projection)],
   }
 
   grid.show(app.cursor_row(), app.cursor.age)
-  look.detail("{app.cursor.year}, age {look.step_name(app.cursor.age)}", describe_ratio(app))
+  is_left_out = app.cursor_row() < first_rows[app.cursor.age]
+  look.detail(
+    "{app.cursor.year}, age {look.step_name(app.cursor.age)}",
+    describe_ratio(app, is_left_out),
+  )
   look.detail("Column", describe_factor(app))
 }
 
 pub fn keys(edit app: App) {
-  if ui.is_pressed(:char('x'), help: "exclude or restore") { app.toggle_ratio() }
+  if ui.is_pressed(:char('x'), help: "exclude") { app.toggle_ratio() }
+  if ui.is_pressed(:char('a'), help: "average") { app.ask_for_average() }
+  if ui.is_pressed(:char('A')) { app.ask_for_all_averages() }
 }
 
-fn row_tiles(app: App, index: Size) -> List<Tile> {
+fn row_tiles(app: App, index: Size, first_rows: [Size]) -> List<Tile> {
   year = app.paid().first_year + index
-  tiles =
-    List.filled_by(app.paid().last_age(), age => ratio_tile(app.study.ratio(Cell { year, age })))
+  tiles = List.filled_by(first_rows.size, age => {
+    ratio_tile(app.study.ratio(Cell { year, age }), is_left_out: index < first_rows[age])
+  })
+
   [look.year_tile(year)] + tiles
 }
 
-fn ratio_tile(ratio: Ratio) -> Tile {
+fn all_years_row(app: App) -> List<Tile> {
+  tiles = List.filled_by(app.paid().last_age(), age => {
+    app.study.all_years(age).map(growth => Tile { text: look.growth_text(growth) }) else no_ratio
+  })
+
+  [look.heading_tile("All")] + tiles
+}
+
+fn ratio_tile(ratio: Ratio, is_left_out: Bool) -> Tile {
   match ratio {
+    :usable(growth) if is_left_out => Tile {
+      text: "({look.growth_text(growth)})",
+      style: look.muted,
+    }
     :usable(growth) => Tile { text: look.growth_text(growth) }
     :excluded(growth) => Tile { text: "[{look.growth_text(growth)}]", style: excluded }
-    :no_base => Tile { text: "n/a", style: look.muted }
+    :no_base => no_ratio
     :unknown => Tile {}
   }
 }
 
-fn describe_ratio(app: App) -> Text {
+fn describe_ratio(app: App, is_left_out: Bool) -> Text {
   match app.study.ratio(app.cursor) {
+    :usable(_) if is_left_out => "Left out. {effect_of_toggle(app, "Without it")}"
     :usable(_) => "Used. {effect_of_toggle(app, "Without it")}"
     :excluded(_) => "Excluded. {effect_of_toggle(app, "With it")}"
     :no_base => "No ratio, since the earlier total is zero."
@@ -71,10 +97,17 @@ fn effect_of_toggle(app: App, opening: Str) -> Text {
 
 fn describe_factor(app: App) -> Text {
   match app.projection.factors[app.cursor.age] {
-    :learned(growth) | :averaged(growth) =>
-      "{money.exact(growth.to)} / {money.exact(growth.from)} = {look.growth_text(growth, 6)}"
+    :learned(growth) => division_text(growth)
+    :averaged(growth) => {
+      count = app.study.choices.selections.averages.get(app.cursor.age) else panic("it's averaged")
+      "The latest {count}: {division_text(growth)}"
+    }
     :judged(judgment) =>
       "No usable ratios, so your judgment of {ladder.judgment_text(judgment)} is used."
     :needs_judgment => "No usable ratios, so it needs your judgment."
   }
+}
+
+fn division_text(growth: Growth) -> Text {
+  "{money.exact(growth.to)} / {money.exact(growth.from)} = {look.growth_text(growth, 6)}"
 }

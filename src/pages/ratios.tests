@@ -5,7 +5,7 @@ test "a ratio says what excluding it would do, and then does that" {
   var screen = small()
   expect screen.press("r" + down).contains("Without it the estimate would be ~240.00.")
   without = screen.press("x")
-  expect without.contains("2002 [2.250]\n2003\n× 1.500 1.100")
+  expect without.contains("2002 [2.250]\n2003\nAll 1.500 1.100\n× 1.500 1.100")
   expect without.contains("Still needed ~240.00")
   expect screen.press("x").contains("Still needed ~405.00")
 }

@@ -1,0 +1,74 @@
+// Selects averages, overrides and a tail at the keyboard, and reads the results from the screen.
+import ./driver { Driver, clear_line, down, escape, right }
+import ./helpers { Sample, four_years }
+
+// It's on Ratios, with the cursor on 2022 at 0→1.
+fn ratios() -> Driver {
+  var screen = Driver.new(four_years())
+  _ = screen.press("r")
+  screen
+}
+
+test "an average leaves out the older ratios, until an exclusion lets one back in" {
+  var screen = ratios()
+  averaged = screen.press("a2\r")
+  expect averaged.contains("2022 (1.500) 1.200 1.050\n2023 1.750 1.057\n2024 3.000\n")
+  expect averaged.contains("All 2.000 1.100 1.050\n× a2.167 1.100 1.050")
+  expect averaged.contains("Left out. Without it the estimate would be ~666.01.")
+  expect averaged.contains("The latest 2: 650.00 / 300.00 = 2.166667")
+  expect averaged.contains("Still needed ~666.01")
+  expect screen.press("p").contains("~866.67 ~953.34 ~1,001.01 ~601.01\n× a2.167 1.100 1.050")
+
+  expect screen.press("r" + down).contains("Used. Without it the estimate would be ~704.50.")
+  without = screen.press("x")
+  expect without.contains("2022 1.500 1.200")
+    and without.contains("All 2.250 1.100 1.050\n× a2.250")
+  expect without.contains("Still needed ~704.50")
+}
+
+test "a bad count stays in the prompt with a hint" {
+  var screen = ratios()
+  answer = each("0", "100", "2.5", "-1", "+2", "two", "1 2", "99999999999999999999")
+  expect screen.press("{each("a", "A")}{answer}\r")
+    .contains("\n{answer}\nType a whole number from 1 to 99.")
+  expect screen.app.study == ratios().app.study
+  expect screen.press(clear_line + " 99 \r").contains("× a2.000")
+}
+
+test "the prompt names the present average and starts empty, and a blank answer removes it" {
+  var screen = ratios()
+  expect screen.press("a").contains("for 0→1? Now all years.")
+  expect screen.press("2\ra").contains("for 0→1? Now the latest 2.") and screen.app.typed == ""
+  expect screen.press(escape).contains("× a2.167")
+  expect screen.press("A").contains("Now the latest 2 or all years.") and screen.app.typed == ""
+  _ = screen.press(escape)
+  _ = screen.press(each("a", "A") + each("\r", " \r"))
+  expect screen.app.study == ratios().app.study
+}
+
+test "A sets every column's average, as one change" {
+  var screen = ratios()
+  shown = screen.press(right + "A1\r")
+  expect shown.contains("× a3.000 a1.057 a1.050") and shown.contains("Still needed ~983.50")
+  expect screen.press("A").contains("Now the latest 1.")
+  _ = screen.press(escape)
+  expect screen.press("u").contains("× 2.000 1.100 1.050")
+}
+
+test "an averaged column that has usable ratios takes no judgment" {
+  var screen = ratios()
+  expect screen.press("a1\rj").contains("Exclude them all")
+}
+
+test "exactly the usable ratios that an average leaves out are marked" (sample: Sample) {
+  var screen = Driver.of(sample.study(), (200, 24))
+  (shown, model) = (screen.press("r"), sample.model())
+  for index in 0..sample.years {
+    line =
+      shown.lines().first_where(line => line.starts_with("{2001 + index}")) else panic("no row")
+    for age, word in line.words().list()[1..] {
+      expect word.starts_with("(")
+        == (model.usable(age).has(index) and not model.counted(age).has(index))
+    }
+  }
+}
