@@ -1,6 +1,6 @@
 // The state of the interface, and what the analyst can do to it. Nothing here draws.
 import ./estimate { Estimate }
-import ./ladder { Count, Projection }
+import ./ladder { Count, Judgment, Projection }
 import ./money
 import ./study { Change, Study }
 import ./sway { Sway }
@@ -24,6 +24,7 @@ pub type Prompt =
   | judgment(Age)
   | average(Age)
   | average_all
+  | override(Age)
   | reasons
 
 pub type App {
@@ -73,6 +74,8 @@ spec fn has_made(before: App, change: Change, after: App) -> Bool {
 }
 
 data Unreadable { hint: Text }
+
+const factor_hint = "Type a factor above zero, with up to six decimals."
 
 pub fn App.new(book: Workbook) -> App {
   claim identical(result.workbook(), book)
@@ -255,6 +258,8 @@ pub fn App.ask_for_average(edit self) { @ask(:average(@cursor.age), "") }
 
 pub fn App.ask_for_all_averages(edit self) { @ask(:average_all, "") }
 
+pub fn App.ask_for_override(edit self) { @ask(:override(@cursor.age), "") }
+
 pub fn App.ask_for_reasons(edit self) {
   if @projection.outcome() is :needed(_) {
     @ask(:reasons, @draft_reasons)
@@ -313,6 +318,7 @@ spec fn answered_change(app: App) -> Change? {
     :judgment(age) => :judge(age, try ladder.parse_judgment(app.typed))
     :average(age) => :average(age, read_count(app.typed) catch _ { return none })
     :average_all => :average_all(read_count(app.typed) catch _ { return none })
+    :override(age) => :override(age, read_factor(app.typed) catch _ { return none })
     :reasons => none
   }
 }
@@ -322,12 +328,12 @@ fn App.answer(edit self, prompt: Prompt, now: Moment) {
     :figure(_) => @enter_figure()
     :years => if not @typed.is_blank() { @set_years() }
     :judgment(age) => {
-      judgment = ladder.parse_judgment(@typed)
-        else fail Unreadable { hint: "Type a factor above zero, with up to six decimals." }
+      judgment = ladder.parse_judgment(@typed) else fail Unreadable { hint: factor_hint }
       @apply(:judge(age, judgment))
     }
     :average(age) => @apply(:average(age, read_count(@typed)))
     :average_all => @apply(:average_all(read_count(@typed)))
+    :override(age) => @apply(:override(age, read_factor(@typed)))
     :reasons => {
       @estimates.push(Frozen.of(Estimate.new(@study, @typed, now)))
       @draft_reasons.clear()
@@ -336,12 +342,18 @@ fn App.answer(edit self, prompt: Prompt, now: Moment) {
   }
 }
 
-// A blank answer is none, which removes the selection.
+// These read a blank answer as none, which removes the selection.
 fn read_count(typed: Str) -> Count? {
   if typed.is_blank() { return none }
   count = ladder.parse_count(typed)
     else fail Unreadable { hint: "Type a whole number from 1 to 99." }
   count
+}
+
+fn read_factor(typed: Str) -> Judgment? {
+  if typed.is_blank() { return none }
+  factor = ladder.parse_judgment(typed) else fail Unreadable { hint: factor_hint }
+  factor
 }
 
 fn App.enter_figure(edit self) {

@@ -42,6 +42,8 @@ pub data Sample {
   scale: u8,
   judgments: [SampleJudgment; 4],
   averages: [SampleCount?; 4],
+  // These are optional as well, so that most columns have no override.
+  overrides: [SampleJudgment?; 4],
 }
 
 fn Sample.cents(self, index: Size, age: Size) -> Int {
@@ -55,8 +57,8 @@ fn Sample.is_excluded(self, index: Size, age: Size) -> Bool {
   index + age + 1 < @years and @cells[index][age].is_excluded == (true, true)
 }
 
-fn Sample.judgment(self, age: Size) -> Judgment? {
-  match @judgments[age] {
+fn SampleJudgment.factor(self) -> Judgment? {
+  match self {
     :absent => none
     :modest(hundredths, millionths) =>
       Judgment.of(Rate.units(Int(hundredths) * 10_000 + Int(millionths)))
@@ -78,8 +80,9 @@ pub fn Sample.triangle(self) -> Triangle {
 pub fn Sample.study(self) -> Study {
   var built = Study.new(@triangle())
   for age in 0..@years - 1 {
-    if @judgment(age) is some(judgment) { built = built.after(:judge(age, judgment)) }
+    if @judgments[age].factor() is some(judgment) { built = built.after(:judge(age, judgment)) }
     if @averages[age] is some(count) { built = built.after(:average(age, count)) }
+    if @overrides[age]?.factor() is some(factor) { built = built.after(:override(age, factor)) }
     for index in 0..@years {
       if @is_excluded(index, age) {
         // A ratio from zero can't be excluded, but an excluded one can be corrected to that.
@@ -99,8 +102,9 @@ pub fn Sample.model(self) -> Model {
     List.filled_by(@years, index => List.filled_by(@years - index, age => i128(@cents(index, age))))
   var built = Model { first_year: 2001, rows }
   for age in 0..@years - 1 {
-    if @judgment(age) is some(judgment) { built.judgments[age] = judgment.units }
+    if @judgments[age].factor() is some(judgment) { built.judgments[age] = judgment.units }
     if @averages[age] is some(count) { built.averages[age] = count }
+    if @overrides[age]?.factor() is some(factor) { built.overrides[age] = factor.units }
     for index in 0..@years {
       if @is_excluded(index, age) { built.excluded.add((2001 + index, age)) }
     }

@@ -22,8 +22,9 @@ pub fn parse_count(typed: Str) -> Count? { Count.of(try typed.trim().parse_digit
 
 // What the analyst puts in place of the all-years averages.
 pub data Selections {
-  // By the age that each column grows from.
+  // These are by the age that each column grows from.
   averages: Map<Age, Count> = Map(),
+  overrides: Map<Age, Judgment> = Map(),
 }
 
 pub data Choices {
@@ -56,9 +57,14 @@ pub fn ratio(paid: Triangle, choices: Choices, cell: Cell) -> Ratio {
   if choices.excluded.has(cell) { :excluded(growth) } else { :usable(growth) }
 }
 
-// `learned` is from all of a column's usable ratios, and `averaged` from the latest that she asked
-// for.
-pub type Factor = learned(Growth) | averaged(Growth) | judged(Judgment) | needs_judgment
+pub type Factor =
+  // From all of the column's usable ratios.
+  | learned(Growth)
+  // From only the latest of them.
+  | averaged(Growth)
+  | overridden(Judgment)
+  | judged(Judgment)
+  | needs_judgment
 
 spec fn is_usable(paid: Triangle, choices: Choices, index: Int, age: Age) -> Bool {
   0 <= index < paid.rows.size
@@ -111,19 +117,27 @@ spec fn counted_cents(paid: Triangle, choices: Choices, count: Int, age: Age, st
   })
 }
 
-// The growth from `age` to the next age: the ratios that count in the column, weighted by volume.
+// The growth from `age` to the next age. Unless it's overridden, it's from the ratios that count in
+// the column, weighted by volume.
 pub fn factor(paid: Triangle, choices: Choices, age: Age) -> Factor {
-  claim (result is :learned(_) | :averaged(_))
-    == any index in 0..paid.rows.size { is_usable(paid, choices, index, age) }
+  claim if choices.selections.overrides.get(age) is some(override) {
+    result == :overridden(override)
+  } else {
+    (result is :learned(_) | :averaged(_))
+      == any index in 0..paid.rows.size { is_usable(paid, choices, index, age) }
+  }
+
   claim match result {
     :learned(growth) | :averaged(growth) => growth.from.units
         == counted_cents(paid, choices, paid.rows.size, age, 0)
       and growth.to.units == counted_cents(paid, choices, paid.rows.size, age, 1)
       and (result is :averaged(_)) == choices.selections.averages.has(age)
+    :overridden(_) => choices.selections.overrides.has(age)
     :judged(judgment) => choices.judgments.get(age) == some(judgment)
     :needs_judgment => not choices.judgments.has(age)
   }
 
+  if choices.selections.overrides.get(age) is some(override) { return :overridden(override) }
   var from: Money = 0, to: Money = 0
   for index in first_counted_row(paid, choices, age)..paid.rows.size {
     if ratio(paid, choices, Cell { year: paid.first_year + index, age }) is :usable(growth) {
@@ -151,7 +165,8 @@ spec fn grown_cents(total: Money, factor: Factor) -> Int? {
   match factor {
     :learned(growth) | :averaged(growth) =>
       (2 * total.units * growth.to.units + growth.from.units) / (2 * growth.from.units)
-    :judged(judgment) => (total.units * judgment.units + 500_000) / 1_000_000
+    :overridden(judgment) | :judged(judgment) =>
+      (total.units * judgment.units + 500_000) / 1_000_000
     :needs_judgment => none
   }
 }
@@ -211,7 +226,7 @@ fn future_of(paid: Triangle, index: Size, factors: [Factor]) -> Future {
     grown = match factors[age] {
       :learned(growth) | :averaged(growth) =>
         Money(total).mul_div_decimal(growth.to, growth.from, :half_up)
-      :judged(judgment) => Money(total).mul(Rate(judgment), :half_up)
+      :overridden(judgment) | :judged(judgment) => Money(total).mul(Rate(judgment), :half_up)
       :needs_judgment => return Future { totals, obstacle: :needs_judgment(age) }
     }
 
@@ -425,13 +440,14 @@ pub proof fn view_follows_factors(paid: Triangle, choices: Choices, index: Size,
   }
 }
 
-// If nothing was ever recovered, and no judgment says that it will be, no projected total falls.
+// If nothing was ever recovered, and she doesn't say that it will be, no projected total falls.
 pub proof fn no_recovery_from_nowhere(paid: Triangle, choices: Choices, index: Size, age: Age) {
   require every row in paid.rows {
     every later in 1..row.size { row[later - 1] <= row[later] }
   }
 
   require every _, judgment in choices.judgments { judgment >= 1 }
+  require every _, override in choices.selections.overrides { override >= 1 }
   require index < paid.rows.size, age < paid.rows.size
 
   claim if project(paid, choices).figures(index, :yearly)[age] is :projected(payment) {
@@ -446,7 +462,7 @@ pub proof fn no_recovery_from_nowhere(paid: Triangle, choices: Choices, index: S
 
 proof fn never_shrinks(total: Total, factor: Factor) {
   require if factor is :learned(growth) | :averaged(growth) { growth.from <= growth.to }
-  require if factor is :judged(judgment) { judgment >= 1 }
+  require if factor is :overridden(judgment) | :judged(judgment) { judgment >= 1 }
 
   claim if grown_cents(total, factor) is some(next) { next >= total.units }
 }

@@ -83,6 +83,7 @@ fn factor_tile(factor: Factor) -> Tile {
   match factor {
     :learned(growth) => Tile { text: growth_text(growth), style: heading }
     :averaged(growth) => Tile { text: "a{growth_text(growth)}", style: selected }
+    :overridden(override) => Tile { text: "o{F64(override).to_fixed(3)}", style: selected }
     :judged(judgment) => Tile { text: "j{F64(judgment).to_fixed(3)}", style: judged }
     :needs_judgment => Tile { text: "?", style: wanted }
   }

@@ -11,6 +11,8 @@ pub data Model {
   judgments: Map<Int, i128> = Map(),
   // How many of the latest ratios each column uses, by age.
   averages: Map<Int, Int> = Map(),
+  // In millionths, by age.
+  overrides: Map<Int, i128> = Map(),
 }
 
 pub const cents_limit: i128 = 10_000_000_000_000_000
@@ -39,6 +41,7 @@ pub fn Model.learned(self, age: Int) -> (i128, i128)? {
 }
 
 fn Model.factor(self, age: Int) -> (i128, i128)? {
+  if @overrides.get(age) is some(millionths) { return (millionths, 1_000_000) }
   @learned(age) else (try @judgments.get(age), 1_000_000)
 }
 

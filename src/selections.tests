@@ -1,5 +1,5 @@
 // Selects averages, overrides and a tail at the keyboard, and reads the results from the screen.
-import ./driver { Driver, clear_line, down, escape, right }
+import ./driver { Driver, clear_line, down, end, escape, right }
 import ./helpers { Sample, four_years }
 
 // It's on Ratios, with the cursor on 2022 at 0→1.
@@ -71,4 +71,43 @@ test "exactly the usable ratios that an average leaves out are marked" (sample: 
         == (model.usable(age).has(index) and not model.counted(age).has(index))
     }
   }
+}
+
+test "an override wins over its column's ratios, and asks for no judgment until it's removed" {
+  var screen = ratios()
+  overridden = screen.press(end + "o1.02\r")
+  expect overridden.contains("All 2.000 1.100 1.050\n× 2.000 1.100 o1.020")
+  expect overridden.contains("Still needed ~541.60")
+  expect overridden.contains("Sways most *2023 at age 2: +83.76")
+  expect overridden.contains("Overridden. Without it the estimate would be ~541.60.")
+  expect screen.press("p").contains("× 2.000 1.100 o1.020")
+
+  without = screen.press("rx")
+  expect without.contains("All 2.000 1.100 n/a\n× 2.000 1.100 o1.020")
+  expect without.contains("Still needed ~541.60") and screen.app.prompt is none
+
+  expect screen.press("o\r").contains("Still needed Age 2→3 has no usable ratios.")
+  expect screen.app.prompt == some(:judgment(2))
+  expect screen.press("1.2\r").contains("Still needed ~826.00")
+  expect screen.press("x").contains("Still needed ~589.00")
+}
+
+test "it wins over an average and a judgment too, which are both kept" {
+  var screen = ratios()
+  expect screen.press("a2\ro1.5\r").contains("× o1.500")
+  expect screen.press("j").contains("Exclude them all")
+  expect screen.press("o\r").contains("× a2.167")
+
+  expect screen.press(end + "o1.02\rxj1.2\r").contains("1.100 o1.020")
+  expect screen.press("o\r").contains("1.100 j1.200") and screen.app.prompt is none
+}
+
+test "the prompt names the present override, and a bad one stays in it with a hint" {
+  var screen = ratios()
+  expect screen.press("o").contains("overrides age 0→1? Now none.")
+  expect screen.press("1.000001\ro").contains("Now 1.000001.") and screen.app.typed == ""
+  answer = each("0", "-1", "1e2", "1,5", "1.0000001")
+  shown = screen.press("{answer}\r")
+  expect shown.contains("\n{answer}\nType a factor above zero")
+  expect shown.contains("Your override of 1.000001 is used.")
 }

@@ -20,6 +20,7 @@ type Step =
   | judge(age: Few, hundredths: u8)
   | average(age: Few, count: Few?)
   | average_all(count: Few?)
+  | override(age: Few, hundredths: u8?)
   | undo
   | save_estimate
   | reopen
@@ -49,6 +50,7 @@ fn Model.with_years(self, first: Int, latest: Int) -> Model? {
 
   next.judgments.retain((age, _) => age < latest - first)
   next.averages.retain((age, _) => age < latest - first)
+  next.overrides.retain((age, _) => age < latest - first)
   next
 }
 
@@ -107,6 +109,9 @@ fn model_of(shown: Study) -> Model {
     averages: Map.of_pairs(
       shown.choices.selections.averages.map((age, count) => (Int(age), Int(count)))
     ),
+    overrides: Map.of_pairs(
+      shown.choices.selections.overrides.map((age, rate) => (Int(age), i128(rate.units)))
+    ),
   }
 }
 
@@ -126,6 +131,10 @@ fn Session.type_at(edit self, page: Page, index: Int, age: Int, keys: Str) {
   @screen.app.open(page)
   @screen.app.move(index - @screen.app.cursor_row(), age - @screen.app.cursor.age)
   _ = @screen.press(keys)
+}
+
+fn factor_answer(hundredths: u8?) -> Text {
+  hundredths.map(given => "{Rate.units(Int(given) * 10_000)}") else ""
 }
 
 fn Session.take_step(edit self, step: Step) {
@@ -181,6 +190,18 @@ fn Session.take_step(edit self, step: Step) {
     :average_all(latest) => {
       @type_at(:ratios, 0, 0, "A{latest.map(number => "{number}") else ""}\r")
       if latest != some(0) { @expect_next(@model.with_average(0, count - 1, latest)) }
+    }
+    :override(column, hundredths) => {
+      age = column % (count - 1)
+      @type_at(:ratios, 0, age, "o{factor_answer(hundredths)}\r")
+      var next = copy @model
+      match hundredths {
+        none => _ = next.overrides.swap_remove(age)
+        some(0) => {}
+        some(given) => next.overrides[age] = i128(given) * 10_000
+      }
+
+      @expect_next(next)
     }
     :undo => {
       _ = @screen.press("u")

@@ -9,6 +9,7 @@ pub type Study { pub readonly paid: Triangle, pub readonly choices: Choices = Ch
   claim every cell in @choices.excluded { spans_payments(@paid, cell) }
   claim every age, _ in @choices.judgments { age < @paid.rows.size - 1 }
   claim every age, _ in @choices.selections.averages { age < @paid.rows.size - 1 }
+  claim every age, _ in @choices.selections.overrides { age < @paid.rows.size - 1 }
 
 pub Study is Json
 
@@ -27,6 +28,7 @@ pub type Change =
   // With none, each of these removes its selection.
   | average(Age, Count?)
   | average_all(Count?)
+  | override(Age, Judgment?)
 
 pub table Refusal | message: Str {
   no_ratio        | "There's no ratio here to exclude."
@@ -53,7 +55,7 @@ pub fn Study.after(take self, change: Change) -> Study {
     :set_years(first, latest) => succeeds == @paid.fits_in(first, latest)
     :toggle_ratio(cell) =>
       succeeds == (spans_payments(@paid, cell) and @paid.entry(cell, :cumulative) != some(0))
-    :judge(age, _) | :average(age, _) => succeeds == (age < @paid.last_age())
+    :judge(age, _) | :average(age, _) | :override(age, _) => succeeds == (age < @paid.last_age())
     :average_all(_) => succeeds
   }
 
@@ -96,6 +98,16 @@ pub fn Study.after(take self, change: Change) -> Study {
     }
   }
 
+  claim if succeeds {
+    every age: Age {
+      result.choices.selections.overrides.get(age) == match change {
+        _ if age >= result.paid.last_age() => none
+        :override(column, factor) if column == age => factor
+        else => @choices.selections.overrides.get(age)
+      }
+    }
+  }
+
   match change {
     :enter(cell, basis, amount) => @paid.enter(cell, basis, amount)
     :erase(cell) => {
@@ -108,6 +120,7 @@ pub fn Study.after(take self, change: Change) -> Study {
       paid = @paid.with_years(first, latest)
       @choices.judgments.retain((age, _) => age < paid.last_age())
       @choices.selections.averages.retain((age, _) => age < paid.last_age())
+      @choices.selections.overrides.retain((age, _) => age < paid.last_age())
       @paid = paid
     }
     :toggle_ratio(cell) => {
@@ -124,6 +137,10 @@ pub fn Study.after(take self, change: Change) -> Study {
     }
     :average_all(count) => for age in 0..@paid.last_age() {
       set_or_remove(edit @choices.selections.averages, age, count)
+    }
+    :override(age, factor) => {
+      if age >= @paid.last_age() { fail Refusal.no_column }
+      set_or_remove(edit @choices.selections.overrides, age, factor)
     }
   }
 
@@ -155,6 +172,7 @@ spec fn changes_payments(before: Triangle, change: Change, after: Triangle) -> B
       and every cell: Cell {
         after.entry(cell, :cumulative) == before.entry(cell, :cumulative)
       }
-    :toggle_ratio(_) | :judge(_, _) | :average(_, _) | :average_all(_) => after == before
+    :toggle_ratio(_) | :judge(_, _) | :average(_, _) | :average_all(_) | :override(_, _) =>
+      after == before
   }
 }

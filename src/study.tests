@@ -37,8 +37,16 @@ test "so does an average, and a new column has none" {
   expect wider.after(:average_all(none)) == small().after(:set_years(2001, 2005))
 }
 
+test "an override outlasts its column's payments, but not the column" {
+  overridden = small().after(:override(1, 1.5))
+  expect overridden.after(:erase(at(2001, 2))).choices == overridden.choices
+  wider = overridden.after(:set_years(2001, 2004)).after(:override(2, 1.1))
+  expect wider.after(:set_years(2001, 2003)) == overridden
+}
+
 test "a choice is refused where there's nothing to choose" {
   expect small().after(:toggle_ratio(each(at(2001, 2), at(2003, 0)))) fails Refusal.no_ratio
   expect small().after(:judge(each(2, 50), 1.5)) fails Refusal.no_column
   expect small().after(:average(each(2, 50), 1)) fails Refusal.no_column
+  expect small().after(:override(each(2, 50), 1.5)) fails Refusal.no_column
 }

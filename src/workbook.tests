@@ -37,6 +37,7 @@ test "nor choices about a ratio or a column that isn't there" {
     `"excluded":[{"year":2001,"age":0},{"year":2001,"age":1}]`,
     `"judgments":[[1,2]]`,
     `"selections":{"averages":[[0,1],[1,99]]}`,
+    `"selections":{"overrides":[[1,0.5]]}`,
   )
 
   io.save("book.json", holding.replace("CHOICES", allowed))
@@ -53,6 +54,8 @@ test "nor choices about a ratio or a column that isn't there" {
     `"selections":{"averages":[[2,1]]}`,
     `"selections":{"averages":[[1,0]]}`,
     `"selections":{"averages":[[1,100]]}`,
+    `"selections":{"overrides":[[2,1.5]]}`,
+    `"selections":{"overrides":[[1,0]]}`,
   )
 
   io.save("book.json", holding.replace("CHOICES", stray))

@@ -13,6 +13,7 @@ const entries: List<(Text, Text)> = [
   ("x", "Exclude a ratio, or restore it."),
   ("j", "Judge the factor for a column with no usable ratios."),
   ("a, A", "On Ratios, average the latest ratios in one column, or in all."),
+  ("o", "On Ratios, override a column's factor with your own."),
   ("s", "Save the estimate, with your reasons."),
   ("u", "Undo a change. A saved estimate stays on record."),
   ("q", "Quit. Your work is saved as you go."),
@@ -22,6 +23,7 @@ const entries: List<(Text, Text)> = [
   ("×", "The factor that takes a total from that age to the next."),
   ("All", "The average of all years' usable ratios."),
   ("a1.234", "A factor that averages the latest ratios."),
+  ("o1.234", "A factor that you overrode."),
   ("j1.234", "A factor that you judged."),
   ("(1.234)", "A usable ratio that its column's average leaves out."),
   ("[1.234]", "A ratio that you excluded."),

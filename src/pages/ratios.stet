@@ -16,7 +16,7 @@ pub fn show(app: App) {
     look.heading_tile("Growth ratios   "),
     Tile { text: "[excluded]   ", style: excluded },
     Tile { text: "(left out)   ", style: look.muted },
-    Tile { text: "a average   ", style: look.selected },
+    Tile { text: "a average   o override   ", style: look.selected },
     Tile { text: "j judged", style: look.judged },
   ])
 
@@ -42,6 +42,7 @@ pub fn keys(edit app: App) {
   if ui.is_pressed(:char('x'), help: "exclude") { app.toggle_ratio() }
   if ui.is_pressed(:char('a'), help: "average") { app.ask_for_average() }
   if ui.is_pressed(:char('A')) { app.ask_for_all_averages() }
+  if ui.is_pressed(:char('o'), help: "override") { app.ask_for_override() }
 }
 
 fn row_tiles(app: App, index: Size, first_rows: [Size]) -> List<Tile> {
@@ -76,6 +77,8 @@ fn ratio_tile(ratio: Ratio, is_left_out: Bool) -> Tile {
 
 fn describe_ratio(app: App, is_left_out: Bool) -> Text {
   match app.study.ratio(app.cursor) {
+    :usable(_) if app.projection.factors[app.cursor.age] is :overridden(_) =>
+      "Overridden. {effect_of_toggle(app, "Without it")}"
     :usable(_) if is_left_out => "Left out. {effect_of_toggle(app, "Without it")}"
     :usable(_) => "Used. {effect_of_toggle(app, "Without it")}"
     :excluded(_) => "Excluded. {effect_of_toggle(app, "With it")}"
@@ -102,6 +105,7 @@ fn describe_factor(app: App) -> Text {
       count = app.study.choices.selections.averages.get(app.cursor.age) else panic("it's averaged")
       "The latest {count}: {division_text(growth)}"
     }
+    :overridden(override) => "Your override of {ladder.judgment_text(override)} is used."
     :judged(judgment) =>
       "No usable ratios, so your judgment of {ladder.judgment_text(judgment)} is used."
     :needs_judgment => "No usable ratios, so it needs your judgment."
