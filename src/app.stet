@@ -105,7 +105,12 @@ pub fn App.cursor_row(self) -> Size { @cursor.year - @paid().first_year }
 
 // The cursor stops at the edges.
 pub fn App.move(edit self, down: Int, right: Int) {
-  last_age = if @page is :ratios { @paid().last_age() - 1 } else { @paid().last_age() }
+  last_age = match @page {
+    :ratios => @paid().last_age() - 1
+    :sways => @paid().last_age()
+    else => @projection.factors.size  // With a tail, that's the column for later.
+  }
+
   @cursor = Cell {
     year: (@cursor.year + down).clamp(@paid().first_year, @paid().latest_year()),
     age: (@cursor.age + right).clamp(0, last_age),

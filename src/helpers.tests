@@ -44,6 +44,7 @@ pub data Sample {
   averages: [SampleCount?; 4],
   // These are optional as well, so that most columns have no override.
   overrides: [SampleJudgment?; 4],
+  tail: SampleJudgment,
 }
 
 fn Sample.cents(self, index: Size, age: Size) -> Int {
@@ -78,7 +79,7 @@ pub fn Sample.triangle(self) -> Triangle {
 }
 
 pub fn Sample.study(self) -> Study {
-  var built = Study.new(@triangle())
+  var built = Study.new(@triangle()).after(:set_tail(@tail.factor()))
   for age in 0..@years - 1 {
     if @judgments[age].factor() is some(judgment) { built = built.after(:judge(age, judgment)) }
     if @averages[age] is some(count) { built = built.after(:average(age, count)) }
@@ -101,6 +102,7 @@ pub fn Sample.model(self) -> Model {
   rows =
     List.filled_by(@years, index => List.filled_by(@years - index, age => i128(@cents(index, age))))
   var built = Model { first_year: 2001, rows }
+  if @tail.factor() is some(factor) { built.tail = (factor.units, @years - 1) }
   for age in 0..@years - 1 {
     if @judgments[age].factor() is some(judgment) { built.judgments[age] = judgment.units }
     if @averages[age] is some(count) { built.averages[age] = count }

@@ -1,7 +1,7 @@
 // The chain ladder method: learn how totals grow from each age to the next, and carry every
 // accident year forward by those factors.
 import ./money { Money, Total, max_total }
-import ./triangle { Age, Basis, Cell, Triangle }
+import ./triangle { Age, Basis, Cell, Triangle, max_years }
 
 // A growth factor that the analyst chose.
 pub type Judgment = Rate where it > 0
@@ -20,11 +20,15 @@ pub type Count = Int where 1 <= it <= 99
 
 pub fn parse_count(typed: Str) -> Count? { Count.of(try typed.trim().parse_digits(10)) }
 
-// What the analyst puts in place of the all-years averages.
+// One factor for all growth past the last age that the triangle had when it was given.
+pub data Tail { factor: Judgment, last_age: Age } where 0 < last_age < max_years
+
+// What the analyst puts in place of the all-years averages, and after them.
 pub data Selections {
   // These are by the age that each column grows from.
   averages: Map<Age, Count> = Map(),
   overrides: Map<Age, Judgment> = Map(),
+  tail: Tail? = none,
 }
 
 pub data Choices {
@@ -65,6 +69,9 @@ pub type Factor =
   | overridden(Judgment)
   | judged(Judgment)
   | needs_judgment
+  // These two only come after the last age. A stale tail was given for this other one.
+  | tail(Judgment)
+  | stale_tail(Age)
 
 spec fn is_usable(paid: Triangle, choices: Choices, index: Int, age: Age) -> Bool {
   0 <= index < paid.rows.size
@@ -135,6 +142,7 @@ pub fn factor(paid: Triangle, choices: Choices, age: Age) -> Factor {
     :overridden(_) => choices.selections.overrides.has(age)
     :judged(judgment) => choices.judgments.get(age) == some(judgment)
     :needs_judgment => not choices.judgments.has(age)
+    :tail(_) | :stale_tail(_) => false
   }
 
   if choices.selections.overrides.get(age) is some(override) { return :overridden(override) }
@@ -154,8 +162,8 @@ pub fn factor(paid: Triangle, choices: Choices, age: Age) -> Factor {
   if choices.judgments.get(age) is some(judgment) { :judged(judgment) } else { :needs_judgment }
 }
 
-// Why an accident year can't be carried to the last age.
-pub type Obstacle = missing(Cell) | needs_judgment(Age) | too_large
+// Why an accident year can't be carried to the end.
+pub type Obstacle = missing(Cell) | needs_judgment(Age) | stale_tail(Age) | too_large
 
 // The totals that follow an accident year's actual ones.
 pub data Future { totals: List<Total> = [], obstacle: Obstacle? = none }
@@ -165,9 +173,9 @@ spec fn grown_cents(total: Money, factor: Factor) -> Int? {
   match factor {
     :learned(growth) | :averaged(growth) =>
       (2 * total.units * growth.to.units + growth.from.units) / (2 * growth.from.units)
-    :overridden(judgment) | :judged(judgment) =>
+    :overridden(judgment) | :judged(judgment) | :tail(judgment) =>
       (total.units * judgment.units + 500_000) / 1_000_000
-    :needs_judgment => none
+    :needs_judgment | :stale_tail(_) => none
   }
 }
 
@@ -190,6 +198,7 @@ spec fn follows_factors(paid: Triangle, index: Int, factors: [Factor], future: F
   last = totals.size - 1
   grows and match future.obstacle {
     some(:needs_judgment(age)) => age == last and factors.get(last) == some(:needs_judgment)
+    some(:stale_tail(age)) => factors.get(last) == some(:stale_tail(age))
     some(:too_large) => last < factors.size
       and grown_cents(totals[last], factors[last]) is some(next)
       and next > max_total.units
@@ -198,12 +207,14 @@ spec fn follows_factors(paid: Triangle, index: Int, factors: [Factor], future: F
 }
 
 fn future_of(paid: Triangle, index: Size, factors: [Factor]) -> Future {
-  require index < paid.rows.size, factors.size == paid.last_age()
+  require index < paid.rows.size, paid.last_age() <= factors.size <= paid.rows.size
 
-  claim fits_after(paid, index, result)
+  claim fits_after(paid, index, factors.size, result)
   claim follows_factors(paid, index, factors, result)
   claim if result.obstacle is none {
-    every age in factors.size - index..factors.size { factors[age] is not :needs_judgment }
+    every age in paid.last_age() - index..factors.size {
+      factors[age] is not :needs_judgment | :stale_tail(_)
+    }
   }
 
   actual = paid.rows[index]
@@ -226,8 +237,10 @@ fn future_of(paid: Triangle, index: Size, factors: [Factor]) -> Future {
     grown = match factors[age] {
       :learned(growth) | :averaged(growth) =>
         Money(total).mul_div_decimal(growth.to, growth.from, :half_up)
-      :overridden(judgment) | :judged(judgment) => Money(total).mul(Rate(judgment), :half_up)
+      :overridden(judgment) | :judged(judgment) | :tail(judgment) =>
+        Money(total).mul(Rate(judgment), :half_up)
       :needs_judgment => return Future { totals, obstacle: :needs_judgment(age) }
+      :stale_tail(given_for) => return Future { totals, obstacle: :stale_tail(given_for) }
     }
 
     prove if grown is some(next) { grown_cents(total, factors[age]) == some(next.units) }
@@ -248,25 +261,33 @@ fn future_of(paid: Triangle, index: Size, factors: [Factor]) -> Future {
 // The actual payments, and apart from them, what's projected to follow each row.
 pub type Projection {
   pub readonly paid: Triangle,
+  // One for each column, and then the tail if there's one.
   pub readonly factors: List<Factor>,
   pub readonly futures: List<Future>,
 }
-  claim @factors.size == @paid.last_age() and @futures.size == @paid.rows.size
-  claim every index, future in @futures { fits_after(@paid, index, future) }
+  claim @paid.last_age() <= @factors.size <= @paid.rows.size and @futures.size == @paid.rows.size
+  claim every index, future in @futures { fits_after(@paid, index, @factors.size, future) }
 
 // Only cells after the latest year are projected, and all of them are unless there's an obstacle.
-spec fn fits_after(paid: Triangle, index: Int, future: Future) -> Bool {
+spec fn fits_after(paid: Triangle, index: Int, final_age: Int, future: Future) -> Bool {
   actual = paid.rows.get(index) else return false
   if index + actual.size < paid.rows.size {
     future.totals.is_empty() and future.obstacle is some(:missing(_))
   } else {
-    future.totals.size <= index and (future.obstacle is none) == (future.totals.size == index)
+    reached = actual.size + future.totals.size - 1
+    reached <= final_age and (future.obstacle is none) == (reached == final_age)
   }
 }
 
 pub fn project(paid: Triangle, choices: Choices) -> Projection {
   claim result.paid == paid
   claim every age in 0..paid.last_age() { result.factors[age] == factor(paid, choices, age) }
+  claim result.factors.get(paid.last_age()) == match choices.selections.tail {
+    none => none
+    some(tail) if tail.last_age == paid.last_age() => some(:tail(tail.factor))
+    some(tail) => some(:stale_tail(tail.last_age))
+  }
+
   claim every index, future in result.futures {
     follows_factors(paid, index, result.factors, future)
   }
@@ -277,7 +298,22 @@ pub fn project(paid: Triangle, choices: Choices) -> Projection {
 
   claim if result.factors.has(:needs_judgment) { result.outcome() is :blocked(_) }
 
-  factors = List.filled_by(paid.last_age(), age => factor(paid, choices, age))
+  // A tail is never used for a last age that it wasn't given for, and is asked about last of all.
+  claim if choices.selections.tail is some(tail) and tail.last_age != paid.last_age() {
+    result.outcome() is :blocked(_)
+  }
+
+  claim if result.outcome() is :blocked(:stale_tail(_)) {
+    not result.factors.has(:needs_judgment)
+      and every index, row in paid.rows { index + row.size == paid.rows.size }
+  }
+
+  var factors = List.filled_by(paid.last_age(), age => factor(paid, choices, age))
+  if choices.selections.tail is some(tail) {
+    is_stale = tail.last_age != paid.last_age()
+    factors.push(if is_stale { :stale_tail(tail.last_age) } else { :tail(tail.factor) })
+  }
+
   futures = List.filled_by(paid.rows.size, index => future_of(paid, index, factors))
   Projection { paid, factors, futures }
 }
@@ -292,11 +328,11 @@ fn Projection.totals(self, index: Size) -> List<Total> {
   @paid.rows[index] + @futures[index].totals
 }
 
-// An accident year's figures, one for each age.
+// An accident year's figures, one for each age, and then one for later if there's a tail.
 pub fn Projection.figures(self, index: Size, basis: Basis) -> List<Figure> {
   require index < @futures.size
 
-  claim result.size == @paid.rows.size
+  claim result.size == @factors.size + 1
   claim every age, figure in result {
     cell = Cell { year: @paid.first_year + index, age }
     if @paid.entry(cell, basis) is some(entered) {
@@ -321,14 +357,14 @@ pub fn Projection.figures(self, index: Size, basis: Basis) -> List<Figure> {
   }
 
   totals = @totals(index)
-  List.filled_by(@paid.rows.size, age => {
+  List.filled_by(@factors.size + 1, age => {
     if age < @paid.rows[index].size { return Figure.actual(basis.figure(totals, age)) }
     if age < totals.size { return :projected(basis.figure(totals, age)) }
     if index + age < @paid.rows.size { :missing } else { :unknown }
   })
 }
 
-// The money that an accident year still needs, or none if it can't be carried to the last age.
+// The money that an accident year still needs, or none if it can't be carried to the end.
 pub fn Projection.needed_by(self, index: Size) -> Money? {
   require index < @futures.size
 
@@ -389,7 +425,7 @@ spec fn projected_cents(figure: Figure) -> Int {
 
 // Every total in the cumulative view is the sum of the yearly view's figures up to that age.
 pub proof fn views_agree(projection: Projection, index: Size, age: Size) {
-  require index < projection.futures.size, age < projection.futures.size
+  require index < projection.futures.size, age <= projection.factors.size
 
   claim if projection.figures(index, :cumulative)[age] is :actual(total) | :projected(total) {
     total.units == projection.figures(index, :yearly)[..age + 1].sum(figure => cents(figure))
@@ -406,11 +442,11 @@ pub proof fn need_is_the_projected_payments(projection: Projection, index: Size)
     amount.units == projection.figures(index, :yearly).sum(figure => projected_cents(figure))
   }
 
-  projected_so_far(projection, index, projection.futures.size)
+  projected_so_far(projection, index, projection.factors.size + 1)
 }
 
 proof fn projected_so_far(projection: Projection, index: Size, count: Size) {
-  require index < projection.futures.size, count <= projection.futures.size
+  require index < projection.futures.size, count <= projection.factors.size + 1
 
   claim {
     actual = projection.paid.rows[index]
@@ -440,6 +476,21 @@ pub proof fn view_follows_factors(paid: Triangle, choices: Choices, index: Size,
   }
 }
 
+// The total for later is the last age's times the tail, to the nearest cent, in every year.
+pub proof fn later_follows_tail(paid: Triangle, choices: Choices, index: Size) {
+  require index < paid.rows.size
+
+  claim {
+    projection = project(paid, choices)
+    row = projection.figures(index, :cumulative)
+    if choices.selections.tail is some(tail) and projection.outcome() is :needed(_) {
+      row.get(paid.rows.size) is some(:projected(later))
+        and row[paid.last_age()] is :actual(last) | :projected(last)
+        and later.units == (last.units * tail.factor.units + 500_000) / 1_000_000
+    }
+  }
+}
+
 // If nothing was ever recovered, and she doesn't say that it will be, no projected total falls.
 pub proof fn no_recovery_from_nowhere(paid: Triangle, choices: Choices, index: Size, age: Age) {
   require every row in paid.rows {
@@ -448,21 +499,22 @@ pub proof fn no_recovery_from_nowhere(paid: Triangle, choices: Choices, index: S
 
   require every _, judgment in choices.judgments { judgment >= 1 }
   require every _, override in choices.selections.overrides { override >= 1 }
-  require index < paid.rows.size, age < paid.rows.size
+  require if choices.selections.tail is some(tail) { tail.factor >= 1 }
+  require index < paid.rows.size
 
-  claim if project(paid, choices).figures(index, :yearly)[age] is :projected(payment) {
+  claim if project(paid, choices).figures(index, :yearly).get(age) is some(:projected(payment)) {
     payment >= 0
   }
 
   spec projection = project(paid, choices)
-  if projection.figures(index, :yearly)[age] is :projected(_) {
-    never_shrinks(projection.totals(index)[age - 1], factor(paid, choices, age - 1))
+  if projection.figures(index, :yearly).get(age) is some(:projected(_)) {
+    never_shrinks(projection.totals(index)[age - 1], projection.factors[age - 1])
   }
 }
 
 proof fn never_shrinks(total: Total, factor: Factor) {
   require if factor is :learned(growth) | :averaged(growth) { growth.from <= growth.to }
-  require if factor is :overridden(judgment) | :judged(judgment) { judgment >= 1 }
+  require if factor is :overridden(judgment) | :judged(judgment) | :tail(judgment) { judgment >= 1 }
 
   claim if grown_cents(total, factor) is some(next) { next >= total.units }
 }

@@ -87,6 +87,26 @@ test "a judged total is rounded to the cent too, however large it is" {
     == [99_999_100_003_999.99]
 }
 
+test "a total for later is rounded and limited like any other" {
+  var choices = Choices {}
+  choices.selections.tail = Tail { factor: 1.5, last_age: 1 }
+  expect project(triangle_of(["0.03 0.03", "1"]), choices).futures[0].totals == [0.05]
+  expect project(triangle_of(["1 66666666666666.66", "0"]), choices).outcome() is :needed(_)
+  expect project(triangle_of(["1 66666666666666.67", "0"]), choices).outcome()
+    == :blocked(:too_large)
+}
+
+test "a tail for another last age leaves no estimate, and waits for payments and judgments" {
+  var choices = Choices {}
+  given_for = each(1, 3)
+  choices.selections.tail = Tail { factor: 1.05, last_age: given_for }
+  expect project(small(), choices).outcome() == :blocked(:stale_tail(given_for))
+  expect project(triangle_of(["1 2 3", "1", "1"]), choices).outcome()
+    == :blocked(:missing(at(2002, 1)))
+  expect project(triangle_of(["0 2 3", "0 2", "1"]), choices).outcome()
+    == :blocked(:needs_judgment(0))
+}
+
 test "every total and the estimate are the model's" (sample: Sample) {
   (projection, model) = (sample.study().project(), sample.model())
   for index, row in model.filled() {

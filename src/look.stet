@@ -1,9 +1,10 @@
 // The styles and wording that the pages share.
 import extra/term_ui as ui
 import extra/tui { Run, Style }
-import ./ladder { Factor, Figure, Growth, Obstacle, Projection }
+import ./ladder { Factor, Figure, Growth, Obstacle, Tail }
 import ./money { Money, Unit }
 import ./sheet { Sheet, Tile }
+import ./study { Study }
 import ./triangle { Cell, Triangle }
 import ./zeros { Zero }
 
@@ -23,11 +24,14 @@ pub fn projected_tile(amount: Money, unit: Unit = :cents) -> Tile {
   Tile { text: "~{unit.format(amount)}", style: projected }
 }
 
-pub fn estimate_tiles(needed: Money, paid: Triangle) -> List<Tile> {
-  [
-    projected_tile(needed),
-    Tile { text: " after {paid.latest_year()}, up to age {paid.last_age()}" },
-  ]
+pub fn estimate_tiles(needed: Money, source: Study) -> List<Tile> {
+  reach = source.tail().map(tail => "with a tail of {tail_text(tail)}")
+    else "up to age {source.paid.last_age()}"
+  [projected_tile(needed), Tile { text: " after {source.paid.latest_year()}, {reach}" }]
+}
+
+pub fn tail_text(tail: Tail) -> Text {
+  "{ladder.judgment_text(tail.factor)} past age {tail.last_age}"
 }
 
 // Draws the line that goes under an estimate from these payments, if it needs one.
@@ -85,13 +89,14 @@ fn factor_tile(factor: Factor) -> Tile {
     :averaged(growth) => Tile { text: "a{growth_text(growth)}", style: selected }
     :overridden(override) => Tile { text: "o{F64(override).to_fixed(3)}", style: selected }
     :judged(judgment) => Tile { text: "j{F64(judgment).to_fixed(3)}", style: judged }
-    :needs_judgment => Tile { text: "?", style: wanted }
+    :tail(tail) => Tile { text: "t{F64(tail).to_fixed(3)}", style: selected }
+    :needs_judgment | :stale_tail(_) => Tile { text: "?", style: wanted }
   }
 }
 
 // Each factor stands under the age that it multiplies.
-pub fn factor_row(projection: Projection) -> List<Tile> {
-  [heading_tile("×")] + projection.factors.map(factor => factor_tile(factor))
+pub fn factor_row(factors: [Factor]) -> List<Tile> {
+  [heading_tile("×")] + factors.map(factor => factor_tile(factor))
 }
 
 pub fn heading_tile(text: Str) -> Tile { Tile { text, style: heading } }
@@ -106,6 +111,7 @@ pub fn obstacle_text(obstacle: Obstacle) -> Text {
   match obstacle {
     :missing(cell) => "{cell_name(cell)} isn't entered yet."
     :needs_judgment(age) => "Age {step_name(age)} has no usable ratios."
+    :stale_tail(age) => "The tail was for age {age}."
     :too_large => "A projected total reaches 100 trillion. Check the ratios."
   }
 }

@@ -13,6 +13,8 @@ pub data Model {
   averages: Map<Int, Int> = Map(),
   // In millionths, by age.
   overrides: Map<Int, i128> = Map(),
+  // In millionths, with the last age that it was given for.
+  tail: (i128, Int)? = none,
 }
 
 pub const cents_limit: i128 = 10_000_000_000_000_000
@@ -40,7 +42,17 @@ pub fn Model.learned(self, age: Int) -> (i128, i128)? {
   (counted.sum(index => @rows[index][age + 1]), counted.sum(index => @rows[index][age]))
 }
 
+// How many totals a row has once it's carried to the end.
+pub fn Model.width(self) -> Int {
+  @rows.size + if @tail is none { 0 } else { 1 }
+}
+
 fn Model.factor(self, age: Int) -> (i128, i128)? {
+  if age == @rows.size - 1 {
+    (millionths, given_for) = try @tail
+    return if given_for == age { (millionths, 1_000_000) } else { none }
+  }
+
   if @overrides.get(age) is some(millionths) { return (millionths, 1_000_000) }
   @learned(age) else (try @judgments.get(age), 1_000_000)
 }
@@ -48,7 +60,7 @@ fn Model.factor(self, age: Int) -> (i128, i128)? {
 // The rows, each carried forward as far as it can be.
 pub fn Model.filled(self) -> List<List<i128>> {
   var square = copy @rows
-  for age in 0..@rows.size - 1 {
+  for age in 0..@width() - 1 {
     (to, from) = @factor(age) else continue
     for edit row in square[@rows.size - age - 1..] {
       if row.size != age + 1 { continue }
@@ -62,7 +74,7 @@ pub fn Model.filled(self) -> List<List<i128>> {
 
 pub fn Model.estimate(self) -> i128? {
   square = @filled()
-  if square.any(row => row.size < square.size) { return none }
+  if square.any(row => row.size < @width()) { return none }
   square.sum(row => row[row.size - 1]) - @rows.sum(row => row[row.size - 1])
 }
 
@@ -70,6 +82,16 @@ pub fn Model.estimate(self) -> i128? {
 pub fn Model.awaited_judgment(self) -> Int? {
   age = @filled()[@rows.size - 1].size - 1
   if 0 <= age < @rows.size - 1 and @factor(age) is none { age } else { none }
+}
+
+// The age that the tail was given for, if that alone stops the newest year.
+pub fn Model.stale_tail(self) -> Int? {
+  (_, given_for) = try @tail
+  if given_for != @rows.size - 1 and @filled()[@rows.size - 1].size == @rows.size {
+    given_for
+  } else {
+    none
+  }
 }
 
 // What was on the books at the end of an earlier year.

@@ -95,6 +95,7 @@ fn Model.headline(self) -> Text {
   }
 
   if @awaited_judgment() is some(age) { return "Age {age}→{age + 1} has no usable ratios. Press j" }
+  if @stale_tail() is some(age) { return "The tail was for age {age}." }
   "A projected total reaches 100 trillion."
 }
 
@@ -112,6 +113,7 @@ fn model_of(shown: Study) -> Model {
     overrides: Map.of_pairs(
       shown.choices.selections.overrides.map((age, rate) => (Int(age), i128(rate.units)))
     ),
+    tail: shown.tail().map(tail => (i128(tail.factor.units), Int(tail.last_age))),
   }
 }
 

@@ -1,6 +1,6 @@
 // All that an estimate rests on: the payments, and the analyst's choices about them.
 import json { Json }
-import ./ladder { Choices, Count, Growth, Judgment, Projection, Ratio }
+import ./ladder { Choices, Count, Growth, Judgment, Projection, Ratio, Tail }
 import ./money { Money }
 import ./triangle { Age, Basis, Cell, Triangle, Year }
 
@@ -29,6 +29,7 @@ pub type Change =
   | average(Age, Count?)
   | average_all(Count?)
   | override(Age, Judgment?)
+  | set_tail(Judgment?)
 
 pub table Refusal | message: Str {
   no_ratio        | "There's no ratio here to exclude."
@@ -38,6 +39,8 @@ pub table Refusal | message: Str {
 pub fn Study.new(take paid: Triangle) -> Study { Study { paid } }
 
 pub fn Study.project(self) -> Projection { ladder.project(@paid, @choices) }
+
+pub fn Study.tail(self) -> Tail? { @choices.selections.tail }
 
 pub fn Study.ratio(self, cell: Cell) -> Ratio { ladder.ratio(@paid, @choices, cell) }
 
@@ -56,7 +59,7 @@ pub fn Study.after(take self, change: Change) -> Study {
     :toggle_ratio(cell) =>
       succeeds == (spans_payments(@paid, cell) and @paid.entry(cell, :cumulative) != some(0))
     :judge(age, _) | :average(age, _) | :override(age, _) => succeeds == (age < @paid.last_age())
-    :average_all(_) => succeeds
+    :average_all(_) | :set_tail(_) => succeeds
   }
 
   claim if succeeds { changes_payments(@paid, change, result.paid) }
@@ -108,6 +111,15 @@ pub fn Study.after(take self, change: Change) -> Study {
     }
   }
 
+  // A tail outlasts a change of years, and goes on naming the last age that it was given for.
+  claim if succeeds {
+    result.choices.selections.tail == match change {
+      :set_tail(some(factor)) => some(Tail { factor, last_age: @paid.last_age() })
+      :set_tail(none) => none
+      else => @choices.selections.tail
+    }
+  }
+
   match change {
     :enter(cell, basis, amount) => @paid.enter(cell, basis, amount)
     :erase(cell) => {
@@ -142,6 +154,8 @@ pub fn Study.after(take self, change: Change) -> Study {
       if age >= @paid.last_age() { fail Refusal.no_column }
       set_or_remove(edit @choices.selections.overrides, age, factor)
     }
+    :set_tail(given) =>
+      @choices.selections.tail = given.map(factor => Tail { factor, last_age: @paid.last_age() })
   }
 
   self
@@ -172,7 +186,11 @@ spec fn changes_payments(before: Triangle, change: Change, after: Triangle) -> B
       and every cell: Cell {
         after.entry(cell, :cumulative) == before.entry(cell, :cumulative)
       }
-    :toggle_ratio(_) | :judge(_, _) | :average(_, _) | :average_all(_) | :override(_, _) =>
-      after == before
+    :toggle_ratio(_)
+      | :judge(_, _)
+      | :average(_, _)
+      | :average_all(_)
+      | :override(_, _)
+      | :set_tail(_) => after == before
   }
 }

@@ -7,8 +7,9 @@ pub const max_years = 100
 
 pub type Year = Int where 1 <= it <= 9999
 
-// Whole years since the accident year, which is itself age 0.
-pub type Age = Int where 0 <= it < max_years
+// Whole years since the accident year, which is itself age 0. The age after a triangle's last
+// stands for all the later ones, which a tail projects.
+pub type Age = Int where 0 <= it <= max_years
 
 pub data Cell { year: Year, age: Age }
 

@@ -89,7 +89,7 @@ fn estimate_line(app: App) {
   label = look.heading_tile("Still needed  ")
   match app.projection.outcome() {
     :needed(amount) => {
-      look.line([label] + look.estimate_tiles(amount, app.paid()))
+      look.line([label] + look.estimate_tiles(amount, app.study))
 
       // A saved estimate has a scroll bar beside it, and its warning has to read the same.
       look.zero_warning(app.paid(), margin: 1)

@@ -38,6 +38,8 @@ test "nor choices about a ratio or a column that isn't there" {
     `"judgments":[[1,2]]`,
     `"selections":{"averages":[[0,1],[1,99]]}`,
     `"selections":{"overrides":[[1,0.5]]}`,
+    `"selections":{"tail":{"factor":1.05,"last_age":2}}`,
+    `"selections":{"tail":{"factor":1.05,"last_age":99}}`,
   )
 
   io.save("book.json", holding.replace("CHOICES", allowed))
@@ -56,6 +58,9 @@ test "nor choices about a ratio or a column that isn't there" {
     `"selections":{"averages":[[1,100]]}`,
     `"selections":{"overrides":[[2,1.5]]}`,
     `"selections":{"overrides":[[1,0]]}`,
+    `"selections":{"tail":{"factor":0,"last_age":2}}`,
+    `"selections":{"tail":{"factor":1.05,"last_age":0}}`,
+    `"selections":{"tail":{"factor":1.05,"last_age":100}}`,
   )
 
   io.save("book.json", holding.replace("CHOICES", stray))
@@ -89,6 +94,8 @@ test "an edited file can't bring in an estimate that couldn't have been saved" {
     ("[300]", "[301]"),
     ("[300]", "[]"),
     ("[[1, 1.2]]", "[]"),
+    ("[[1, 1.2]]", `[[1, 1.2]], "selections": {"overrides": [[0, 1.5]]}`),
+    ("[[1, 1.2]]", `[[1, 1.2]], "selections": {"tail": {"factor": 1, "last_age": 3}}`),
     ("Prudent", ""),
     ("Prudent", " \u{a0} "),
   )

@@ -25,6 +25,7 @@ const entries: List<(Text, Text)> = [
   ("a1.234", "A factor that averages the latest ratios."),
   ("o1.234", "A factor that you overrode."),
   ("j1.234", "A factor that you judged."),
+  ("t1.234", "The tail, which takes the last age's total to Later."),
   ("(1.234)", "A usable ratio that its column's average leaves out."),
   ("[1.234]", "A ratio that you excluded."),
 ]

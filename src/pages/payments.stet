@@ -49,10 +49,12 @@ fn sheet_in(app: App, unit: Unit) -> Sheet {
     tile = look.most_swaying_tile(tile.text)
   }
 
+  var header = look.age_header(count)
+  if app.study.tail() is not none { header.push(look.heading_tile("Later")) }
   Sheet {
-    header: look.age_header(count) + [look.heading_tile("Needed")],
+    header: header + [look.heading_tile("Needed")],
     body,
-    footer: [look.factor_row(app.projection) + [Tile {}, Tile {}]],
+    footer: [look.factor_row(app.projection.factors) + [Tile {}, Tile {}]],
     has_totals: true,
   }
 }
@@ -79,10 +81,16 @@ fn describe_cell(app: App) {
     :unknown => "Still to come, and can't be projected yet."
   }
 
-  look.detail(look.cell_name(app.cursor), kind)
+  (subject, when) = if app.cursor.age > app.paid().last_age() {
+    ("{app.cursor.year}, later", "after {app.cursor.paid_in() - 1}")
+  } else {
+    (look.cell_name(app.cursor), "in {app.cursor.paid_in()}")
+  }
+
+  look.detail(subject, kind)
   look.line([
     look.figure_tile(payment),
-    Tile { text: " in {app.cursor.paid_in()}, making " },
+    Tile { text: " {when}, making " },
     look.figure_tile(total),
     Tile { text: " in all" },
   ])

@@ -26,7 +26,7 @@ pub fn show(app: App) {
   grid = Sheet {
     header: [look.heading_tile("Age")] + steps,
     body: List.filled_by(app.paid().rows.size, index => row_tiles(app, index, first_rows)),
-    footer: [all_years_row(app), look.factor_row(app.projection)],
+    footer: [all_years_row(app), look.factor_row(app.projection.factors[..steps.size])],
   }
 
   grid.show(app.cursor_row(), app.cursor.age)
@@ -109,6 +109,7 @@ fn describe_factor(app: App) -> Text {
     :judged(judgment) =>
       "No usable ratios, so your judgment of {ladder.judgment_text(judgment)} is used."
     :needs_judgment => "No usable ratios, so it needs your judgment."
+    :tail(_) | :stale_tail(_) => panic("the cursor stops before the tail")
   }
 }
 
