@@ -25,6 +25,7 @@ pub type Prompt =
   | average(Age)
   | average_all
   | override(Age)
+  | tail
   | reasons
 
 pub type App {
@@ -191,6 +192,9 @@ pub fn App.awaited_judgment(self) -> Age? {
   if @projection.outcome() is :blocked(:needs_judgment(age)) { age } else { none }
 }
 
+// Its prompt doesn't open by itself, since one Enter too many would then remove the tail.
+pub fn App.awaits_tail(self) -> Bool { @projection.outcome() is :blocked(:stale_tail(_)) }
+
 pub fn App.toggle_ratio(edit self) {
   claim has_made(old self, :toggle_ratio(old @cursor), self)
 
@@ -265,6 +269,8 @@ pub fn App.ask_for_all_averages(edit self) { @ask(:average_all, "") }
 
 pub fn App.ask_for_override(edit self) { @ask(:override(@cursor.age), "") }
 
+pub fn App.ask_for_tail(edit self) { @ask(:tail, "") }
+
 pub fn App.ask_for_reasons(edit self) {
   if @projection.outcome() is :needed(_) {
     @ask(:reasons, @draft_reasons)
@@ -324,6 +330,7 @@ spec fn answered_change(app: App) -> Change? {
     :average(age) => :average(age, read_count(app.typed) catch _ { return none })
     :average_all => :average_all(read_count(app.typed) catch _ { return none })
     :override(age) => :override(age, read_factor(app.typed) catch _ { return none })
+    :tail => :set_tail(read_factor(app.typed) catch _ { return none })
     :reasons => none
   }
 }
@@ -339,6 +346,7 @@ fn App.answer(edit self, prompt: Prompt, now: Moment) {
     :average(age) => @apply(:average(age, read_count(@typed)))
     :average_all => @apply(:average_all(read_count(@typed)))
     :override(age) => @apply(:override(age, read_factor(@typed)))
+    :tail => @apply(:set_tail(read_factor(@typed)))
     :reasons => {
       @estimates.push(Frozen.of(Estimate.new(@study, @typed, now)))
       @draft_reasons.clear()

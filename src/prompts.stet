@@ -48,6 +48,10 @@ fn question(app: App, prompt: Prompt) -> Text {
         selections.overrides.get(age).map(factor => ladder.judgment_text(factor)) else "none"
       "What factor overrides age {look.step_name(age)}? Now {present}. Blank is no override."
     }
+    :tail => {
+      present = selections.tail.map(tail => look.tail_text(tail)) else "none"
+      "What tail past age {app.paid().last_age()}? Now {present}. Blank is no tail."
+    }
     :reasons => "What are your reasons for this estimate? Enter saves it."
     :years => "First and latest accident years? Enter alone keeps {app.paid().first_year}-{app.paid().latest_year()}."
   }

@@ -1,12 +1,19 @@
 // Selects averages, overrides and a tail at the keyboard, and reads the results from the screen.
+import json
+import ./app { App, Page }
 import ./driver { Driver, clear_line, down, end, escape, right }
 import ./helpers { Sample, four_years }
+import ./workbook { Workbook }
 
 // It's on Ratios, with the cursor on 2022 at 0→1.
 fn ratios() -> Driver {
   var screen = Driver.new(four_years())
   _ = screen.press("r")
   screen
+}
+
+fn reopen(edit screen: Driver) {
+  screen.app = App.new(json.decode_saved<Workbook>(json.encode(screen.app.workbook())))
 }
 
 test "an average leaves out the older ratios, until an exclusion lets one back in" {
@@ -110,4 +117,41 @@ test "the prompt names the present override, and a bad one stays in it with a hi
   shown = screen.press("{answer}\r")
   expect shown.contains("\n{answer}\nType a factor above zero")
   expect shown.contains("Your override of 1.000001 is used.")
+}
+
+test "a tail is given, named and removed, and its column goes with it" {
+  var screen = ratios()
+  expect screen.press("l").contains("What tail past age 3? Now none.")
+  given = screen.press("1.05\r")
+  expect given.contains("Still needed ~681.41") and given.contains("\nTail 1.05 past age 3.")
+  expect screen.press("p" + end).contains("2022, later")
+
+  expect screen.press("rl").contains("Now 1.05 past age 3.") and screen.app.typed == ""
+  expect screen.press("0\r").contains("\n0\nType a factor above zero")
+  expect screen.press(clear_line + "\r").contains("\nTail None.")
+  removed = screen.press("p")
+  expect removed.contains("Still needed ~589.00") and not removed.contains("Later")
+}
+
+test "undoing a tail brings the cursor back from its column" {
+  var screen = ratios()
+  expect screen.press("l1.05\rp{end}u").contains("2022 at age 3 Actual.")
+}
+
+test "a tail waits to be given again once the last age has changed" {
+  var screen = ratios()
+  expect screen.press("l1.05\rpy2022-2026\r").contains("Still needed 2022 at age 4 isn't entered")
+  expect screen.press("y2022-2025\r").contains("Still needed ~681.41")
+
+  request = "Still needed The tail was for age 3. Press l to give it again or remove it.\n"
+  shown = screen.press("y2022-2026\r195\r388.50\r330\r800\r500\r")
+  expect shown.contains(request) and shown.contains("195.00 ? ?\n")
+  expect screen.press("s").contains("no estimate to save") and screen.app.prompt is none
+  expect screen.press("r").contains("Tail 1.05 past age 3 isn't used, since the last age is now 4.")
+
+  if each(false, true) { reopen(edit screen) }
+  expect screen.press("{each(Page.all).key}").contains(request)
+  expect screen.press("l").contains("What tail past age 4? Now 1.05 past age 3.")
+  (answer, needed) = each(("1.02\r", "~946.80"), ("\r", "~884.83"))
+  expect screen.press(answer).contains("Still needed {needed}")
 }

@@ -21,6 +21,7 @@ type Step =
   | average(age: Few, count: Few?)
   | average_all(count: Few?)
   | override(age: Few, hundredths: u8?)
+  | set_tail(hundredths: u8?)
   | undo
   | save_estimate
   | reopen
@@ -95,7 +96,7 @@ fn Model.headline(self) -> Text {
   }
 
   if @awaited_judgment() is some(age) { return "Age {age}→{age + 1} has no usable ratios. Press j" }
-  if @stale_tail() is some(age) { return "The tail was for age {age}." }
+  if @stale_tail() is some(age) { return "The tail was for age {age}. Press l" }
   "A projected total reaches 100 trillion."
 }
 
@@ -204,6 +205,11 @@ fn Session.take_step(edit self, step: Step) {
       }
 
       @expect_next(next)
+    }
+    :set_tail(hundredths) => {
+      @type_at(:ratios, 0, 0, "l{factor_answer(hundredths)}\r")
+      tail = hundredths.map(given => (i128(given) * 10_000, Int(count - 1)))
+      if hundredths != some(0) { @expect_next(Model { ..@model, tail }) }
     }
     :undo => {
       _ = @screen.press("u")

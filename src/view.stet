@@ -59,6 +59,10 @@ fn keys(edit app: App) {
     if ui.is_pressed(:char('j'), help: "judge") { app.ask_for_judgment() }
   }
 
+  if app.page is :ratios or app.awaits_tail() {
+    if ui.is_pressed(:char('l')) { app.ask_for_tail() }
+  }
+
   page_keys(edit app)
   movement_keys(edit app)
   if ui.is_pressed(:char('s'), help: "save estimate") { app.ask_for_reasons() }
@@ -95,7 +99,12 @@ fn estimate_line(app: App) {
       look.zero_warning(app.paid(), margin: 1)
     }
     :blocked(obstacle) => {
-      request = if obstacle is :needs_judgment(_) { " Press j to judge it." } else { "" }
+      request = match obstacle {
+        :needs_judgment(_) => " Press j to judge it."
+        :stale_tail(_) => " Press l to give it again or remove it."
+        :missing(_) | :too_large => ""
+      }
+
       look.line([label, Tile { text: look.obstacle_text(obstacle) + request, style: look.wanted }])
     }
   }

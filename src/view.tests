@@ -83,7 +83,7 @@ const looking: List<Text> = [
 
 const choosing: List<Text> = [
   "rx", "tx", "rj1.5\r", "rj9000000000000\r", "ra1\r", "rA2\r", "rA\r", "ro0.5\r",
-  "ro9000000000000\r", "ro\r", "sOK\r",
+  "ro9000000000000\r", "ro\r", "rl1.05\r", "rl9000000000000\r", "rl\r", "sOK\r",
 ]
 
 const entering: List<Text> = [

@@ -14,6 +14,7 @@ const entries: List<(Text, Text)> = [
   ("j", "Judge the factor for a column with no usable ratios."),
   ("a, A", "On Ratios, average the latest ratios in one column, or in all."),
   ("o", "On Ratios, override a column's factor with your own."),
+  ("l", "On Ratios, give a tail, for all growth past the last age."),
   ("s", "Save the estimate, with your reasons."),
   ("u", "Undo a change. A saved estimate stays on record."),
   ("q", "Quit. Your work is saved as you go."),

@@ -36,6 +36,7 @@ pub fn show(app: App) {
     describe_ratio(app, is_left_out),
   )
   look.detail("Column", describe_factor(app))
+  look.detail("Tail", describe_tail(app))
 }
 
 pub fn keys(edit app: App) {
@@ -115,4 +116,13 @@ fn describe_factor(app: App) -> Text {
 
 fn division_text(growth: Growth) -> Text {
   "{money.exact(growth.to)} / {money.exact(growth.from)} = {look.growth_text(growth, 6)}"
+}
+
+fn describe_tail(app: App) -> Text {
+  tail = app.study.tail() else return "None. Press l to give one."
+  if tail.last_age == app.paid().last_age() {
+    return "{look.tail_text(tail)}. Press l to change it."
+  }
+
+  "{look.tail_text(tail)} isn't used, since the last age is now {app.paid().last_age()}."
 }
