@@ -5,7 +5,7 @@ import ./ladder { Factor, Figure, Growth, Obstacle, Tail }
 import ./money { Money, Unit }
 import ./sheet { Sheet, Tile }
 import ./study { Study }
-import ./triangle { Cell, Triangle }
+import ./triangle { Cell }
 import ./zeros { Zero }
 
 pub const heading = Style { bold: true }
@@ -34,9 +34,9 @@ pub fn tail_text(tail: Tail) -> Text {
   "{ladder.judgment_text(tail.factor)} past age {tail.last_age}"
 }
 
-// Draws the line that goes under an estimate from these payments, if it needs one.
-pub fn zero_warning(paid: Triangle, margin: Int = 0) {
-  found = zeros.find(paid)
+// Draws the line that goes under an estimate from this study, if it needs one.
+pub fn zero_warning(source: Study, margin: Int = 0) {
+  found = zeros.find(source.paid, has_tail: source.tail() is not none)
   if found.is_empty() { return }
   ui.canvas(height: :fixed(1), (edit frame) => {
     frame.put(0, 0, zero_warning_text(found, frame.columns - margin), wanted)

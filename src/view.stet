@@ -96,7 +96,7 @@ fn estimate_line(app: App) {
       look.line([label] + look.estimate_tiles(amount, app.study))
 
       // A saved estimate has a scroll bar beside it, and its warning has to read the same.
-      look.zero_warning(app.paid(), margin: 1)
+      look.zero_warning(app.study, margin: 1)
     }
     :blocked(obstacle) => {
       request = match obstacle {

@@ -41,7 +41,7 @@ fn Model.zeros(self) -> List<Text> {
   var latest = List<Text>(), grown = List<Text>()
   for index, row in @rows {
     year = @first_year + index
-    if row.size < @rows.size and row.last() == some(0) { latest.push("{year} totals zero") }
+    if row.size < @width() and row.last() == some(0) { latest.push("{year} totals zero") }
     for age in 1..row.size {
       if row[age - 1] == 0 and row[age] > 0 {
         grown.push("{year} grew from zero at ages {age - 1}→{age}")
@@ -83,6 +83,18 @@ test "each zero is named or counted whenever there's an estimate, and nothing el
 test "the oldest year has no ages to project, and a recovery can bring a year back to zero" {
   var screen = Driver.new(triangle_of(["100 50 0", "200 0", "300"]))
   expect warnings(screen.press(each("", "v"))) == ["May be too low: 2002 totals zero"]
+}
+
+test "with a tail the oldest year's zero is named too, and a saved estimate goes by its own tail" {
+  var screen = Driver.new(triangle_of(["", ""], 2024))
+  judged = screen.press("0\r0\r100\r2\r")
+  expect judged.contains("Still needed ~100.00") and warnings(judged).is_empty()
+
+  expect screen.press("sBefore\rrl1.1\r").contains("Still needed ~120.00")
+  expect warnings(screen.press("e")) == ["May be too low: 2024 totals zero"]
+  expect screen.press("sAfter\ru")
+    .contains("Estimate 2 ~120.00 after 2025, with a tail of 1.1 past age 1\nMay be too low: 2024")
+  expect warnings(screen.press("")).size == 1
 }
 
 test "zeros that don't fit are counted, however narrow the screen" {

@@ -20,7 +20,7 @@ pub fn show(app: App) {
 fn show_one(app: App, number: Int, saved: Estimate) {
   title = look.heading_tile("Estimate {number}".pad_end(14))
   look.line([title] + look.estimate_tiles(saved.needed, saved.study))
-  look.zero_warning(saved.study.paid)
+  look.zero_warning(saved.study)
   look.field("Reasons", saved.reasons)
   look.field("Excluded", list_or_none(exclusions(saved.study.choices)))
   look.field("Judged", list_or_none(judgments_used(saved)))
