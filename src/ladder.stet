@@ -31,6 +31,10 @@ pub data Selections {
   tail: Tail? = none,
 }
 
+pub fn Selections.is_empty(self) -> Bool {
+  @averages.is_empty() and @overrides.is_empty() and @tail is none
+}
+
 pub data Choices {
   // A ratio is named by the cell that it grows from.
   excluded: Set<Cell> = Set(),

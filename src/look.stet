@@ -4,6 +4,7 @@ import extra/tui { Run, Style }
 import ./ladder { Factor, Figure, Growth, Obstacle, Tail }
 import ./money { Money, Unit }
 import ./sheet { Sheet, Tile }
+import ./split { Split }
 import ./study { Study }
 import ./triangle { Cell }
 import ./zeros { Zero }
@@ -32,6 +33,13 @@ pub fn estimate_tiles(needed: Money, source: Study) -> List<Tile> {
 
 pub fn tail_text(tail: Tail) -> Text {
   "{ladder.judgment_text(tail.factor)} past age {tail.last_age}"
+}
+
+pub fn split_text(parts: Split) -> Text {
+  tail = "Tail {Unit.cents.format_signed(parts.tail)}"
+  base = parts.base
+    else return "There's no base. Base and Selections {money.exact(parts.selections)}, {tail}"
+  "Base {money.exact(base)}, Selections {Unit.cents.format_signed(parts.selections)}, {tail}"
 }
 
 // Draws the line that goes under an estimate from this study, if it needs one.

@@ -78,6 +78,17 @@ pub fn Model.estimate(self) -> i128? {
   square.sum(row => row[row.size - 1]) - @rows.sum(row => row[row.size - 1])
 }
 
+// As the screen words it.
+pub fn Model.split(self) -> Text {
+  estimate = @estimate() else return "There's no estimate yet."
+  untailed = Model { ..self, tail: none }.estimate() else panic("a tail never brings an estimate")
+  tail = "Tail {signed(estimate - untailed)}"
+  plain = Model { first_year: @first_year, rows: @rows, excluded: @excluded, judgments: @judgments }
+  base =
+    plain.estimate() else return "There's no base. Base and Selections {amount(untailed)}, {tail}"
+  "Base {amount(base)}, Selections {signed(untailed - base)}, {tail}"
+}
+
 // The first column that the newest year can't pass, if that's for want of a judgment.
 pub fn Model.awaited_judgment(self) -> Int? {
   age = @filled()[@rows.size - 1].size - 1
@@ -113,3 +124,5 @@ pub fn amount(cents: i128) -> Text {
   size = Int(cents).abs()
   "{if cents < 0 { "-" } else { "" }}{(size / 100).with_commas()}.{(size % 100).zero_pad(2)}"
 }
+
+fn signed(cents: i128) -> Text { "{if cents > 0 { "+" } else { "" }}{amount(cents)}" }

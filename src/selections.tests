@@ -2,7 +2,9 @@
 import json
 import ./app { App, Page }
 import ./driver { Driver, clear_line, down, end, escape, right }
-import ./helpers { Sample, four_years }
+import ./example
+import ./helpers { Sample, four_years, triangle_of }
+import ./split
 import ./workbook { Workbook }
 
 // It's on Ratios, with the cursor on 2022 at 0→1.
@@ -24,6 +26,7 @@ test "an average leaves out the older ratios, until an exclusion lets one back i
   expect averaged.contains("Left out. Without it the estimate would be ~666.01.")
   expect averaged.contains("The latest 2: 650.00 / 300.00 = 2.166667")
   expect averaged.contains("Still needed ~666.01")
+  expect averaged.contains("Split Base 589.00, Selections +77.01, Tail 0.00")
   expect screen.press("p").contains("~866.67 ~953.34 ~1,001.01 ~601.01\n× a2.167 1.100 1.050")
 
   expect screen.press("r" + down).contains("Used. Without it the estimate would be ~704.50.")
@@ -31,6 +34,7 @@ test "an average leaves out the older ratios, until an exclusion lets one back i
   expect without.contains("2022 1.500 1.200")
     and without.contains("All 2.250 1.100 1.050\n× a2.250")
   expect without.contains("Still needed ~704.50")
+  expect without.contains("Split Base 704.50, Selections 0.00, Tail 0.00")
 }
 
 test "a bad count stays in the prompt with a hint" {
@@ -85,6 +89,7 @@ test "an override wins over its column's ratios, and asks for no judgment until 
   overridden = screen.press(end + "o1.02\r")
   expect overridden.contains("All 2.000 1.100 1.050\n× 2.000 1.100 o1.020")
   expect overridden.contains("Still needed ~541.60")
+  expect overridden.contains("Split Base 589.00, Selections -47.40, Tail 0.00")
   expect overridden.contains("Sways most *2023 at age 2: +83.76")
   expect overridden.contains("Overridden. Without it the estimate would be ~541.60.")
   expect screen.press("p").contains("× 2.000 1.100 o1.020")
@@ -92,6 +97,7 @@ test "an override wins over its column's ratios, and asks for no judgment until 
   without = screen.press("rx")
   expect without.contains("All 2.000 1.100 n/a\n× 2.000 1.100 o1.020")
   expect without.contains("Still needed ~541.60") and screen.app.prompt is none
+  expect without.contains("Split There's no base. Base and Selections 541.60, Tail 0.00")
 
   expect screen.press("o\r").contains("Still needed Age 2→3 has no usable ratios.")
   expect screen.app.prompt == some(:judgment(2))
@@ -124,6 +130,7 @@ test "a tail is given, named and removed, and its column goes with it" {
   expect screen.press("l").contains("What tail past age 3? Now none.")
   given = screen.press("1.05\r")
   expect given.contains("Still needed ~681.41") and given.contains("\nTail 1.05 past age 3.")
+  expect given.contains("Split Base 589.00, Selections 0.00, Tail +92.41")
   expect screen.press("p" + end).contains("2022, later")
 
   expect screen.press("rl").contains("Now 1.05 past age 3.") and screen.app.typed == ""
@@ -154,4 +161,38 @@ test "a tail waits to be given again once the last age has changed" {
   expect screen.press("l").contains("What tail past age 4? Now 1.05 past age 3.")
   (answer, needed) = each(("1.02\r", "~946.80"), ("\r", "~884.83"))
   expect screen.press(answer).contains("Still needed {needed}")
+}
+
+test "the split is the model's, and removing every selection leaves its base" (sample: Sample) {
+  var screen = Driver.of(sample.study(), (200, 24))
+  expect screen.press("r").contains("\nSplit {sample.model().split()}\n")
+
+  base = split.of(screen.app.study)?.base else return
+  _ = screen.press("A\rl\r" + "o\r{right}".repeat(4))
+  expect screen.app.projection.outcome() == :needed(base)
+}
+
+test "a base that's too large is no base, and a judgment under an override gives one" {
+  var large = Driver.new(triangle_of(["0.01 99999999999999", "2"]))
+  expect large.press("ro1.5\r").contains("There's no base. Base and Selections 1.00, Tail 0.00")
+
+  var screen = ratios()
+  expect screen.press(end + "o1.02\rxj1.2\r").contains("Base 826.00, Selections -284.40, Tail 0.00")
+}
+
+test "the example takes the latest three years and a tail" {
+  var screen = Driver.new(example.taylor_ashe())
+  expect screen.press("rA3\r").contains("Still needed ~17,897,559.35")
+  shown = screen.press("l1.018\r")
+  expect shown.contains("Still needed ~18,838,161.02")
+  expect shown.contains("Base 18,680,855.57, Selections -783,296.22, Tail +940,601.67")
+}
+
+test "all of its Ratios page fits in 80 by 24, however many columns have marks" {
+  var screen = Driver.new(example.taylor_ashe())
+  marks = each("", "A3\r", "A1\r", "A1\r" + "o1.5\rx{right}".repeat(9))
+  shown = screen.press("rl1.018\r" + marks)
+  expect shown.contains("\nAge 0→1 1→2 2→3 3→4 4→5 5→6 6→7 7→8 8→9\n2016 ")
+  expect shown.contains("\n2025\nAll ") and shown.contains("\nTail 1.018 past age 9.")
+  expect shown.contains("\nSplit ") and shown.ends_with("q quit")
 }

@@ -6,6 +6,7 @@ import ../ladder { Growth, Ratio }
 import ../look
 import ../money
 import ../sheet { Sheet, Tile }
+import ../split
 import ../triangle { Cell }
 
 const excluded = Style { color: :red }
@@ -37,6 +38,8 @@ pub fn show(app: App) {
   )
   look.detail("Column", describe_factor(app))
   look.detail("Tail", describe_tail(app))
+  parts = split.of(app.study)
+  look.detail("Split", parts.map(found => look.split_text(found)) else "There's no estimate yet.")
 }
 
 pub fn keys(edit app: App) {
