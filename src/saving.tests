@@ -56,6 +56,9 @@ test "each kind of work is saved without quitting, and is there after a power cu
       ("", "x", "Age 0→1 has no usable ratios"),
       ("x", "1.2\r", "~60.00"),
       ("x1.2\r", "uu", "~150.00"),
+      ("", "o1.2\r", "~60.00"),
+      ("", "l1.1\r", "~210.00"),
+      ("l1.1\r", "l\r", "~150.00"),
       ("", "sPrudent\r", "Prudent"),
     )
 

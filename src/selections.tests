@@ -163,6 +163,31 @@ test "a tail waits to be given again once the last age has changed" {
   expect screen.press(answer).contains("Still needed {needed}")
 }
 
+test "a saved estimate keeps its selections and its split when they're removed" {
+  var screen = ratios()
+  split_line = "Split Base 589.00, Selections +27.41, Tail +93.77"
+  shown = screen.press("a2\r{end}o1.02\rl1.05\r")
+  expect shown.contains("Still needed ~710.18") and shown.contains(split_line)
+  expect shown.contains("Sways most *2023 at age 2: +95.08")
+
+  _ = screen.press("sPrudent\r")
+  reopen(edit screen)
+  expect screen.press("r").contains("Still needed ~710.18")
+  expect screen.press("a\r{end}o\rl\r").contains("Still needed ~589.00")
+  record = """
+    Estimate 1 ~710.18 after 2025, with a tail of 1.05 past age 3
+    Reasons Prudent
+    Excluded none
+    Judged none
+    Averaged the latest 2 for 0→1
+    Overridden 1.02 for 2→3
+    Tail 1.05 past age 3
+    {split_line}
+    Saved 1970-01-01 (UTC).
+    """
+  expect screen.press("e").contains(record + "\n")
+}
+
 test "the split is the model's, and removing every selection leaves its base" (sample: Sample) {
   var screen = Driver.of(sample.study(), (200, 24))
   expect screen.press("r").contains("\nSplit {sample.model().split()}\n")

@@ -88,6 +88,17 @@ test "an estimate that an earlier version saved can still be read" {
   expect on_disk() is some(book) and book.estimates[0].needed == 510
 }
 
+test "and so can one with selections" {
+  selections = `{"averages":[[0,1]],"overrides":[[1,1.1]],"tail":{"factor":1.05,"last_age":2}}`
+  io.save(
+    "book.json",
+    with_estimate
+      .replace("510.00", "557.63")
+      .replace("1.2]]", `1.2]], "selections": ` + selections),
+  )
+  expect on_disk() is some(book) and book.estimates[0].needed == 557.63
+}
+
 test "an edited file can't bring in an estimate that couldn't have been saved" {
   (saved, edited) = each(
     ("510.00", "510.01"),

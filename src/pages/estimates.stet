@@ -5,6 +5,9 @@ import ../app { App }
 import ../estimate { Estimate }
 import ../ladder { Choices }
 import ../look
+import ../split
+import ../study { Study }
+import ../triangle { Age }
 
 pub fn show(app: App) {
   if app.estimates.is_empty() {
@@ -23,10 +26,24 @@ fn show_one(app: App, number: Int, saved: Estimate) {
   look.zero_warning(saved.study)
   look.field("Reasons", saved.reasons)
   look.field("Excluded", list_or_none(exclusions(saved.study.choices)))
-  look.field("Judged", list_or_none(judgments_used(saved)))
+  look.field("Judged", list_or_none(judgments_used(saved.study)))
+  if not saved.study.choices.selections.is_empty() { show_selections(saved.study) }
   since = if saved.study.paid == app.paid() { "" } else { " The payments have changed since." }
   look.field("Saved", "{time.date(saved.saved_at)} (UTC).{since}")
   ui.label("")
+}
+
+fn show_selections(source: Study) {
+  selections = source.choices.selections
+  look.field("Averaged", by_column(selections.averages, count => "the latest {count}"))
+  look.field("Overridden", by_column(selections.overrides, factor => ladder.judgment_text(factor)))
+  look.field("Tail", selections.tail.map(tail => look.tail_text(tail)) else "none")
+  look.field("Split", look.split_text(split.of(source) else panic("it was saved with an estimate")))
+}
+
+fn by_column<T: Plain>(by_age: Map<Age, T>, describe: fn(T) -> Text) -> Text {
+  entries = by_age.entry_list().sorted_by(entry => entry.key)
+  list_or_none(entries.map(entry => "{describe(entry.value)} for {look.step_name(entry.key)}"))
 }
 
 fn list_or_none(items: [Text]) -> Text {
@@ -38,11 +55,13 @@ fn exclusions(choices: Choices) -> List<Text> {
   cells.map(cell => "{cell.year} at {look.step_name(cell.age)}")
 }
 
-fn judgments_used(saved: Estimate) -> List<Text> {
+// One that's overridden is listed too, since the base uses it.
+fn judgments_used(source: Study) -> List<Text> {
   var used = List<Text>()
-  for age in saved.study.choices.judgments.keys().sorted() {
-    if ladder.factor(saved.study.paid, saved.study.choices, age) is :judged(judgment) {
-      used.push("{ladder.judgment_text(judgment)} for {look.step_name(age)}")
+  for age in source.choices.judgments.keys().sorted() {
+    if ladder.factor(source.paid, source.choices.without_selections(), age) is :judged(judgment) {
+      note = if source.choices.selections.overrides.has(age) { " (overridden)" } else { "" }
+      used.push("{ladder.judgment_text(judgment)} for {look.step_name(age)}{note}")
     }
   }
 

@@ -48,3 +48,26 @@ test "an estimate keeps its own years, and lists only the judgments that it used
     "Estimate 1 ~405.00 after 2003, up to age 2\nReasons Restored\nExcluded none\nJudged none"
   )
 }
+
+test "one with selections lists them all, even those that an override wins over" {
+  var screen = small()
+  record = """
+    Judged 1.2 for 1→2 (overridden)
+    Averaged the latest 2 for 0→1, the latest 1 for 1→2
+    Overridden 1.5 for 1→2
+    Tail none
+    Split Base 510.00, Selections +315.00, Tail 0.00
+    """
+  expect screen.press("r{right}a1\rx1.2\ro1.5\r{home}a2\rsPrudent\r").contains(record)
+}
+
+test "any one selection brings the split, which may have no base" {
+  var screen = small()
+  (keys, split) = each(
+    ("a9\r", "Base 405.00, Selections 0.00, Tail 0.00"),
+    ("l1\r", "Base 405.00, Selections 0.00, Tail 0.00"),
+    ("{right}o1.2\rx", "There's no base. Base and Selections 510.00, Tail 0.00"),
+  )
+
+  expect screen.press("r{keys}sPrudent\r").contains("\nSplit {split}\n")
+}
