@@ -42,7 +42,7 @@ pub type App {
   // The year that was picked to test from, if one was.
   picked_year: Int? = none,
   picked_row: Size = 0,
-  pub tests_exclusions: Bool = false,
+  pub filters_test_ratios: Bool = false,
   pub readonly prompt: Prompt? = none,
   pub typed: Text = "",
   draft_reasons: Text = "",

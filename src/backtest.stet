@@ -1,6 +1,6 @@
 // Tests the method against the past: project from the end of an earlier year, and compare that with
 // what has been paid since.
-import ./ladder { Choices, Obstacle, Projection }
+import ./ladder { Choices, Obstacle, Projection, Selections }
 import ./money { Money }
 import ./study { Study }
 import ./triangle { Age, Cell, Triangle, Year }
@@ -8,33 +8,46 @@ import ./triangle { Age, Cell, Triangle, Year }
 // A test needs two years to learn from, and one to compare with.
 pub fn can_test(paid: Triangle, year: Int) -> Bool { paid.first_year < year < paid.latest_year() }
 
-// Today's judgments are never used, since they're figures that were chosen with hindsight.
-fn forecast(current: Study, year: Year, uses_exclusions: Bool) -> Projection {
+// Today's judgments, overrides and tail are never used, since they're figures that were chosen with
+// hindsight. Exclusions and averages only say which ratios count, and `filters_ratios` uses those.
+fn forecast(current: Study, year: Year, filters_ratios: Bool) -> Projection {
   require can_test(current.paid, year)
 
   // It's what the program would have projected then.
   claim result.paid == current.paid.as_of(year)
+  claim result.factors.size == result.paid.last_age()
   claim every age, factor in result.factors {
-    choices = Choices { excluded: if uses_exclusions { current.choices.excluded } else { Set() } }
+    excluded = if filters_ratios { current.choices.excluded } else { Set() }
+    averages = if filters_ratios { current.choices.selections.averages } else { Map() }
+    choices = Choices { excluded, selections: Selections { averages } }
     factor == ladder.factor(current.paid.as_of(year), choices, age)
   }
 
-  excluded = if uses_exclusions { current.choices.excluded } else { Set<Cell>() }
-  ladder.project(current.paid.as_of(year), Choices { excluded })
+  var choices = Choices {}
+  if filters_ratios {
+    choices.excluded = current.choices.excluded
+    choices.selections.averages = current.choices.selections.averages
+  }
+
+  ladder.project(current.paid.as_of(year), choices)
+}
+
+spec fn have_same_filters(a: Choices, b: Choices) -> Bool {
+  identical(a.excluded, b.excluded) and identical(a.selections.averages, b.selections.averages)
 }
 
 // Two studies whose payments agree up to a year get the same forecast from that year, however their
-// later payments and their judgments differ.
-pub proof fn forecast_has_no_hindsight(a: Study, b: Study, year: Year, uses_exclusions: Bool) {
+// later payments, judgments, overrides and tails differ.
+pub proof fn forecast_has_no_hindsight(a: Study, b: Study, year: Year, filters_ratios: Bool) {
   require can_test(a.paid, year), can_test(b.paid, year), a.paid.first_year == b.paid.first_year
   require every cell: Cell {
     cell.year + cell.age > year
       or a.paid.entry(cell, :cumulative) == b.paid.entry(cell, :cumulative)
   }
 
-  require not uses_exclusions or identical(a.choices.excluded, b.choices.excluded)
+  require not filters_ratios or have_same_filters(a.choices, b.choices)
 
-  claim forecast(a, year, uses_exclusions) == forecast(b, year, uses_exclusions)
+  claim forecast(a, year, filters_ratios) == forecast(b, year, filters_ratios)
 
   spec count = year - a.paid.first_year + 1
   prove every index in 0..count {
@@ -81,18 +94,18 @@ pub data Span { from_age: Age, to_age: Age, comparison: Comparison }
 // One accident year. Its span runs as far as there's both a forecast and a payment to compare.
 pub data Line { year: Year, span: Span?, obstacle: Obstacle? }
 
-pub fn run(current: Study, year: Year, uses_exclusions: Bool) -> List<Line> {
+pub fn run(current: Study, year: Year, filters_ratios: Bool) -> List<Line> {
   require can_test(current.paid, year)
 
   claim result.size == year - current.paid.first_year + 1
   claim every index, line in result {
-    past = forecast(current, year, uses_exclusions)
+    past = forecast(current, year, filters_ratios)
     line.year == current.paid.first_year + index
       and line.obstacle == past.futures[index].obstacle
       and compares(past, current.paid, index, line.span)
   }
 
-  past = forecast(current, year, uses_exclusions)
+  past = forecast(current, year, filters_ratios)
   List.filled_by(past.futures.size, index => Line {
     year: past.paid.first_year + index,
     span: span_of(past, current.paid, index),
@@ -117,24 +130,24 @@ spec fn compares(past: Projection, paid: Triangle, index: Int, span: Span?) -> B
 }
 
 // So what's shown has no hindsight either. Later payments only decide how many ages are compared.
-pub proof fn run_has_no_hindsight(a: Study, b: Study, year: Year, uses_exclusions: Bool) {
+pub proof fn run_has_no_hindsight(a: Study, b: Study, year: Year, filters_ratios: Bool) {
   require can_test(a.paid, year), can_test(b.paid, year), a.paid.first_year == b.paid.first_year
   require every cell: Cell {
     cell.year + cell.age > year
       or a.paid.entry(cell, :cumulative) == b.paid.entry(cell, :cumulative)
   }
 
-  require not uses_exclusions or identical(a.choices.excluded, b.choices.excluded)
+  require not filters_ratios or have_same_filters(a.choices, b.choices)
 
-  claim every index, line in run(a, year, uses_exclusions) {
-    other = run(b, year, uses_exclusions)[index]
+  claim every index, line in run(a, year, filters_ratios) {
+    other = run(b, year, filters_ratios)[index]
     line.obstacle == other.obstacle
       and if line.span is some(x) and other.span is some(y) and x.to_age == y.to_age {
         x.comparison.forecast == y.comparison.forecast
       }
   }
 
-  forecast_has_no_hindsight(a, b, year, uses_exclusions)
+  forecast_has_no_hindsight(a, b, year, filters_ratios)
 }
 
 fn span_of(past: Projection, paid: Triangle, index: Size) -> Span? {

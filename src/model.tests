@@ -106,7 +106,7 @@ pub fn Model.stale_tail(self) -> Int? {
 }
 
 // What was on the books at the end of an earlier year.
-pub fn Model.as_of(self, year: Int, uses_exclusions: Bool) -> Model {
+pub fn Model.as_of(self, year: Int, filters_ratios: Bool) -> Model {
   var past = Model { first_year: @first_year, rows: [] }
   for index, row in @rows[..year - @first_year + 1] {
     past.rows.push([])
@@ -115,7 +115,7 @@ pub fn Model.as_of(self, year: Int, uses_exclusions: Bool) -> Model {
     }
   }
 
-  if uses_exclusions { past.excluded = @excluded }
+  if filters_ratios { (past.excluded, past.averages) = (@excluded, @averages) }
   past
 }
 

@@ -188,6 +188,20 @@ test "a saved estimate keeps its selections and its split when they're removed" 
   expect screen.press("e").contains(record + "\n")
 }
 
+test "a test of the past uses only the averages, on request, and as of its own year" {
+  var screen = ratios()
+  expect screen.press("A1\r").contains("Still needed ~983.50")
+  plain = screen.press("o1.5\rl1.05\rt")
+  expect plain.contains("2023 1→2 ~70.00") and plain.contains("2024 0→1 ~66.67")
+  expect plain.contains("Nor are your averages.")
+  expect plain.contains("A test never uses an override or a tail.")
+
+  filtered = screen.press("x")
+  expect filtered.contains("2023 1→2 ~70.00") and filtered.contains("2024 0→1 ~75.00")
+  expect filtered.contains("hindsight.\nSo are your averages, of the latest ratios as of 2024.")
+  expect screen.press("uuu").contains("Still needed ~589.00")
+}
+
 test "the split is the model's, and removing every selection leaves its base" (sample: Sample) {
   var screen = Driver.of(sample.study(), (200, 24))
   expect screen.press("r").contains("\nSplit {sample.model().split()}\n")

@@ -8,7 +8,7 @@ import ../sheet { Sheet, Tile }
 
 pub fn show(app: App) {
   year = app.test_year() else return look.nothing_to_show("A test takes three accident years.")
-  lines = backtest.run(app.study, year, app.tests_exclusions)
+  lines = backtest.run(app.study, year, app.filters_test_ratios)
 
   overview(app).show(0, year - app.paid().first_year - 1, height: :fixed(2))
   ui.separator()
@@ -18,7 +18,7 @@ pub fn show(app: App) {
     ui.text("It stops short: {look.obstacle_text(obstacle)}", style: look.wanted)
   }
 
-  if app.tests_exclusions {
+  if app.filters_test_ratios {
     ui.text(
       "Your exclusions are applied, though you chose them with hindsight.",
       style: look.wanted,
@@ -26,13 +26,28 @@ pub fn show(app: App) {
   } else {
     ui.text("Your exclusions and judgments came later, so they aren't used.")
   }
+
+  describe_selections(app, year)
+}
+
+fn describe_selections(app: App, year: Int) {
+  selections = app.study.choices.selections
+  if app.filters_test_ratios and not selections.averages.is_empty() {
+    ui.text("So are your averages, of the latest ratios as of {year}.", style: look.wanted)
+  } else if not selections.averages.is_empty() {
+    ui.text("Nor are your averages. Press x to use them with your exclusions.")
+  }
+
+  if not selections.overrides.is_empty() or selections.tail is not none {
+    ui.text("A test never uses an override or a tail.")
+  }
 }
 
 pub fn keys(edit app: App) {
   if ui.is_pressed(:left, help: "earlier") { app.move_test(0, -1) }
   if ui.is_pressed(:right, help: "later") { app.move_test(0, 1) }
   if ui.is_pressed(:char('x'), help: "exclusions") {
-    app.tests_exclusions = not app.tests_exclusions
+    app.filters_test_ratios = not app.filters_test_ratios
   }
 }
 
@@ -40,7 +55,7 @@ fn overview(app: App) -> Sheet {
   var header: List<Tile> = [look.heading_tile("As of")]
   var misses: List<Tile> = [look.heading_tile("Miss")]
   for year in app.paid().first_year + 1..app.paid().latest_year() {
-    total = backtest.total(backtest.run(app.study, year, app.tests_exclusions))
+    total = backtest.total(backtest.run(app.study, year, app.filters_test_ratios))
     header.push(look.year_tile(year))
     misses.push(Tile { text: total.map(comparison => percent_missed(comparison)) else "n/a" })
   }

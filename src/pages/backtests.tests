@@ -56,9 +56,9 @@ fn amounts(forecast: i128, actual: i128) -> Text {
 }
 
 // How each line of the table should begin.
-fn model_lines(today: Model, year: Int, uses_exclusions: Bool) -> List<Text> {
+fn model_lines(today: Model, year: Int, filters_ratios: Bool) -> List<Text> {
   var lines = List<Text>(), forecasts = List<i128>(), actuals = List<i128>()
-  for index, projected in today.as_of(year, uses_exclusions).filled() {
+  for index, projected in today.as_of(year, filters_ratios).filled() {
     paid = today.rows[index]
     (from, to) = (year - 2001 - index, min(projected.size, paid.size) - 1)
     if to <= from {
@@ -79,7 +79,7 @@ fn model_lines(today: Model, year: Int, uses_exclusions: Bool) -> List<Text> {
 test "every test on the screen is the model's" (
   sample: Sample,
   erased: [u8; 2],
-  uses_exclusions: Bool,
+  filters_ratios: Bool,
 ) {
   var (opened, model) = (sample.study(), sample.model())
   for index in erased {
@@ -89,9 +89,9 @@ test "every test on the screen is the model's" (
   }
 
   var screen = Driver.of(opened, (200, 24))
-  var shown = screen.press(if uses_exclusions { "tx" } else { "t" })
+  var shown = screen.press(if filters_ratios { "tx" } else { "t" })
   for year in reverse 2002..2000 + sample.years {
-    for line in model_lines(model, year, uses_exclusions) { expect shown.contains("\n{line}") }
+    for line in model_lines(model, year, filters_ratios) { expect shown.contains("\n{line}") }
 
     // The overview gives the same miss as the table's last line.
     all = words_of(shown, "All")
