@@ -41,8 +41,9 @@ fn question(app: App, prompt: Prompt) -> Text {
     }
     :judgment(age) =>
       "What factor do you judge for age {look.step_name(age)}? 1 is no growth, and 1.05 is 5% more."
-    :average(age) => "How many of the latest ratios for {look.step_name(age)}? Now {average_text(selections.averages.get(age))}. Blank is all years."
-    :average_all => "How many of the latest ratios for every column? Now {all_averages_text(app)}. Blank is all years."
+    :average(age) => "How many latest ratios for {look.step_name(age)}? Now {average_text(selections.averages.get(age))}. Blank is all years."
+    :average_all =>
+      "How many latest ratios for every column? Now {all_averages_text(app)}. Blank is all years."
     :override(age) => {
       present =
         selections.overrides.get(age).map(factor => ladder.judgment_text(factor)) else "none"
