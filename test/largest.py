@@ -1,6 +1,6 @@
 #!/usr/bin/env python3
-"""Takes the built program through every page on a triangle of 100 years, and checks the estimate
-that it saves against one that's worked out here."""
+"""Takes the built program through every page on a triangle of 100 years, and checks the estimates
+that it saves, without selections and with them, against ones that are worked out here."""
 import fcntl
 import json
 import os
@@ -34,7 +34,10 @@ while b"quit" not in screen:
     screen += os.read(keyboard, 4096)
 
 # Correct the first entry, exclude the second year's first ratio, see each page, and save.
-os.write(keyboard, b"5000000000000\rvr\x1b[Bxwt?sA century\rq")
+os.write(keyboard, b"5000000000000\rvr\x1b[Bxwt?sA century\r")
+
+# Average every column, override the last, give a tail, try to type in Later, and save again.
+os.write(keyboard, b"rA60\r\x1b[Fo1.000123\rl1.018\rp\x1b[F5\rwtxsSelected\rq")
 rows[0][0] = 5 * 10**12
 try:
     while chunk := os.read(keyboard, 4096):
@@ -44,17 +47,30 @@ except OSError:
 
 assert program.wait() == 0 and b"panic" not in screen
 
-cents = [[100 * total for total in row] for row in rows]
-paid = sum(row[-1] for row in cents)
-for age in range(YEARS - 1):
-    known = YEARS - age - 1
-    usable = [row for index, row in enumerate(cents[:known]) if (index, age) != (1, 0)]
-    before, after = sum(row[age] for row in usable), sum(row[age + 1] for row in usable)
-    for row in cents[known:]:
-        row.append((2 * row[age] * after + before) // (2 * before))
+
+def needed(latest=YEARS, last_factor=None, tail=None):
+    cents = [[100 * total for total in row] for row in rows]
+    paid = sum(row[-1] for row in cents)
+
+    def grow(some_rows, before, after):
+        for row in some_rows:
+            row.append((2 * row[-1] * after + before) // (2 * before))
+
+    for age in range(YEARS - 1):
+        known = YEARS - age - 1
+        usable = [row for index, row in enumerate(cents[:known]) if (index, age) != (1, 0)][-latest:]
+        before, after = sum(row[age] for row in usable), sum(row[age + 1] for row in usable)
+        if last_factor and age == YEARS - 2:
+            before, after = 10**6, last_factor
+        grow(cents[known:], before, after)
+
+    if tail:
+        grow(cents, 10**6, tail)
+    return sum(row[-1] for row in cents) - paid
+
 
 with open("book.json") as file:
     book = json.load(file, parse_float=Decimal)
 assert book["study"]["paid"]["rows"] == rows
-[estimate] = book["estimates"]
-assert estimate["needed"] * 100 == sum(row[-1] for row in cents) - paid, estimate["needed"]
+saved = [estimate["needed"] * 100 for estimate in book["estimates"]]
+assert saved == [needed(), needed(latest=60, last_factor=1_000_123, tail=1_018_000)], saved
