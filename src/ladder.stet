@@ -86,7 +86,20 @@ spec fn is_usable(paid: Triangle, choices: Choices, index: Int, age: Age) -> Boo
 
 // How many of the column's usable ratios are in newer years than that row's.
 spec fn newer_usable(paid: Triangle, choices: Choices, index: Int, age: Age) -> Int {
-  range_list(index + 1, paid.rows.size).count(newer => is_usable(paid, choices, newer, age))
+  decreases paid.rows.size - index
+  claim result >= 0
+
+  if index + 1 >= paid.rows.size { return 0 }
+  Int(is_usable(paid, choices, index + 1, age)) + newer_usable(paid, choices, index + 1, age)
+}
+
+proof fn older_has_more(paid: Triangle, choices: Choices, older: Int, newer: Int, age: Age) {
+  require older < newer, is_usable(paid, choices, newer, age)
+  decreases newer - older
+
+  claim newer_usable(paid, choices, older, age) > newer_usable(paid, choices, newer, age)
+
+  if older + 1 < newer { older_has_more(paid, choices, older + 1, newer, age) }
 }
 
 // Whether the ratio is usable, and among the newest of those if its column has an average.
@@ -105,12 +118,26 @@ pub fn first_counted_row(paid: Triangle, choices: Choices, age: Age) -> Size {
       == (index >= result and is_usable(paid, choices, index, age))
   }
 
+  // An average never leaves out all of a column's ratios.
+  claim result == 0 or is_usable(paid, choices, result, age)
+
   count = choices.selections.averages.get(age) else return 0
   var found = 0
   for index in reverse 0..paid.rows.size {
+    invariant found == newer_usable(paid, choices, index - 1, age) and found < count
+    invariant every newer in index..paid.rows.size {
+      newer_usable(paid, choices, newer, age) < count
+    }
+
     if ratio(paid, choices, Cell { year: paid.first_year + index, age }) is :usable(_) {
       found += 1
-      if found == count { return index }
+      if found == count {
+        prove every older in 0..index { newer_usable(paid, choices, older, age) >= count } by {
+          older_has_more(paid, choices, older, index, age)
+        }
+
+        return index
+      }
     }
   }
 
@@ -152,6 +179,11 @@ pub fn factor(paid: Triangle, choices: Choices, age: Age) -> Factor {
   if choices.selections.overrides.get(age) is some(override) { return :overridden(override) }
   var from: Money = 0, to: Money = 0
   for index in first_counted_row(paid, choices, age)..paid.rows.size {
+    invariant from.units == counted_cents(paid, choices, index, age, 0)
+    invariant to.units == counted_cents(paid, choices, index, age, 1)
+    invariant from >= 0
+      and (from > 0) == any done in 0..index { is_counted(paid, choices, done, age) }
+
     if ratio(paid, choices, Cell { year: paid.first_year + index, age }) is :usable(growth) {
       from += growth.from
       to += growth.to
@@ -395,6 +427,12 @@ pub fn Projection.outcome(self) -> Outcome {
 
   claim if result is :blocked(obstacle) {
     any future in @futures { future.obstacle == some(obstacle) }
+  }
+
+  claim if result is :blocked(obstacle) and obstacle is not :missing(_) {
+    newest = @futures[@futures.size - 1].obstacle
+    (newest is none or newest == some(obstacle))
+      and every future in @futures { future.obstacle is not some(:missing(_)) }
   }
 
   obstacles = @futures.filter_map(future => future.obstacle)

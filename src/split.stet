@@ -1,5 +1,5 @@
 // How much of an estimate comes from the analyst's selections, and how much from her tail.
-import ./ladder { Choices }
+import ./ladder { Choices, Selections }
 import ./money { Money }
 import ./study { Change, Study }
 import ./triangle { Triangle }
@@ -24,7 +24,9 @@ pub fn of(current: Study) -> Split? {
   }
 
   claim if result is some(parts) {
-    current.after(:set_tail(none)).project().outcome() is :needed(before_tail)
+    selections = Selections { ..current.choices.selections, tail: none }
+    ladder.project(current.paid, Choices { ..current.choices, selections }).outcome()
+        is :needed(before_tail)
       and (parts.base else 0).units + parts.selections.units == before_tail.units
   }
 
@@ -45,7 +47,7 @@ fn needed(paid: Triangle, choices: Choices) -> Money? {
 // Removing every selection gives exactly the base: no change to one moves the base, and once
 // they're all gone the base is the estimate.
 pub proof fn selecting_leaves_the_base(current: Study, change: Change) {
-  require change is :average(_, _) | :average_all(_) | :override(_, _) | :set_tail(_)
+  require change.is_selection()
 
   claim if current.after(change) returns next { base_of(next) == base_of(current) }
 }

@@ -31,6 +31,10 @@ pub type Change =
   | override(Age, Judgment?)
   | set_tail(Judgment?)
 
+pub spec fn Change.is_selection(self) -> Bool {
+  self is :average(_, _) | :average_all(_) | :override(_, _) | :set_tail(_)
+}
+
 pub table Refusal | message: Str {
   no_ratio        | "There's no ratio here to exclude."
   no_column       | "There's no later age for a total to grow to."
@@ -120,6 +124,12 @@ pub fn Study.after(take self, change: Change) -> Study {
     }
   }
 
+  // Selecting changes nothing but the selections.
+  claim if succeeds and change.is_selection() {
+    identical(result.paid, @paid)
+      and identical(result.choices.without_selections(), @choices.without_selections())
+  }
+
   match change {
     :enter(cell, basis, amount) => @paid.enter(cell, basis, amount)
     :erase(cell) => {
@@ -147,9 +157,7 @@ pub fn Study.after(take self, change: Change) -> Study {
       if age >= @paid.last_age() { fail Refusal.no_column }
       set_or_remove(edit @choices.selections.averages, age, count)
     }
-    :average_all(count) => for age in 0..@paid.last_age() {
-      set_or_remove(edit @choices.selections.averages, age, count)
-    }
+    :average_all(count) => @choices.selections.averages = for_every_column(@paid, count)
     :override(age, factor) => {
       if age >= @paid.last_age() { fail Refusal.no_column }
       set_or_remove(edit @choices.selections.overrides, age, factor)
@@ -159,6 +167,23 @@ pub fn Study.after(take self, change: Change) -> Study {
   }
 
   self
+}
+
+fn for_every_column(paid: Triangle, count: Count?) -> Map<Age, Count> {
+  claim every age: Age {
+    result.get(age) == if age < paid.last_age() { count } else { none }
+  }
+
+  var averages = Map<Age, Count>()
+  for age in 0..paid.last_age() {
+    invariant every other: Age {
+      averages.get(other) == if other < age { count } else { none }
+    }
+
+    set_or_remove(edit averages, age, count)
+  }
+
+  averages
 }
 
 fn set_or_remove<T: Plain>(edit by_age: Map<Age, T>, age: Age, selection: T?) {
