@@ -59,4 +59,8 @@ pub proof fn base_is_all_without_selections(current: Study) {
     :needed(estimate) => base_of(current) == some(estimate)
     :blocked(_) => base_of(current) is none
   }
+
+  // There's nothing to leave out, so both are the same projection.
+  maps_go_by_entries()
+  prove identical(current.choices.without_selections(), current.choices)
 }
