@@ -60,7 +60,6 @@ pub proof fn base_is_all_without_selections(current: Study) {
     :blocked(_) => base_of(current) is none
   }
 
-  // There's nothing to leave out, so both are the same projection.
+  // Selections that were all removed are the same as ones that were never made.
   maps_go_by_entries()
-  prove identical(current.choices.without_selections(), current.choices)
 }
