@@ -1,8 +1,7 @@
 # Notes
 
 ## Open questions
-- **Should the prompt for the tail open by itself, as the one for a judgment does?** It doesn't, since Enter alone there would remove the tail, just after I've typed a year's payments with Enter. The top of every page asks for it instead, and `l` then works on every page.
-- **Should a saved estimate list a judgment that's overridden?** A judgment under an override has no part in the estimate, but the base rests on it. So it's listed, and marked as overridden.
+- **Should going back ever give up payments that I've entered since?** An estimate's amount rests on its own payments, so going back has to bring those back too. That clashes with rule 1 if it projects a payment that I've since entered, as after a new year's diagonal. It clashes with rule 7 if my payments are in no saved estimate, as after a correction, since undo ends with the session. In just those two cases it's refused, and the screen says why. So last year's estimates can be read but not gone back to. Taking only their choices would be safe, but wouldn't give their amounts.
 
 ## Rules that must always hold
 1. A projection never overwrites one of my payments, and never passes for one.
@@ -18,6 +17,8 @@
 11. Base, Selections and Tail add up to the estimate, to the cent.
 12. Removing every selection gives exactly the base.
 13. A selection never changes a payment or a saved estimate.
+14. Once I've gone back to an estimate, "Still needed" is its amount, to the cent, with the same split.
+15. One undo puts back exactly what I had before I went back.
 
 ## Other rules
 - A triangle has 2 to 100 accident years, and payments are known to the end of the last of them. Age 0 is the accident year itself. A year with no business is entered as zeros.
@@ -32,8 +33,8 @@
 - An override wins over its column's ratios, average and judgment, which are all kept. An average or override stays until I remove it or its column is gone. An override and the tail are written as a judgment is, so they may be under 1.
 - Ratios shows each column's all-years average, which leaves out my exclusions, above the factor used. A usable ratio that an average leaves out is in parentheses, even under an override. On Ratios and Payments, a factor is marked `a` for an average, `o` for an override and `j` for a judgment.
 - Without a tail, nothing is projected past the triangle's last age, which the estimate's line names. With one, that line names it too, and every year has a Later total: its last age's total times the tail, rounded and limited like any other. The cursor can visit Later, but nothing can be entered there.
-- A tail belongs to the last age that it was given for. While the triangle has another, there's no estimate, and the screen asks me to give the tail again or remove it, after any missing payment or judgment.
-- Base is the estimate with only my exclusions and judgments, Selections is what averages and overrides add to that with no tail, and Tail is the rest. If the base has no estimate, the split says so and gives the first two as one figure. A saved estimate with any selection lists them all, with its own split.
+- A tail belongs to the last age that it was given for. While the triangle has another, there's no estimate, and the screen asks me to give the tail again or remove it, after any missing payment or judgment. That prompt doesn't open by itself, and `l` then works on every page.
+- Base is the estimate with only my exclusions and judgments, Selections is what averages and overrides add to that with no tail, and Tail is the rest. If the base has no estimate, the split says so and gives the first two as one figure. A saved estimate with any selection lists them all, with its own split. It lists a judgment that its base uses even under an override, marked as overridden.
 - Sways, and the effect shown for excluding a ratio, are measured with my selections in force.
 - A year that has paid nothing is projected to pay nothing, and its cells say that this may be too low. Growth from zero is left out of its factor.
 - Whenever there's an estimate, every page has a line under it that begins "May be too low" if a year with ages still to project has a latest total of zero, or a total grew from zero, even in a column that's judged or overridden. With a tail, the oldest year has some to project too. It names the years at zero and then each growth with its year and ages, oldest first, and counts those that don't fit. A saved estimate has the same line, from its own payments and tail. Nothing is asked before saving.
@@ -46,6 +47,10 @@
 - A test of the past compares only ages that some year had reached by then. It stops at a column that had no usable ratios and says so, but doesn't ask for a judgment. Its amounts are to the cent, unless they have to be rounded to fit, which the screen then says.
 - A complete triangle opens rounded to fit the screen, and an incomplete one opens in cents. Amounts are always typed in full, and the estimate and the cursor's cell are always shown to the cent.
 - Undo reaches back to the start of the session, and there's no redo. A saved estimate can't be undone or deleted, and the file keeps the payments and choices that it rested on.
+- On Estimates, `b` goes back to a saved estimate, even while there's no working one. Its years, payments and choices take the place of mine, including a judgment that it only remembered. The page, the view, the rounding and the saved estimates stay as they are, and the screen says "Back at estimate 2.", with its number.
+- Going back is one change, saved and undone like any other. If nothing differs, the screen says that I'm already there, and there's no step to undo.
+- The prompt for going back names the saved estimates' numbers and starts empty. Escape or a blank answer closes it, and any other answer that isn't one of them stays with a hint. With no saved estimate, `b` says so and asks nothing.
+- Going back is refused if one of the estimate's accident years now has a payment from after its latest year, or if no one saved estimate has all of my payments as they are now. The number stays in the prompt, with the reason. Erasing payments or changing the years never stands in the way, and a correction doesn't once I've saved an estimate with it.
 - Unfinished reasons are dropped on quitting, with no warning.
 - A new file isn't made until something is entered. A file that's damaged, or that someone else has saved meanwhile, is never overwritten.
 - A file counts as damaged if it excludes a ratio whose payments aren't entered, has a judgment, average or override for a column that the triangle doesn't have, or holds an estimate with blank reasons or an amount that its own payments and choices don't give. So a change to the method has to go on working out old estimates the old way.
