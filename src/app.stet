@@ -27,6 +27,7 @@ pub type Prompt =
   | override(Age)
   | tail
   | reasons
+  | estimate_number
 
 pub type App {
   pub readonly study: Study,
@@ -181,10 +182,29 @@ fn App.apply(edit self, change: Change) {
 
   next = @study.after(change)
   if next == @study { return }
+  @step_to(next)
+}
+
+// Makes a step that can be undone.
+fn App.step_to(edit self, take next: Study) {
   awaited = @awaited_judgment()
   @past.push(Frozen.of(@study))
   @adopt(next)
   if @awaited_judgment() is some(age) and awaited != some(age) { @ask(:judgment(age), "") }
+}
+
+// Makes the saved estimate with that number the working one.
+fn App.go_back(edit self, number: Int) {
+  require 1 <= number <= @estimates.size
+
+  saved = @estimates[number - 1]
+  if saved.study == @study {
+    @notice = "You're already at estimate {number}."
+    return
+  }
+
+  @step_to(saved.study)
+  @notice = "Back at estimate {number}."
 }
 
 // The column that the estimate is waiting for, if any.
@@ -279,6 +299,19 @@ pub fn App.ask_for_reasons(edit self) {
   }
 }
 
+pub fn App.ask_to_go_back(edit self) {
+  if @estimates.is_empty() {
+    @notice = "There's no saved estimate to go back to."
+  } else {
+    @ask(:estimate_number, "")
+  }
+}
+
+// The answers that the prompt for going back takes.
+pub fn App.estimate_numbers(self) -> Text {
+  if @estimates.size == 1 { "1" } else { "a number from 1 to {@estimates.size}" }
+}
+
 pub fn App.close_prompt(edit self) {
   if @prompt.take() is some(:reasons) { @draft_reasons = @typed }
 }
@@ -331,7 +364,7 @@ spec fn answered_change(app: App) -> Change? {
     :average_all => :average_all(read_count(app.typed) catch _ { return none })
     :override(age) => :override(age, read_factor(app.typed) catch _ { return none })
     :tail => :set_tail(read_factor(app.typed) catch _ { return none })
-    :reasons => none
+    :reasons | :estimate_number => none
   }
 }
 
@@ -352,7 +385,17 @@ fn App.answer(edit self, prompt: Prompt, now: Moment) {
       @draft_reasons.clear()
       @open(:estimates)
     }
+    :estimate_number => if not @typed.is_blank() {
+      number = @typed_number() else fail Unreadable { hint: "Type {@estimate_numbers()}." }
+      @go_back(number)
+    }
   }
+}
+
+// The typed answer, if it's the number of a saved estimate.
+fn App.typed_number(self) -> Int? {
+  number = try @typed.trim().parse_digits(10)
+  if 1 <= number <= @estimates.size { Int(number) } else { none }
 }
 
 // These read a blank answer as none, which removes the selection.

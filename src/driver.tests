@@ -1,4 +1,5 @@
 // Runs the whole view with no terminal, for the tests of each page.
+import json
 import extra/term_ui as ui
 import extra/tui { Frame }
 import ./app { App }
@@ -34,6 +35,11 @@ pub fn Driver.of(opened: Study, size: (Int, Int)) -> Driver {
 
 // Its factors are 2 and 1.1, and it needs 405.
 pub fn small() -> Driver { Driver.new(triangle_of(["100 150 165", "200 450", "300"])) }
+
+// As if she had quit, and opened the file again.
+pub fn Driver.reopen(edit self) {
+  @app = App.new(json.decode_saved<Workbook>(json.encode(@app.workbook())))
+}
 
 pub fn Driver.frame(edit self) -> Frame {
   @session.render((edit provider) => with ui.View = edit provider {

@@ -54,6 +54,8 @@ fn question(app: App, prompt: Prompt) -> Text {
       "What tail past age {app.paid().last_age()}? Now {present}. Blank is no tail."
     }
     :reasons => "What are your reasons for this estimate? Enter saves it."
+    :estimate_number =>
+      "Go back to which estimate? Type {app.estimate_numbers()}. Blank changes nothing."
     :years => "First and latest accident years? Enter alone keeps {app.paid().first_year}-{app.paid().latest_year()}."
   }
 }

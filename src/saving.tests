@@ -60,6 +60,7 @@ test "each kind of work is saved without quitting, and is there after a power cu
       ("", "l1.1\r", "~210.00"),
       ("l1.1\r", "l\r", "~150.00"),
       ("", "sPrudent\r", "Prudent"),
+      ("sPrudent\rro1.2\r", "eb1\r", "Still needed  ~150.00"),
     )
 
     for keys in [earlier, last] {

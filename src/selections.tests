@@ -1,21 +1,15 @@
 // Selects averages, overrides and a tail at the keyboard, and reads the results from the screen.
-import json
-import ./app { App, Page }
+import ./app { Page }
 import ./driver { Driver, clear_line, down, end, escape, right }
 import ./example
 import ./helpers { Sample, four_years, triangle_of }
 import ./split
-import ./workbook { Workbook }
 
 // It's on Ratios, with the cursor on 2022 at 0→1.
 fn ratios() -> Driver {
   var screen = Driver.new(four_years())
   _ = screen.press("r")
   screen
-}
-
-fn reopen(edit screen: Driver) {
-  screen.app = App.new(json.decode_saved<Workbook>(json.encode(screen.app.workbook())))
 }
 
 test "an average leaves out the older ratios, until an exclusion lets one back in" {
@@ -156,7 +150,7 @@ test "a tail waits to be given again once the last age has changed" {
   expect screen.press("s").contains("no estimate to save") and screen.app.prompt is none
   expect screen.press("r").contains("Tail 1.05 past age 3 isn't used, since the last age is now 4.")
 
-  if each(false, true) { reopen(edit screen) }
+  if each(false, true) { screen.reopen() }
   expect screen.press("{each(Page.all).key}").contains(request)
   expect screen.press("l").contains("What tail past age 4? Now 1.05 past age 3.")
   (answer, needed) = each(("1.02\r", "~946.80"), ("\r", "~884.83"))
@@ -171,7 +165,7 @@ test "a saved estimate keeps its selections and its split when they're removed" 
   expect shown.contains("Sways most *2023 at age 2: +95.08")
 
   _ = screen.press("sPrudent\r")
-  reopen(edit screen)
+  screen.reopen()
   expect screen.press("r").contains("Still needed ~710.18")
   expect screen.press("a\r{end}o\rl\r").contains("Still needed ~589.00")
   record = """

@@ -1,13 +1,11 @@
 // Types whole sessions into the screen, and compares each step with a plain model of NOTES.md.
-import json
-import ./app { App, Page }
+import ./app { Page }
 import ./driver { Driver, clear_line, delete, escape }
 import ./helpers { Sample }
 import ./ladder { Rate }
 import ./model { Model, amount, cents_limit }
 import ./study { Study }
 import ./triangle { Basis }
-import ./workbook { Workbook }
 
 // There are few places and years, so that steps often meet each other.
 type Few = Int where 0 <= it <= 4
@@ -222,8 +220,7 @@ fn Session.take_step(edit self, step: Step) {
       @estimates.push((cents, @model))
     }
     :reopen => {
-      book = json.decode_saved<Workbook>(json.encode(@screen.app.workbook()))
-      @screen.app = App.new(book)
+      @screen.reopen()
       @past.clear()
     }
   }

@@ -52,7 +52,8 @@ fn keys(edit app: App) {
     :ratios => ratios.keys(edit app)
     :sways => amount_keys(edit app)
     :backtests => backtests.keys(edit app)
-    :estimates | :help => {}
+    :estimates => estimates.keys(edit app)
+    :help => {}
   }
 
   if app.page is :ratios or app.awaited_judgment() is not none {

@@ -20,6 +20,10 @@ pub fn show(app: App) {
   })
 }
 
+pub fn keys(edit app: App) {
+  if ui.is_pressed(:char('b'), help: "go back") { app.ask_to_go_back() }
+}
+
 fn show_one(app: App, number: Int, saved: Estimate) {
   title = look.heading_tile("Estimate {number}".pad_end(14))
   look.line([title] + look.estimate_tiles(saved.needed, saved.study))

@@ -16,6 +16,7 @@ const entries: List<(Text, Text)> = [
   ("o", "On Ratios, override a column's factor with your own."),
   ("l", "On Ratios, give a tail, for all growth past the last age."),
   ("s", "Save the estimate, with your reasons."),
+  ("b", "On Estimates, go back to a saved estimate, and work on from it."),
   ("u", "Undo a change. A saved estimate stays on record."),
   ("q", "Quit. Your work is saved as you go."),
   ("~1,234", "A projection. It has not been paid."),

@@ -1,0 +1,148 @@
+// Goes back to saved estimates at the keyboard, and reads the results from the screen.
+import ./app { Page }
+import ./driver { Driver, clear_line, down, end, escape, home, page_up }
+import ./example
+import ./helpers { four_years }
+
+// Each of these starts on any page, and ends on Ratios.
+const three_selections = "r{home}a2\r{end}o1.02\rl1.05\r"
+const toggle_2022_at_2 = "r{page_up}{end}x"
+const toggle_2024_at_0 = "r{page_up}{home}{down}{down}x"
+
+const save = "sPrudent\r"
+
+// Its estimate of 589 is saved, and it's on Estimates.
+fn saved_once() -> Driver {
+  var screen = Driver.new(four_years())
+  _ = screen.press(save)
+  screen
+}
+
+// Payments, Ratios and Sway, with the cursor in the first cell.
+fn pages(edit screen: Driver) -> List<Text> {
+  ["p", "r", "w"].map(key => screen.press("p{page_up}{home}{key}"))
+}
+
+test "she goes back to either of two estimates, and undoes each step" {
+  var screen = Driver.new(four_years())
+  _ = screen.press("sPlain\r")
+  plain = pages(edit screen)
+  expect screen.press(three_selections + "sSelected\r").contains("Still needed ~710.18")
+  selected = pages(edit screen)
+
+  first = screen.press("eb1\r")
+  expect first.contains("Still needed ~589.00") and first.ends_with("\nBack at estimate 1.")
+  expect first.contains("Sways most *2022 at age 3: +165.90") and screen.app.page is :estimates
+  expect screen.press("r").contains("Split Base 589.00, Selections 0.00, Tail 0.00")
+  payments = screen.press("p")
+  expect payments.contains("× 2.000 1.100 1.050\n") and not payments.contains("Later")
+  expect pages(edit screen) == plain
+
+  second = screen.press("eb2\r")
+  expect second.contains("Still needed ~710.18") and second.ends_with("\nBack at estimate 2.")
+  expect second.contains("Sways most *2023 at age 2: +95.08")
+  expect screen.press("r").contains("Split Base 589.00, Selections +27.41, Tail +93.77")
+  expect pages(edit screen) == selected
+
+  expect screen.press("u").contains("Still needed ~589.00")
+  expect screen.press("u").contains("Still needed ~710.18")
+  expect screen.app.estimates.map(saved => "{saved.needed} {saved.reasons}")
+    == ["589.00 Plain", "710.18 Selected"]
+}
+
+test "if nothing differs she's already there, and there's no step to undo" {
+  var screen = Driver.new(four_years())
+  expect screen.press(three_selections + save + "b1\r").ends_with("You're already at estimate 1.")
+  expect screen.app.prompt is none
+  expect screen.press("u").contains("Still needed ~616.41") and screen.app.study.tail() is none
+}
+
+test "the same choices in another order don't differ" {
+  var screen = Driver.new(four_years())
+  _ = screen.press("ra2\r{end}a1\r{save}rA\r{end}a1\r{home}a2\r")
+  expect screen.press("eb1\r").ends_with("You're already at estimate 1.")
+}
+
+test "she goes back in a later session, and is still there in the next" {
+  var screen = Driver.new(four_years())
+  expect screen.press(toggle_2022_at_2 + "1.2\r" + save).contains("Estimate 1 ~826.00")
+  expect screen.press(toggle_2022_at_2 + toggle_2024_at_0).contains("Still needed ~435.01")
+  screen.reopen()
+
+  expect screen.press("eb1\r").contains("Still needed ~826.00") and screen.app.prompt is none
+  expect screen.press("r").contains("2022 1.500 1.200 [1.050]\n2023 1.750 1.057\n2024 3.000\n")
+  screen.reopen()
+  expect screen.press("").contains("Still needed ~826.00")
+}
+
+test "a judgment that was only remembered goes and comes back, even while one is awaited" {
+  var screen = saved_once()
+  shown = screen.press(toggle_2022_at_2 + "1.2\rx" + save)
+  expect shown.contains("Estimate 2 ~589.00") and shown.contains("Estimate 1 ~589.00")
+
+  expect screen.press("b1\r").ends_with("Back at estimate 1.")
+  expect screen.press(toggle_2022_at_2).contains("What factor do you judge for age 2→3?")
+  expect screen.press(escape).contains("Still needed Age 2→3 has no usable ratios.")
+
+  expect screen.press("eb2\r").contains("Still needed ~589.00")
+  expect screen.press(toggle_2022_at_2).contains("Still needed ~826.00")
+  expect screen.app.prompt is none
+}
+
+test "with nothing saved, b says so and asks nothing" {
+  var screen = Driver.new(four_years())
+  expect screen.press("eb").ends_with("There's no saved estimate to go back to.")
+  expect screen.app.prompt is none
+}
+
+test "the prompt names the numbers, and starts empty" {
+  var screen = saved_once()
+  expect screen.press("b").contains("Go back to which estimate? Type 1.") and screen.app.typed == ""
+  expect screen.press("2\r").ends_with("\n2\nType 1.")
+  expect screen.press(escape + save + "b").contains("which estimate? Type a number from 1 to 2.")
+  expect screen.app.typed == ""
+}
+
+// It has two estimates of 589, and has since been given a tail.
+fn saved_twice() -> Driver {
+  var screen = saved_once()
+  _ = screen.press(save + "rl1.05\re")
+  screen
+}
+
+test "any other answer stays in the prompt with a hint" {
+  var screen = saved_twice()
+  answer = each("0", "3", "1.5", "first", "-1", "+1", "1 2", "99999999999999999999")
+  expect screen.press("b{answer}\r").ends_with("\n{answer}\nType a number from 1 to 2.")
+  expect screen.app.workbook() == saved_twice().app.workbook()
+  expect screen.press(clear_line + " 2 \r").ends_with("Back at estimate 2.")
+}
+
+test "a blank answer or Escape closes the prompt, and changes nothing" {
+  var screen = saved_twice()
+  before = screen.press("")
+  expect screen.press("b" + each("\r", " \r", escape, "1" + escape)) == before
+  expect screen.app.workbook() == saved_twice().app.workbook()
+  expect screen.press("u").contains("Still needed ~589.00")
+}
+
+test "b works on Estimates alone, and is listed there and in Help" {
+  var screen = saved_twice()
+  page = each(Page.all)
+  before = screen.press("{page.key}")
+  expect before.contains("b go back") == (page is :estimates)
+  expect before.contains("\nb On Estimates, go back") == (page is :help)
+  expect (screen.press("b") != before) == (page is :estimates)
+}
+
+test "the view and the rounding stay as they are" {
+  var screen = Driver.new(example.taylor_ashe())
+  expect screen.press(save + "rA3\rl1.018\r").contains("Still needed ~18,838,161.02")
+  _ = screen.press("pv" + each("", "c"))
+  shows_cents = screen.app.shows_cents
+
+  shown = screen.press("eb1\r")
+  expect shown.ends_with("Back at estimate 1.") and shown.contains("Still needed ~18,680,855.57")
+  expect screen.press("p").contains("Yearly payments") and screen.app.shows_cents == shows_cents
+  expect screen.press("u").contains("Still needed ~18,838,161.02")
+}
