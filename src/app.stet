@@ -203,6 +203,12 @@ fn App.go_back(edit self, number: Int) {
     return
   }
 
+  // Undo ends with the session, so it's not enough to keep her payments safe.
+  if saved.study.paid.predates_any_of(@paid()) { fail estimate.Refusal.projects_paid }
+  if not @estimates.any(other => other.study.paid.has_all_of(@paid())) {
+    fail estimate.Refusal.loses_payments
+  }
+
   @step_to(saved.study)
   @notice = "Back at estimate {number}."
 }

@@ -19,6 +19,8 @@ pub Estimate is Json
 pub table Refusal | message: Str {
   blocked         | "There's no estimate to save yet. The top of the screen says why."
   no_reasons      | "Give your reasons, so that a later reader can follow them."
+  projects_paid   | "Going back would put projections in place of payments that you've entered."
+  loses_payments  | "Going back would lose payments that no saved estimate has. Save one first."
 }
 
 pub fn Estimate.new(current: Study, reasons: Str, now: Moment) -> Estimate {

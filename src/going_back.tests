@@ -1,8 +1,8 @@
 // Goes back to saved estimates at the keyboard, and reads the results from the screen.
 import ./app { Page }
-import ./driver { Driver, clear_line, down, end, escape, home, page_up }
+import ./driver { Driver, clear_line, delete, down, end, escape, home, left, page_up }
 import ./example
-import ./helpers { four_years }
+import ./helpers { four_years, triangle_of }
 
 // Each of these starts on any page, and ends on Ratios.
 const three_selections = "r{home}a2\r{end}o1.02\rl1.05\r"
@@ -145,4 +145,62 @@ test "the view and the rounding stay as they are" {
   expect shown.ends_with("Back at estimate 1.") and shown.contains("Still needed ~18,680,855.57")
   expect screen.press("p").contains("Yearly payments") and screen.app.shows_cents == shows_cents
   expect screen.press("u").contains("Still needed ~18,838,161.02")
+}
+
+const correction = "p{page_up}{home}120\r"
+const new_diagonal = "py2022-2026\r195\r388.50\r330\r800\r500\r"
+
+const would_lose = "Going back would lose payments that no saved estimate has. Save one first."
+const would_project = "Going back would put projections in place of payments that you've entered."
+
+// Going back to the first estimate leaves the number in the prompt, and all of her work alone.
+fn expect_refusal(edit screen: Driver, reason: Str) {
+  before = screen.app.workbook()
+  expect screen.press("eb1\r").ends_with("\n1\n{reason}") and screen.app.workbook() == before
+  _ = screen.press(escape)
+}
+
+test "a payment that no saved estimate has is never given up" {
+  var screen = saved_once()
+  _ = screen.press(each(correction, "py2021-2025\r7\r", "py2022-2026\r{down.repeat(4)}{home}7\r"))
+  expect_refusal(edit screen, would_lose)
+
+  // The refusal made no step, so this undoes the payment.
+  expect screen.press("ub1\r").contains("Still needed ~589.00") and screen.app.prompt is none
+}
+
+test "once a correction is in a saved estimate, she can go back past it and return" {
+  var screen = saved_once()
+  expect screen.press(correction + save + "b1\r").contains("Still needed ~589.00")
+  expect screen.app.paid() == four_years()
+
+  screen.reopen()
+  expect screen.press("eb2\r").ends_with("Back at estimate 2.")
+  expect screen.app.paid().rows[0] == [120, 150, 180, 189]
+}
+
+test "a projection never takes the place of a later year's payment, saved or not" {
+  var screen = saved_once()
+  _ = screen.press(each(new_diagonal, new_diagonal + save, "py2022-2026\r{down}{left}388.50\r"))
+  expect_refusal(edit screen, would_project)
+}
+
+test "erased payments and changed years come back, and one undo takes them away again" {
+  var screen = saved_once()
+  _ = screen.press("p" + each(end + delete, "y2022-2026\r", "y2001-2025\r", "y2022-2040\r" + end))
+  before = copy screen.app.study
+  expect screen.press("").contains("isn't entered yet.")
+
+  expect screen.press("eb1\r").contains("Still needed ~589.00")
+  expect screen.app.paid() == four_years() and screen.press("p").contains("Cumulative payments")
+  _ = screen.press("u")
+  expect screen.app.study == before
+}
+
+test "she can go between saved triangles that have no year in common" {
+  var screen = Driver.new(triangle_of(["1 2", "3"]))
+  erase_all = "p{end}{delete}{home}{delete}{down}{delete}"
+  _ = screen.press(save + erase_all + "y2011-2012\r1\r3\r5\r" + save)
+  expect screen.press("b1\r").contains("Still needed ~3.00 after 2002")
+  expect screen.press("b2\r").contains("Still needed ~10.00 after 2012")
 }

@@ -173,6 +173,27 @@ pub fn Triangle.as_of(self, year: Year) -> Triangle {
   Triangle { first_year: @first_year, rows }
 }
 
+// Whether every payment of the other's is here too, with the same amount.
+pub fn Triangle.has_all_of(self, other: Triangle) -> Bool {
+  for index, row in other.rows {
+    if row.is_empty() { continue }
+    own = @rows.get(other.first_year + index - @first_year) else return false
+    if own.first_items(row.size) != row { return false }
+  }
+
+  true
+}
+
+// Whether the other has a payment, for one of these accident years, that's in the future here.
+pub fn Triangle.predates_any_of(self, other: Triangle) -> Bool {
+  for index, row in other.rows {
+    year = other.first_year + index
+    if @has_year(year) and year + row.size - 1 > @latest_year() { return true }
+  }
+
+  false
+}
+
 // The next cell to enter in each accident year that's behind.
 pub fn Triangle.missing(self) -> List<Cell> {
   var cells = List<Cell>()
