@@ -22,6 +22,7 @@ type Step =
   | set_tail(hundredths: u8?)
   | undo
   | save_estimate
+  | go_back(number: Few)
   | reopen
 
 type Steps = List<Step> where it.size <= 16
@@ -64,6 +65,21 @@ fn Model.with_average(self, from_age: Int, to_age: Int, count: Few?) -> Model {
   }
 
   next
+}
+
+// Each total that's entered, with its accident year and age.
+fn Model.payments(self) -> Set<(Int, Int, i128)> {
+  var entered = Set<(Int, Int, i128)>()
+  for index, row in @rows {
+    for age, total in row { entered.add((@first_year + index, age, total)) }
+  }
+
+  entered
+}
+
+fn Model.is_future(self, year: Int, age: Int) -> Bool {
+  index = year - @first_year
+  0 <= index < @rows.size and index + age >= @rows.size
 }
 
 // What the top of the screen should say of the entry that sways the estimate most.
@@ -132,6 +148,21 @@ fn Session.type_at(edit self, page: Page, index: Int, age: Int, keys: Str) {
   @screen.app.open(page)
   @screen.app.move(index - @screen.app.cursor_row(), age - @screen.app.cursor.age)
   _ = @screen.press(keys)
+}
+
+// Returns what the screen should then say.
+fn Session.expect_going_back(edit self, number: Int) -> Text {
+  if @estimates.is_empty() { return "There's no saved estimate" }
+  (_, saved) = copy @estimates.get(number - 1) else return "\n{number}\nType "
+  if saved == @model { return "already at estimate {number}." }
+  entered = @model.payments()
+  if entered.any(((year, age, _)) => saved.is_future(year, age)) { return "in place of payments" }
+  if not @estimates.any(((_, other)) => other.payments().has_all(entered)) {
+    return "would lose payments"
+  }
+
+  @expect_next(saved)
+  "Back at estimate {number}."
 }
 
 fn factor_answer(hundredths: u8?) -> Text {
@@ -219,6 +250,11 @@ fn Session.take_step(edit self, step: Step) {
       _ = @screen.press("Prudent\r")
       @estimates.push((cents, @model))
     }
+    :go_back(number) => {
+      _ = @screen.press("eb")
+      shown = @screen.press(if @estimates.is_empty() { "" } else { "{number}\r" })
+      expect shown.contains(@expect_going_back(number))
+    }
     :reopen => {
       @screen.reopen()
       @past.clear()
@@ -226,17 +262,40 @@ fn Session.take_step(edit self, step: Step) {
   }
 }
 
+fn Session.new(sample: Sample) -> Session {
+  Session { screen: Driver.of(sample.study(), (120, 12)), model: sample.model() }
+}
+
+fn Session.check_step(edit self, step: Step) {
+  @take_step(step)
+  shown = @screen.press(escape)
+  state = @screen.app
+  expect model_of(state.study) == @model
+  expect shown.contains("Still needed {@model.headline()}")
+  expect shown.contains("Sways most {@model.greatest_sway(state.basis)}")
+  expect state.estimates.map(saved => (i128(saved.needed.units), model_of(saved.study)))
+    == @estimates
+}
+
 test "a session agrees with the model after every step" (sample: Sample, steps: Steps) {
   set_time_limit(120s)
-  var session = Session { screen: Driver.of(sample.study(), (120, 12)), model: sample.model() }
-  for step in steps {
-    session.take_step(step)
-    shown = session.screen.press(escape)
-    (state, model) = (session.screen.app, session.model)
-    expect model_of(state.study) == model
-    expect shown.contains("Still needed {model.headline()}")
-    expect shown.contains("Sways most {model.greatest_sway(state.basis)}")
-    expect state.estimates.map(saved => (i128(saved.needed.units), model_of(saved.study)))
-      == session.estimates
+  var session = Session.new(sample)
+  for step in steps { session.check_step(step) }
+}
+
+type FewSteps = List<Step> where it.size <= 4
+
+// The steps above seldom save, change something and go back, in that order.
+test "so does one that goes back and forth between estimates" (
+  sample: Sample,
+  earlier: FewSteps,
+  later: FewSteps,
+) {
+  set_time_limit(120s)
+  var session = Session.new(sample)
+  for step in [Step.save_estimate] + earlier + [Step.save_estimate] + later {
+    session.check_step(step)
   }
+
+  for step in [Step.go_back(1), :go_back(2), :undo, :undo] { session.check_step(step) }
 }

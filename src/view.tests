@@ -93,6 +93,8 @@ const entering: List<Text> = [
   "p99999999999999.99\r",
   "p" + delete,
   "u",
+  "eb1\r",
+  "eb2\r",
   "py2000-2006\r",
   "py2001-2002\r",
   "py2001-2005\r",

@@ -37,7 +37,10 @@ while b"quit" not in screen:
 os.write(keyboard, b"5000000000000\rvr\x1b[Bxwt?sA century\r")
 
 # Average every column, override the last, give a tail, try to type in Later, and save again.
-os.write(keyboard, b"rA60\r\x1b[Fo1.000123\rl1.018\rp\x1b[F5\rwtxsSelected\rq")
+os.write(keyboard, b"rA60\r\x1b[Fo1.000123\rl1.018\rp\x1b[F5\rwtxsSelected\r")
+
+# Go back to the first, and save it once more.
+os.write(keyboard, b"b1\rsPlain after all\rq")
 rows[0][0] = 5 * 10**12
 try:
     while chunk := os.read(keyboard, 4096):
@@ -73,4 +76,5 @@ with open("book.json") as file:
     book = json.load(file, parse_float=Decimal)
 assert book["study"]["paid"]["rows"] == rows
 saved = [estimate["needed"] * 100 for estimate in book["estimates"]]
-assert saved == [needed(), needed(latest=60, last_factor=1_000_123, tail=1_018_000)], saved
+assert saved == [needed(), needed(latest=60, last_factor=1_000_123, tail=1_018_000), needed()], saved
+assert book["study"] == book["estimates"][0]["study"]
