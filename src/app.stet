@@ -2,6 +2,7 @@
 import ./estimate { Estimate }
 import ./ladder { Count, Judgment, Projection }
 import ./money
+import ./split
 import ./study { Change, Study }
 import ./sway { Sway }
 import ./triangle { Age, Basis, Cell, Triangle, Year }
@@ -73,6 +74,19 @@ pub type App {
 // Whether the study is now what that change makes of it, or as it was if the change is refused.
 spec fn has_made(before: App, change: Change, after: App) -> Bool {
   after.study == (before.study.after(change) catch _ { before.study })
+}
+
+spec fn can_go_back(app: App, number: Int) -> Bool {
+  app.estimates.get(number - 1) is some(saved)
+    and not saved.study.paid.predates_any_of(app.study.paid)
+    and any other in app.estimates { other.study.paid.has_all_of(app.study.paid) }
+}
+
+// Whether the study is now that estimate's, or just as it was if that's refused or no different.
+spec fn has_gone_back(before: App, number: Int, after: App) -> Bool {
+  saved = before.estimates.get(number - 1) else return false
+  is_step = can_go_back(before, number) and saved.study != before.study
+  identical(after.study, if is_step { saved.study } else { before.study })
 }
 
 data Unreadable { hint: Text }
@@ -181,12 +195,13 @@ fn App.apply(edit self, change: Change) {
   claim has_made(old self, change, self)
 
   next = @study.after(change)
-  if next == @study { return }
-  @step_to(next)
+  if next != @study { @step_to(next) }
 }
 
 // Makes a step that can be undone.
 fn App.step_to(edit self, take next: Study) {
+  require next != @study
+
   awaited = @awaited_judgment()
   @past.push(Frozen.of(@study))
   @adopt(next)
@@ -196,6 +211,24 @@ fn App.step_to(edit self, take next: Study) {
 // Makes the saved estimate with that number the working one.
 fn App.go_back(edit self, number: Int) {
   require 1 <= number <= @estimates.size
+
+  claim has_gone_back(old self, number, self)
+  claim succeeds == can_go_back(old self, number)
+  claim identical(@estimates, old @estimates)
+  claim @page == old @page and @basis == old @basis and @shows_cents == old @shows_cents
+  claim if succeeds and @estimates[number - 1].study != old @study {
+    @projection.outcome() == :needed(@estimates[number - 1].needed)
+      and split.of(@study) == split.of(@estimates[number - 1].study)
+  }
+
+  // No payment is lost, and none gives way to a projection.
+  claim every cell: Cell {
+    if (old @study).paid.entry(cell, :cumulative) is some(total) {
+      (@paid().entry(cell, :cumulative) == some(total)
+          or any kept in @estimates { kept.study.paid.entry(cell, :cumulative) == some(total) })
+        and if @paid().has_year(cell.year) { cell.paid_in() <= @paid().latest_year() }
+    }
+  }
 
   saved = @estimates[number - 1]
   if saved.study == @study {
@@ -240,6 +273,18 @@ pub fn App.undo(edit self) {
   } else {
     @notice = "There's nothing to undo."
   }
+}
+
+// One undo puts back exactly what she had before she went back, with all that she could undo then.
+pub fn undo_reverses_going_back(before: App, number: Int) -> ProofOnly<Bool> {
+  require 1 <= number <= before.estimates.size
+
+  claim result
+
+  var after = copy before
+  after.go_back(number) catch _ { return proof_only(identical(after, before)) }
+  if before.estimates[number - 1].study != before.study { after.undo() }
+  proof_only(identical(after.workbook(), before.workbook()) and identical(after.past, before.past))
 }
 
 pub fn App.erase(edit self) {
@@ -326,6 +371,8 @@ pub fn App.close_prompt(edit self) {
 pub fn App.submit(edit self, now: Moment) {
   claim if answered_change(old self) is some(change) {
     has_made(old self, change, self)
+  } else if answered_number(old self) is some(number) {
+    has_gone_back(old self, number, self)
   } else {
     identical(@study, old @study)
   }
@@ -374,6 +421,12 @@ spec fn answered_change(app: App) -> Change? {
   }
 }
 
+// The saved estimate that the typed answer asks to go back to, if it names one.
+spec fn answered_number(app: App) -> Int? {
+  if app.prompt is not some(:estimate_number) or app.typed.is_blank() { return none }
+  parse_number(app.typed, app.estimates.size)
+}
+
 fn App.answer(edit self, prompt: Prompt, now: Moment) {
   match prompt {
     :figure(_) => @enter_figure()
@@ -392,16 +445,16 @@ fn App.answer(edit self, prompt: Prompt, now: Moment) {
       @open(:estimates)
     }
     :estimate_number => if not @typed.is_blank() {
-      number = @typed_number() else fail Unreadable { hint: "Type {@estimate_numbers()}." }
+      number = parse_number(@typed, @estimates.size)
+        else fail Unreadable { hint: "Type {@estimate_numbers()}." }
       @go_back(number)
     }
   }
 }
 
-// The typed answer, if it's the number of a saved estimate.
-fn App.typed_number(self) -> Int? {
-  number = try @typed.trim().parse_digits(10)
-  if 1 <= number <= @estimates.size { Int(number) } else { none }
+fn parse_number(typed: Str, highest: Size) -> Int? {
+  number = try typed.trim().parse_digits(10)
+  if 1 <= number <= highest { Int(number) } else { none }
 }
 
 // These read a blank answer as none, which removes the selection.

@@ -59,8 +59,11 @@ test "if nothing differs she's already there, and there's no step to undo" {
 
 test "the same choices in another order don't differ" {
   var screen = Driver.new(four_years())
-  _ = screen.press("ra2\r{end}a1\r{save}rA\r{end}a1\r{home}a2\r")
+  _ = screen.press("ra2\r{end}a1\r{save}")
+  saved = pages(edit screen)
+  _ = screen.press("rA\r{end}a1\r{home}a2\r")
   expect screen.press("eb1\r").ends_with("You're already at estimate 1.")
+  expect pages(edit screen) == saved
 }
 
 test "she goes back in a later session, and is still there in the next" {

@@ -175,9 +175,19 @@ pub fn Triangle.as_of(self, year: Year) -> Triangle {
 
 // Whether every payment of the other's is here too, with the same amount.
 pub fn Triangle.has_all_of(self, other: Triangle) -> Bool {
+  claim result == every cell: Cell {
+    if other.entry(cell, :cumulative) is some(total) { @entry(cell, :cumulative) == some(total) }
+  }
+
   for index, row in other.rows {
     if row.is_empty() { continue }
+    spec year = other.first_year + index
+    prove every age, total in row { other.entry(Cell { year, age }, :cumulative) == some(total) }
+    prove other.entry(Cell { year, age: row.size - 1 }, :cumulative) is not none
+
     own = @rows.get(other.first_year + index - @first_year) else return false
+    prove every age, total in own { @entry(Cell { year, age }, :cumulative) == some(total) }
+
     if own.first_items(row.size) != row { return false }
   }
 
@@ -186,9 +196,19 @@ pub fn Triangle.has_all_of(self, other: Triangle) -> Bool {
 
 // Whether the other has a payment, for one of these accident years, that's in the future here.
 pub fn Triangle.predates_any_of(self, other: Triangle) -> Bool {
+  claim result == any cell: Cell {
+    other.entry(cell, :cumulative) is not none
+      and @has_year(cell.year)
+      and cell.year + cell.age > @latest_year()
+  }
+
   for index, row in other.rows {
     year = other.first_year + index
-    if @has_year(year) and year + row.size - 1 > @latest_year() { return true }
+    if @has_year(year) and year + row.size - 1 > @latest_year() {
+      prove other.entry(Cell { year, age: row.size - 1 }, :cumulative) is not none
+
+      return true
+    }
   }
 
   false
