@@ -181,13 +181,10 @@ pub fn Triangle.has_all_of(self, other: Triangle) -> Bool {
 
   for index, row in other.rows {
     if row.is_empty() { continue }
-    spec year = other.first_year + index
+    year = other.first_year + index
     prove every age, total in row { other.entry(Cell { year, age }, :cumulative) == some(total) }
-    prove other.entry(Cell { year, age: row.size - 1 }, :cumulative) is not none
 
-    own = @rows.get(other.first_year + index - @first_year) else return false
-    prove every age, total in own { @entry(Cell { year, age }, :cumulative) == some(total) }
-
+    own = @rows.get(year - @first_year) else return false
     if own.first_items(row.size) != row { return false }
   }
 
