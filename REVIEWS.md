@@ -22,3 +22,22 @@ NOTES.md allows each of these, or doesn't clearly rule it out, but each could hu
 8. **`250.000` goes in as 250.00**, though someone who writes thousands with a point meant 250,000. `1.005` and `1.234,56` are refused.
 9. **An old judgment comes back unasked.** Exclude 2022 at 2→3, judge 1.2, restore the ratio, and reopen. Excluding it again gives 826.00 at once, with no prompt.
 10. **Unfinished reasons are dropped on quitting**, with no warning, though Escape keeps them during the session.
+
+## 2027-01-08, a second look, where the review above didn't
+**No bug found.** I ran the built program in a terminal, and tried:
+- 25 random triangles of 6 to 14 years, with zeros, recoveries, exclusions and selections, against a separately written model. Every cell of Payments in both views, its `~` marks, a sample of the effects shown for excluding a ratio, and every test of the past, with and without `x`, agreed.
+- Files saved by five earlier versions, built from this history, back to the first that kept a file. Each opened with the same estimate and greatest sway, and going back gave the saved amount.
+- Adding a year and its diagonal, the years 1 and 9999, and the largest and smallest factors, through saving and reopening.
+- Editing keys and typing ahead across prompts, a paste that stalls, and reasons with control characters, bad UTF-8 or 1 MB of text.
+- Files with a byte-order mark, repeated or unknown fields, odd names, a dangling link or a hard link, and a rescue file as my own file. Also a limit on file size, a deleted working folder, nowhere to put a rescue file, no terminal, SIGQUIT, and Ctrl-Z followed by closing the terminal. I couldn't try a file that I may not write, since I ran as root.
+- Keying in all 5,050 payments of 100 years, at about 10 ms each. Moving about on Ratios, Sway and Test the past then takes about 10 ms a key or less, and excluding a ratio under a second.
+
+### For the owner to decide
+These add to the ten above, and start from the same triangle. NOTES.md allows each, or doesn't clearly rule it out. The most serious come first.
+
+11. **Typing on after the reasons are saved can erase payments.** Key in the triangle, press `s`, type `First paragraph.`, press Enter as if for a new line, and type `Unusual`. Enter saved the estimate, so each `u` is an undo, and the last two payments are gone, from the file too. The next letter clears "Undone.", which never says what was undone, and there's no redo. Here, going back to 1 restores them. But if `s` was refused for want of an estimate, the same typing undoes work that no saved estimate has. Should undo name what it undid, or have a redo?
+12. **Tab writes a new diagonal over old payments.** Change the years to 2022-2026, and type `195`, `390`, `340`, `810` and `500`. With Enter after each, they fill the five missing cells, for 926.32. With Tab after each, the last four replace all of 2023's row, which becomes 390, 340, 810, 500, and nothing is asked. The screen shows that cells are still missing, but not that three payments were replaced, and after quitting only a saved estimate would have them.
+13. **A negative estimate gets no warning.** Enter `0` for 2022 at age 3 in the cumulative view, meaning that nothing was paid that year. The factor for 2→3 is 0, every other year is projected to get all of its money back, and "Still needed" is -1,070.00, with no "May be too low". A tail of `.05`, meant as 5% more, gives -1,166.59, and one of `5` gives 7,981.00. The prompt for a judgment says that 1.05 is 5% more, but those for a tail and an override don't.
+14. **A typographic minus is dropped.** In the yearly view, on 2022 at age 1, type `−20` (U+2212) or `–20` (an en dash), and Enter. The recovery goes in as a payment of 20.00, for 577.04, where `-20` gives 574.10. The prompt shows `20` before Enter. Pasting `−20` is rightly refused.
+15. **Two more ways for amounts to join**, as in point 3, though with no move between them. Paste `110` with the line break that a spreadsheet's cell brings, then paste `200` likewise, and press Enter: the payment is 110,200.00. Amounts also join across Ctrl-J, or across Shift-Enter in a terminal that reports it.
+16. **Looking at a selection can remove it.** Give a tail of 1.05, press `l` to see it, and press Enter. The tail is gone, and the estimate is 589.00 again. The prompt does say "Blank is no tail", but there's no message afterwards, and Enter alone keeps a payment or the years.
