@@ -2,7 +2,7 @@
 import ./driver {
   Driver, clear_line, down, end, home, left, page_down, page_up, right, shift_tab, tab, up,
 }
-import ./helpers { at, triangle_of }
+import ./helpers { at, four_years, triangle_of }
 import ./triangle { Cell }
 
 table Way    | key: Str {
@@ -87,4 +87,16 @@ test "each amount goes into its own cell, however quickly they're typed" (steps:
   _ = screen.press(keys)
   expect screen.app.paid().rows.map(row => row.map(total => total.units / 100)) == rows
   expect screen.app.cursor == cell
+}
+
+test "Tab goes down a new diagonal, as Enter does" {
+  var screen = Driver.new(four_years())
+  expect screen.press("y2022-2026\r195\t390\t340\t810\t500\t").contains("Still needed ~926.32")
+  expect screen.app.paid().rows[1] == [200, 350, 370, 390] and screen.app.cursor == at(2026, 0)
+}
+
+test "after a correction, Tab goes to the next past cell" {
+  var screen = Driver.new(four_years())
+  expect screen.press("{end}190\t210\r").contains("Still needed ~575.13")
+  expect screen.app.paid().rows[1] == [210, 350, 370]
 }
