@@ -2,8 +2,8 @@
 import ./driver {
   Driver, clear_line, down, end, home, left, page_down, page_up, right, shift_tab, tab, up,
 }
-import ./helpers { at, four_years, triangle_of }
-import ./triangle { Cell }
+import ./helpers { Sample, at, four_years, triangle_of }
+import ./triangle { Basis, Cell }
 
 table Way    | key: Str {
   next       | tab
@@ -99,4 +99,38 @@ test "after a correction, Tab goes to the next past cell" {
   var screen = Driver.new(four_years())
   expect screen.press("{end}190\t210\r").contains("Still needed ~575.13")
   expect screen.app.paid().rows[1] == [210, 350, 370]
+}
+
+test "an amount for each missing cell fills them all, and changes no earlier payment" (
+  sample: Sample,
+  erased: [u8; 5],
+  start: u8,
+  basis: Basis,
+  uses_tab: [Bool; 15],
+) {
+  set_time_limit(120s)
+  var earlier = sample.triangle(), gaps = List<Cell>()
+  for index, row in sample.triangle().rows {
+    kept = row.size - erased[index] % (row.size + 1)
+    for age in reverse kept..row.size { earlier.erase(at(2001 + index, age)) }
+    for age in kept..row.size { gaps.push(at(2001 + index, age)) }
+  }
+
+  // She starts in any year that's behind, goes down from there, and then on from the top.
+  if gaps.is_empty() { return }
+  first_year = gaps[start % gaps.size].year
+  order = gaps.sorted_by(cell => cell.year < first_year)
+  var screen = Driver.new(earlier, (80, 12))
+  if basis is :yearly { _ = screen.press("v") }
+  screen.app.move(order[0].year - screen.app.cursor.year, order[0].age - screen.app.cursor.age)
+
+  for index in 0..order.size {
+    _ = screen.press("{index + 1}{if uses_tab[index] { tab } else { "\r" }}")
+  }
+
+  paid = screen.app.paid()
+  for index, row in earlier.rows { expect paid.rows[index].first_items(row.size) == row }
+  for index, cell in order {
+    expect paid.entry(cell, basis)?.units == some(100 * (index + 1))
+  }
 }
