@@ -19,13 +19,15 @@
 13. A selection never changes a payment or a saved estimate.
 14. Once I've gone back to an estimate, "Still needed" is its amount, to the cent, with the same split.
 15. One undo puts back exactly what I had before I went back.
+16. Typing one amount for each missing cell, with Tab or Enter after each, changes no earlier payment.
 
 ## Other rules
 - A triangle has 2 to 100 accident years, and payments are known to the end of the last of them. Age 0 is the accident year itself. A year with no business is entered as zeros.
 - The years aren't checked against today's date. A triangle may end in a year that hasn't ended or begun, and its figures count as whole years of actual payments.
 - A total is from zero to just under 100 trillion. A year's payment may be negative, as a recovery is. Commas may only separate thousands, and a point is always the decimal point, so 250.000 is 250.
 - A row is entered from the left with no gaps, and erased from the right. There's no estimate while a past payment is missing, since it would be counted as unpaid.
-- While a payment is being typed, Tab, Shift-Tab, the arrows, Home, End, Page Up and Page Down end it with Enter's checks, and then move from its cell. If it's refused, it stays in the prompt and nothing moves. Tab goes through the past cells row by row, Shift-Tab goes back, and each stays put at its end.
+- While a payment is being typed, Tab, Shift-Tab, the arrows, Home, End, Page Up and Page Down end it with Enter's checks, and then move from its cell. If it's refused, it stays in the prompt and nothing moves. Shift-Tab goes back through the past cells row by row, Tab after a correction goes on through them, and each stays put at its end.
+- After a payment that was missing, Tab goes where Enter goes: to the next missing cell, from that accident year down and then from the top. With none left, it stays put.
 - Left, Right, Home and End move within the amount instead, if Enter opened a payment that was already there.
 - A factor is weighted by volume. Each projected total is rounded to the cent, half up, and the next grows from that.
 - A selection is an average, an override or the tail. Its prompt names the present one and starts empty. A blank answer removes it, and a bad one stays in the prompt with a hint. It's saved and undone like any change.

@@ -119,6 +119,8 @@ pub fn App.paid(self) -> read Triangle { @study.paid }
 
 pub fn App.cursor_row(self) -> Size { @cursor.year - @paid().first_year }
 
+pub fn App.is_at_new_cell(self) -> Bool { @paid().entry(@cursor, @basis) is none }
+
 // The cursor stops at the edges.
 pub fn App.move(edit self, down: Int, right: Int) {
   last_age = match @page {
@@ -473,7 +475,7 @@ fn read_factor(typed: Str) -> Judgment? {
 
 fn App.enter_figure(edit self) {
   amount = money.parse(@typed) else fail Unreadable { hint: "Type an amount such as 1,234.50." }
-  is_new = @paid().entry(@cursor, @basis) is none
+  is_new = @is_at_new_cell()
   @apply(:enter(@cursor, @basis, amount))
   if is_new { @go_to_missing(@cursor.year) }
 }

@@ -18,6 +18,7 @@ fn end_figure_at_a_move(edit app: App, is_editing: Bool, now: Moment) {
   ui.intercept_keys(event => {
     match event {
       :key(:left | :right | :home | :end, _) if is_editing => return false
+      :key(:tab, :plain) if app.is_at_new_cell() => app.submit(now)
       :key(:tab, :plain) => if app.submit_in_place(now) { app.move_to_next() }
       :key(:tab, :shift) => if app.submit_in_place(now) { app.move_to_previous() }
       :key(key, :plain) => {

@@ -56,7 +56,8 @@ test "a move does what Enter does, and then leaves that cell unless the amount w
   opened = "\r" + clear_line
   keys = each("7", "v-7", "3,00", "\x1b[200~7\x1b[201~", opened + "7", opened)
   var entered = screen_at(cell), moved = screen_at(cell)
-  is_editing = keys.starts_with(opened) and moved.app.paid().entry(cell, :cumulative) is not none
+  is_new = moved.app.paid().entry(cell, :cumulative) is none
+  is_editing = keys.starts_with(opened) and not is_new
   with_enter = entered.press(keys + "\r")
   with_move = moved.press(keys + way.key)
 
@@ -65,7 +66,8 @@ test "a move does what Enter does, and then leaves that cell unless the amount w
     expect moved.app.prompt is not none and moved.app.cursor == cell
   } else if entered.app.prompt is none {
     expect moved.app.study == entered.app.study and moved.app.page is :payments
-    expect moved.app.prompt is none and moved.app.cursor == way.target(cell)
+    target = if is_new and way is :next { entered.app.cursor } else { way.target(cell) }
+    expect moved.app.prompt is none and moved.app.cursor == target
   } else {
     expect with_move == with_enter and moved.app.cursor == cell
   }
