@@ -300,6 +300,60 @@ test "closing the terminal just after q doesn't cut the last save short" with sc
   })
 }
 
+const four_years =
+  `{"study":{"paid":{"first_year":2022,"rows":[[100,150,180,189],[200,350,370],[100,300],[400]]}}}`
+
+// Its estimate is saved with the reasons "First", and has reached the file.
+fn open_and_save_first() -> HostProcess {
+  process = start_command("book.json", has_terminal: true)
+  process.type_text("sFirst\r")
+  expect becomes_true(1s, () => scenarios.holds(scenarios.read_file("book.json"), "First"))
+  scenarios.wait(1s)
+  process
+}
+
+test "quitting rescues an estimate that an older copy of the file has replaced" with scenarios {
+  scenarios.run(main.main, autostart: false, files: [("book.json", four_years)], () => {
+    process = open_and_save_first()
+    scenarios.write_file("book.json", four_years)
+    process.type_text("q")
+
+    expect process.wait_for_exit(5s) == 1 and named_rescue(process) == "triangle-rescue-1.json"
+    expect scenarios.read_file("book.json") == four_years
+    next = start_command("triangle-rescue-1.json", has_terminal: true)
+    next.type_text("e")
+    expect becomes_true(1s, () => shows(next, "First") and shows(next, "Estimate 1    ~589.00"))
+  })
+}
+
+test "closing the terminal rescues an estimate whose file has been deleted" with scenarios {
+  scenarios.run(main.main, autostart: false, files: [("book.json", four_years)], () => {
+    process = open_and_save_first()
+    scenarios.remove_file("book.json")
+    process.signal(:hup)
+
+    expect process.wait_for_exit(5s) is not none and scenarios.read_file("book.json") is none
+    expect book_in("triangle-rescue-1.json").estimates.map(saved => saved.reasons) == ["First"]
+  })
+}
+
+test "nothing is rescued for an identical copy, or if she changed nothing" with scenarios {
+  scenarios.run(main.main, autostart: false, files: [("book.json", four_years)], () => {
+    first = open_and_save_first()
+    saved = scenarios.read_file("book.json") else panic("it was saved")
+    scenarios.remove_file("book.json")
+    scenarios.write_file("book.json", saved)
+    first.type_text("q")
+    expect first.wait_for_exit(5s) == 0 and rescue_files().is_empty()
+
+    second = start_command("book.json", has_terminal: true)
+    expect becomes_true(1s, () => shows(second, "~589.00"))
+    scenarios.remove_file("book.json")
+    second.type_text("q")
+    expect second.wait_for_exit(5s) == 0 and rescue_files().is_empty()
+  })
+}
+
 // What someone else can do to a file.
 type Meddling = overwrite | delete | make_read_only | put_folder | put_broken_link
 
