@@ -397,6 +397,15 @@ type Step = correct | save_estimate | meddle_with(RescueNumber, Meddling) | paus
 type Steps = List<Step> where it.size <= 8
 type Leaving = close_terminal | terminate | quit | ctrl_c
 
+fn leave(process: HostProcess, how: Leaving) {
+  match how {
+    :close_terminal => process.signal(:hup)
+    :terminate => process.signal(:term)
+    :quit => process.type_text("q")
+    :ctrl_c => process.type_text("\x03")
+  }
+}
+
 test "whatever is done to the files, one ends up with all the work, and none is overwritten" (
   own: Meddling?,
   steps: Steps,
@@ -430,16 +439,66 @@ test "whatever is done to the files, one ends up with all the work, and none is 
       }
     }
 
-    match leaving {
-      :close_terminal => process.signal(:hup)
-      :terminate => process.signal(:term)
-      :quit => process.type_text("q")
-      :ctrl_c => process.type_text("\x03")
-    }
-
+    leave(process, leaving)
     expect process.wait_for_exit(5s) is not none
     kept = if own is none { "book.json" } else { named_rescue(process) }
     expect summary(kept) == (["{payment}.00"] + estimates).join(", ")
     for name, left in theirs { expect contents(name) == left }
+  })
+}
+
+// What she does, in two parts with time for a save after each.
+table Work     | keys: Str  | later_keys: Str {
+  only_looking | "vrwe"     | "p-1\r\x1b"
+  correction   | "330\r"    | ""
+  selection    | "rl1.05\r" | ""
+  estimate     | "sFirst\r" | ""
+  undone_later | "330\r"    | "u"
+  undone_first | "330\ru"   | ""
+}
+
+type Fate = untouched | meddled(Meddling) | older_copy | identical_copy | saved_by_another
+
+test "however she leaves, changed work is rescued exactly if her file has lost it" (
+  work: Work,
+  fate: Fate,
+  leaving: Leaving,
+) with scenarios {
+  set_time_limit(120s)
+  scenarios.run(main.main, autostart: false, files: [("book.json", small)], () => {
+    process = open_small()
+    for keys in [work.keys, work.later_keys] {
+      process.type_text(keys)
+      scenarios.wait(1s)
+    }
+
+    saved = contents("book.json") else panic("her file is there")
+    book = book_in("book.json")
+    match fate {
+      :untouched => {}
+      :meddled(how) => _ = meddle("book.json", how)
+      :older_copy => scenarios.write_file("book.json", small)
+      :identical_copy => scenarios.write_file("book.json", saved)
+      :saved_by_another => {
+        other = open_small()
+        other.type_text("900\rq")
+        expect other.wait_for_exit(5s) == 0
+      }
+    }
+
+    left = contents("book.json")
+    leave(process, leaving)
+    code = process.wait_for_exit(5s) else panic("it didn't end")
+    expect contents("book.json") == left
+
+    is_lost = work is not :only_looking and left != some(saved)
+    expect rescue_files() == if is_lost { [rescue_name(1)] } else { [] }
+    if is_lost { expect book_in(named_rescue(process)) == book }
+    expect code == match leaving {
+      :close_terminal => 129
+      :terminate => 143
+      :quit => if is_lost { 1 } else { 0 }
+      :ctrl_c => if is_lost { 1 } else { 130 }
+    }
   })
 }
