@@ -20,6 +20,7 @@
 14. Once I've gone back to an estimate, "Still needed" is its amount, to the cent, with the same split.
 15. One undo puts back exactly what I had before I went back.
 16. Typing one amount for each missing cell, with Tab or Enter after each, changes no earlier payment.
+17. If I changed anything and quit with exit code 0, my file then held all of my work.
 
 ## Other rules
 - A triangle has 2 to 100 accident years, and payments are known to the end of the last of them. Age 0 is the accident year itself. A year with no business is entered as zeros.
@@ -61,4 +62,5 @@
 - A save waits, and so does the screen, for another copy that's stopped in the middle of its own. The last save gives up after 5 seconds.
 - If the last save fails, the last message names the rescue file, or the workbook is printed if the rescue failed too. The exit code is then 1, unless a signal ended the program.
 - A change is finished once the screen shows it. Keys that the program hasn't read yet go with the terminal.
-- A file that's moved, deleted or overwritten after my last change was saved in it isn't noticed until my next change.
+- A file that's moved, deleted or overwritten after my last change was saved in it isn't noticed until my next change, or until I leave, by any route. If it then can't be read, or isn't byte for byte what I last saved, that's a failed last save, and the file is left alone.
+- That check is made only if I've changed something since opening the file. Saving an estimate counts, and so does a change that I undid.

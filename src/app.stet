@@ -37,6 +37,8 @@ pub type App {
   // Estimates, and the studies to undo to, are frozen because the App is copied at every key.
   pub readonly estimates: List<Frozen<Estimate>>,
   past: List<Frozen<Study>> = [],
+  // Whether she has changed her work in this session, even if she then undid it.
+  pub readonly has_changed: Bool = false,
   pub readonly page: Page = :payments,
   pub readonly cursor: Cell,
   pub readonly basis: Basis = :cumulative,
@@ -59,6 +61,12 @@ pub type App {
   claim every method {
     (old @estimates).size <= @estimates.size
       and every index, earlier in old @estimates { identical(@estimates[index], earlier) }
+  }
+  // Every change to the work is noted, and nothing else is.
+  claim @has_changed or @past.is_empty()
+  claim every method except [adopt] {
+    is_same = identical(@study, old @study) and @estimates.size == old @estimates.size
+    @has_changed == (old @has_changed or not is_same)
   }
   // The study only changes by a step that can be undone, or by undoing one.
   claim every method except [adopt, undo] {
@@ -95,7 +103,7 @@ const factor_hint = "Type a factor above zero, with up to six decimals."
 
 pub fn App.new(book: Workbook) -> App {
   claim identical(result.workbook(), book)
-  claim result.past.is_empty()
+  claim result.past.is_empty() and not result.has_changed
 
   opened = book.study
   first_missing = opened.paid.missing().first()
@@ -205,6 +213,7 @@ fn App.step_to(edit self, take next: Study) {
   require next != @study
 
   awaited = @awaited_judgment()
+  @has_changed = true
   @past.push(Frozen.of(@study))
   @adopt(next)
   if @awaited_judgment() is some(age) and awaited != some(age) { @ask(:judgment(age), "") }
@@ -443,6 +452,7 @@ fn App.answer(edit self, prompt: Prompt, now: Moment) {
     :tail => @apply(:set_tail(read_factor(@typed)))
     :reasons => {
       @estimates.push(Frozen.of(Estimate.new(@study, @typed, now)))
+      @has_changed = true
       @draft_reasons.clear()
       @open(:estimates)
     }

@@ -129,17 +129,26 @@ fn autosave(edit state: State) {
   }
 }
 
-// The last chance to save. The work is printed only if it can't be rescued either.
+// The last chance to save, or to notice that the file has lost what was saved in it. The work is
+// printed only if it can't be rescued either.
 fn State.finish(edit self) {
   claim before Rescue.save(_, book) { identical(book, old @app.workbook()) }
   claim if succeeds {
     not @has_unsaved_work()
+      and if old @app.has_changed {
+        WorkbookFile.save returned _ or WorkbookFile.check returned _
+      }
   } else {
     Rescue.save called and (Console.print called) != (Rescue.save returned _)
   }
 
-  if not @has_unsaved_work() { return }
-  tasks.limit_waits(time_for_last_save, () => @save()) catch e {
+  claim if not old @app.has_changed and not (old self).has_unsaved_work() {
+    succeeds and Rescue.save never called
+  }
+
+  tasks.limit_waits(time_for_last_save, () => {
+    if @has_unsaved_work() { @save() } else if @app.has_changed { @file.check() }
+  }) catch e {
     name = @rescue.save(@app.workbook()) catch _ {
       Console.print(json.encode(@app.workbook()))
       fail Failure {

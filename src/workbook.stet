@@ -35,6 +35,15 @@ pub fn WorkbookFile.holds(self, book: Workbook) -> Bool {
   @snapshot.bytes == some(encode(book)) and file_changes.snapshot(@path).bytes == @snapshot.bytes
 }
 
+// Fails with `changed` if the file isn't as it was last read or saved.
+pub fn WorkbookFile.check(self) {
+  claim if succeeds {
+    any file_changes.snapshot(_) returned current { current.bytes == @snapshot.bytes }
+  }
+
+  if file_changes.snapshot(@path).bytes != @snapshot.bytes { fail io.error(@path, :changed) }
+}
+
 // Fails with `changed`, and leaves the file alone, if someone else has saved it since.
 pub fn WorkbookFile.save(edit self, book: Workbook) {
   claim if succeeds { Snapshot.replace_if_unchanged returned _ }
