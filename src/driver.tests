@@ -22,6 +22,10 @@ pub const shift_tab = "\x1b[Z"
 pub const delete = "\x1b[3~"
 pub const escape = "\x1b"
 pub const clear_line = "\x15"
+pub const backspace = "\x7f"
+pub const ctrl_j = "\n"
+
+pub fn paste(text: Str) -> Text { "\x1b[200~{text}\x1b[201~" }
 
 pub data Driver { app: App, session: ui.Session }
 

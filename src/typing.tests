@@ -1,6 +1,7 @@
 // Types payments as in a spreadsheet, where the key that leaves a cell also ends its amount.
 import ./driver {
-  Driver, clear_line, down, end, home, left, page_down, page_up, right, shift_tab, tab, up,
+  Driver, backspace, clear_line, ctrl_j, down, end, home, left, page_down, page_up, paste, right,
+  shift_tab, tab, up,
 }
 import ./helpers { Sample, at, four_years, triangle_of }
 import ./triangle { Basis, Cell }
@@ -135,4 +136,33 @@ test "an amount for each missing cell fills them all, and changes no earlier pay
   for index, cell in order {
     expect paid.entry(cell, basis)?.units == some(100 * (index + 1))
   }
+}
+
+const ctrl_down = "\x1b[1;5B"
+const shift_right = "\x1b[1;2C"
+const shift_enter = "\x1b[13;2u"
+
+test "Ctrl-Down and Shift-Enter each end an amount" {
+  var screen = Driver.new(four_years())
+  expect screen.press("110{ctrl_down}210{shift_enter}").contains("Still needed ~544.99")
+  expect screen.app.paid().rows[0][0] == 110 and screen.app.paid().rows[1][0] == 210
+}
+
+test "so do Shift-Right and Ctrl-J" {
+  var screen = Driver.new(four_years())
+  expect screen.press("110{shift_right}160{ctrl_j}").contains("Still needed ~553.04")
+}
+
+test "Right ends a payment that Enter opened, once it has been emptied" {
+  var screen = Driver.new(four_years())
+  expect screen.press("\r{backspace.repeat(6)}110{right}160\r").contains("Still needed ~553.04")
+}
+
+test "a pasted cell is ended by its line break, but several at once are refused" {
+  var screen = Driver.new(four_years())
+  _ = screen.press(paste("110\n"))
+  expect screen.app.paid().rows[0][0] == 110 and screen.app.prompt is none
+  expect screen.press(paste("120\r\n")).contains("Still needed ~544.99")
+  expect screen.press(paste("110\n200\n")).contains("\n110 200\nType an amount")
+  expect screen.app.paid().rows[0][0] == 120
 }
