@@ -166,3 +166,103 @@ test "a pasted cell is ended by its line break, but several at once are refused"
   expect screen.press(paste("110\n200\n")).contains("\n110 200\nType an amount")
   expect screen.app.paid().rows[0][0] == 120
 }
+
+// Shift, Alt and Ctrl in any mix, as a terminal numbers them.
+type Held = Int where 2 <= it <= 8
+
+// What a terminal sends for that key while they're held.
+fn holding(held: Held, key: Str) -> Text {
+  if key == "\r" { return "\x1b[13;{held}u" }
+  if key.ends_with("~") { return "{key.trim_suffix("~")};{held}~" }
+  "\x1b[1;{held}{key.last_bytes(1)}"
+}
+
+const ending_keys: List<Text> = ["\r", up, down, left, right, home, end, page_up, page_down]
+
+table Start | keys: Str {
+  typed     | ""
+  opened    | "\r"
+  cleared   | "\r\x15"
+  erased    | "\r\x7f\x7f\x7f\x7f\x7f\x7f"
+  cut       | "\r\x01\x0b"
+}
+
+table Amount | keys: Str {
+  nothing    | ""
+  valid      | "7"
+  zero       | "0"
+  negative   | "-7"
+  unreadable | "3,00"
+}
+
+// Types both into that cell, and then an 8 that shows whether the first amount had ended.
+fn expect_alike(cell: Cell, keys: Str, plain_keys: Str) {
+  var screen = screen_at(cell), plain = screen_at(cell)
+  _ = screen.press(keys + "8\r")
+  _ = plain.press(plain_keys + "8\r")
+  expect screen.app.study == plain.app.study and screen.app.cursor == plain.app.cursor
+  expect screen.app.prompt == plain.app.prompt
+}
+
+test "a key ends a payment in the same way whatever is held" (
+  place: u8,
+  start: Start,
+  amount: Amount,
+  held: Held,
+) {
+  set_time_limit(120s)
+  keys = start.keys + amount.keys
+  for key in ending_keys {
+    // These don't end a payment that's being edited, and Ctrl makes them move by words.
+    if keys.is_empty() or (start is :opened and [left, right, home, end].has(key)) { continue }
+    expect_alike(past[place % past.size], keys + holding(held, key), keys + key)
+  }
+}
+
+test "an emptied payment is ended as a new one is" {
+  set_time_limit(120s)
+  (start, way) = (each(Start.cleared, :erased, :cut), each(Way.all))
+  expect_alike(at(2001, 1), "{start.keys}7{way.key}", "7{way.key}")
+}
+
+test "Ctrl-J, and a line break or tab that ends a paste, act as Enter" (
+  place: u8,
+  start: Start,
+  amount: Amount,
+) {
+  set_time_limit(120s)
+  (cell, keys) = (past[place % past.size], start.keys + amount.keys)
+  if not keys.is_empty() { expect_alike(cell, keys + ctrl_j, keys + "\r") }
+  for ending in ["\n", "\r", "\r\n", "\t", "\t\r\n", "\n\n", " \n", "\n "] {
+    pasted = paste(amount.keys + ending)
+    expect_alike(cell, start.keys + pasted, start.keys + paste(amount.keys) + "\r")
+    expect_alike(cell, start.keys + "5" + pasted, start.keys + "5" + amount.keys + "\r")
+  }
+}
+
+type Parting = move(Way) | held(Held, key: u8) | enter | line_feed | pasted_break | pasted_tab
+
+test "amounts with a move or a line break between them never go in as one" (
+  steps: List<(Start, Parting)>,
+) {
+  set_time_limit(120s)
+  var screen = Driver.new(triangle_of(["1 2 3", "4 5", "6"]), (80, 12))
+  for (start, parting) in steps {
+    // An amount that's typed onto the end of an opened payment is an edit of that one.
+    if start is :opened { continue }
+    if not past.has(screen.app.cursor) { _ = screen.press(home) }
+    cell = screen.app.cursor
+    _ = screen.press(
+      start.keys + match parting {
+        :move(way) => "7" + way.key
+        :held(held, key) => "7" + holding(held, ending_keys[key % ending_keys.size])
+        :enter => "7\r"
+        :line_feed => "7" + ctrl_j
+        :pasted_break => paste("7\r\n")
+        :pasted_tab => paste("7\t")
+      }
+    )
+
+    expect screen.app.prompt is none and screen.app.paid().entry(cell, :cumulative) == some(7)
+  }
+}
