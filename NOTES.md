@@ -11,7 +11,7 @@
 5. A ratio that I exclude has no part in its column's growth factor.
 6. The entry that's named as swaying the estimate most really does, by the amount shown.
 7. My work isn't lost, and an estimate that I saved keeps its amount and reasons whatever I change later.
-8. Two amounts with a move to another cell between them never go in as one.
+8. Two amounts with a move or a line break between them never go in as one.
 9. If either my file or a rescue file can be written, closing the terminal loses no finished change, and nobody else's work is overwritten.
 10. Every estimate, saved or not, keeps its amount from one version of the program to the next.
 11. Base, Selections and Tail add up to the estimate, to the cent.
@@ -29,7 +29,9 @@
 - A row is entered from the left with no gaps, and erased from the right. There's no estimate while a past payment is missing, since it would be counted as unpaid.
 - While a payment is being typed, Tab, Shift-Tab, the arrows, Home, End, Page Up and Page Down end it with Enter's checks, and then move from its cell. If it's refused, it stays in the prompt and nothing moves. Shift-Tab goes back through the past cells row by row, Tab after a correction goes on through them, and each stays put at its end.
 - After a payment that was missing, Tab goes where Enter goes: to the next missing cell, from that accident year down and then from the top. With none left, it stays put.
-- Left, Right, Home and End move within the amount instead, if Enter opened a payment that was already there.
+- Left, Right, Home and End move within the amount instead, if Enter opened a payment that was already there, until I've emptied it.
+- Those keys and Enter end a payment in the same way with Shift, Ctrl or Alt held, except that Shift turns Tab back. Ctrl-J acts as Enter there.
+- A line break or tab at the end of a pasted payment acts as Enter, once, even with spaces beside it. One paste of several amounts is refused, and so is an empty cell with nothing typed before it.
 - A factor is weighted by volume. Each projected total is rounded to the cent, half up, and the next grows from that.
 - A selection is an average, an override or the tail. Its prompt names the present one and starts empty. A blank answer removes it, and a bad one stays in the prompt with a hint. It's saved and undone like any change.
 - An average uses its column's N newest usable ratios, or all of them if there are fewer, where N is from 1 to 99. A ratio that's excluded or starts from zero takes up no place. `A` sets or removes the average of every present column, as one change.

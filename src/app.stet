@@ -18,7 +18,7 @@ pub table Page | title: Str      | key: Char {
 }
 
 // A question that's answered by typing a line. `is_editing` is whether it opened with the payment
-// that's already there.
+// that's already there, and hasn't been emptied since.
 pub type Prompt =
   | figure(is_editing: Bool)
   | years
@@ -49,6 +49,8 @@ pub type App {
   pub filters_test_ratios: Bool = false,
   pub readonly prompt: Prompt? = none,
   pub typed: Text = "",
+  // The line breaks and tabs at the end of a paste that the input is about to put in a payment.
+  pub paste_ending: Text = "",
   draft_reasons: Text = "",
   // Shown until the next key.
   pub notice: Text = "",
@@ -329,6 +331,10 @@ pub fn App.ask_for_figure(edit self, start: Str, is_editing: Bool = false) {
 pub fn App.edit_figure(edit self) {
   entry = @paid().entry(@cursor, @basis)
   @ask_for_figure(entry.map(amount => money.exact(amount)) else "", is_editing: entry is not none)
+}
+
+pub fn App.stop_editing(edit self) {
+  if @prompt is some(:figure(_)) { @prompt = :figure(false) }
 }
 
 pub fn App.ask_for_years(edit self) { @ask(:years, "") }

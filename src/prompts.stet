@@ -3,33 +3,16 @@ import extra/term_ui as ui
 import ./app { App, Prompt }
 import ./ladder { Count }
 import ./look
-import ./moves
+import ./typing
 
 pub fn show(edit app: App, prompt: Prompt, now: Moment) {
-  if prompt is :figure(is_editing) { end_figure_at_a_move(edit app, is_editing, now) }
+  if prompt is :figure(_) { typing.intercept_endings(edit app, now) }
   ui.text(question(app, prompt), style: look.wanted)
   max_rows = if prompt is :reasons { 5 } else { 1 }
+  before = copy app.typed
   if ui.text_input("answer", edit app.typed, max_rows: max_rows) { app.submit(now) }
+  if prompt is :figure(_) and app.typed != before { typing.follow_edit(edit app, now) }
   if ui.is_pressed(:escape, help: "cancel") { app.close_prompt() }
-}
-
-// The keys are intercepted, since the input would take Left, Right, Home and End.
-fn end_figure_at_a_move(edit app: App, is_editing: Bool, now: Moment) {
-  ui.intercept_keys(event => {
-    match event {
-      :key(:left | :right | :home | :end, _) if is_editing => return false
-      :key(:tab, :plain) if app.is_at_new_cell() => app.submit(now)
-      :key(:tab, :plain) => if app.submit_in_place(now) { app.move_to_next() }
-      :key(:tab, :shift) => if app.submit_in_place(now) { app.move_to_previous() }
-      :key(key, :plain) => {
-        step = moves.by_key.first_where(move => move.key == key) else return false
-        if app.submit_in_place(now) { app.move(step.down, step.right) }
-      }
-      else => return false
-    }
-
-    true
-  })
 }
 
 fn question(app: App, prompt: Prompt) -> Text {

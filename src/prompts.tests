@@ -1,6 +1,6 @@
 import ./driver {
-  Driver, clear_line, delete, down, end, escape, home, left, page_down, page_up, right, shift_tab,
-  small, tab, up,
+  Driver, backspace, clear_line, delete, down, end, escape, home, left, page_down, page_up, right,
+  shift_tab, small, tab, up,
 }
 import ./example
 import ./helpers { at, triangle_of }
@@ -104,8 +104,8 @@ test "other keys do nothing while an answer is being typed" {
 
 test "Home and End move within a payment that was opened with Enter" {
   var screen = small()
-  _ = screen.press("\r{clear_line}2{home}1{end}3\r")
-  expect screen.app.paid().rows[0] == [123, 150, 165]
+  _ = screen.press("\r{backspace.repeat(5)}{home}2{end}3\r")
+  expect screen.app.paid().rows[0] == [213, 150, 165]
 }
 
 test "Home ends an amount that was typed over a payment" {

@@ -54,11 +54,11 @@ fn screen_at(cell: Cell) -> Driver {
 test "a move does what Enter does, and then leaves that cell unless the amount was refused" {
   set_time_limit(120s)
   (cell, way) = (each(past), each(Way.all))
-  opened = "\r" + clear_line
-  keys = each("7", "v-7", "3,00", "\x1b[200~7\x1b[201~", opened + "7", opened)
+  (emptied, edited) = ("\r" + clear_line, "\r{backspace}7")
+  keys = each("7", "v-7", "3,00", paste("7"), emptied + "7", emptied, edited)
   var entered = screen_at(cell), moved = screen_at(cell)
   is_new = moved.app.paid().entry(cell, :cumulative) is none
-  is_editing = keys.starts_with(opened) and not is_new
+  is_editing = keys == edited and not is_new
   with_enter = entered.press(keys + "\r")
   with_move = moved.press(keys + way.key)
 
@@ -136,6 +136,19 @@ test "an amount for each missing cell fills them all, and changes no earlier pay
   for index, cell in order {
     expect paid.entry(cell, basis)?.units == some(100 * (index + 1))
   }
+}
+
+test "a cell that's pasted into an opened payment goes in at the cursor, and ends it" {
+  var screen = Driver.new(four_years())
+  _ = screen.press("\r{home}{right}" + paste("5" + each("\n", "\r\n", "\t", "\t\n")))
+  expect screen.app.paid().rows[0][0] == 1500 and screen.app.prompt is none
+}
+
+test "a paste that joins two amounts is refused, whatever ends it" {
+  var screen = Driver.new(four_years())
+  (inner, ending) = (each("\n", "\r\n", "\t"), each("\n", "\t", "\t\t\n"))
+  _ = screen.press(each(paste("1{inner}2{ending}"), "1" + paste("{inner}2{ending}")))
+  expect screen.app.paid() == four_years() and screen.app.prompt is not none
 }
 
 const ctrl_down = "\x1b[1;5B"

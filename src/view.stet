@@ -39,14 +39,14 @@ pub fn show(edit app: App, now: Moment) {
   }
 
   ui.separator()
-  if app.prompt is some(prompt) { prompts.show(edit app, prompt, now) } else { keys(edit app) }
+  if app.prompt is some(prompt) { prompts.show(edit app, prompt, now) } else { keys(edit app, now) }
   if app.notice.is_empty() { ui.key_help() } else { ui.text(app.notice, style: look.heading) }
 }
 
-fn keys(edit app: App) {
+fn keys(edit app: App, now: Moment) {
   match app.page {
     :payments => {
-      payments.keys(edit app)
+      payments.keys(edit app, now)
       amount_keys(edit app)
     }
     :ratios => ratios.keys(edit app)

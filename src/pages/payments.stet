@@ -5,6 +5,7 @@ import ../look
 import ../money { Money, Unit }
 import ../sheet { Sheet, Tile }
 import ../sway
+import ../typing
 
 pub fn show(app: App) {
   ui.with_size((columns, _) => {
@@ -23,14 +24,14 @@ pub fn show(app: App) {
   describe_cell(app)
 }
 
-pub fn keys(edit app: App) {
+pub fn keys(edit app: App, now: Moment) {
   for start in money.amount_chars.chars {
     if ui.is_pressed(:char(start)) { app.ask_for_figure("{start}") }
   }
 
   ui.on_event(event => {
     :paste(text) = event else return false
-    app.ask_for_figure(text.words().list().join(" "))
+    typing.start_with_paste(edit app, text, now)
     true
   })
 
