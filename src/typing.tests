@@ -1,7 +1,7 @@
 // Types payments as in a spreadsheet, where the key that leaves a cell also ends its amount.
 import ./driver {
-  Driver, backspace, clear_line, ctrl_j, down, end, home, left, page_down, page_up, paste, right,
-  shift_tab, tab, up,
+  Driver, backspace, clear_line, ctrl_j, down, end, escape, home, left, page_down, page_up, paste,
+  right, shift_tab, tab, up,
 }
 import ./helpers { Sample, at, four_years, triangle_of }
 import ./triangle { Basis, Cell }
@@ -278,4 +278,27 @@ test "amounts with a move or a line break between them never go in as one" (
 
     expect screen.app.prompt is none and screen.app.paid().entry(cell, :cumulative) == some(7)
   }
+}
+
+test "Alt-Enter ends a payment when the terminal sends it as Escape and Enter" {
+  var screen = Driver.new(four_years())
+  _ = screen.press("110{escape}\r")
+  expect screen.app.paid().rows[0][0] == 110 and screen.app.prompt is none
+}
+
+test "so does Alt with any other key that would" {
+  set_time_limit(120s)
+  (start, key) = (each(Start.all), each(ending_keys + [ctrl_j]))
+  if start is :opened and [left, right, home, end].has(key) { return }
+  keys = start.keys + each("7", "3,00")
+  expect_alike(each(at(2001, 1), at(2002, 1)), keys + escape + key, keys + key)
+}
+
+test "Escape still drops a payment, if the next key comes later or is any other" {
+  var screen = Driver.new(four_years())
+  for keys in each(["110" + escape, "\r"], ["110" + escape, down], ["110{escape}v{down}", ""]) {
+    _ = screen.press(keys)
+  }
+
+  expect screen.app.paid() == four_years() and screen.app.prompt != some(:figure(false))
 }
