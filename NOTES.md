@@ -31,6 +31,7 @@
 - After a payment that was missing, Tab goes where Enter goes: to the next missing cell, from that accident year down and then from the top. With none left, it stays put.
 - Left, Right, Home and End move within the amount instead, if Enter opened a payment that was already there, until I've emptied it.
 - Those keys and Enter end a payment in the same way with Shift, Ctrl or Alt held, except that Shift turns Tab back. Ctrl-J acts as Enter there.
+- Most terminals send Alt as an Escape before the key. So while I type a payment, Escape counts as Alt if Enter, Ctrl-J, an arrow, Home, End, Page Up or Page Down arrives together with it, within about 50 ms or while the program is busy. Otherwise it drops the amount.
 - A line break or tab at the end of a pasted payment acts as Enter, once, even with spaces beside it. One paste of several amounts is refused, and so is an empty cell with nothing typed before it.
 - A factor is weighted by volume. Each projected total is rounded to the cent, half up, and the next grows from that.
 - A selection is an average, an override or the tail. Its prompt names the present one and starts empty. A blank answer removes it, and a bad one stays in the prompt with a hint. It's saved and undone like any change.

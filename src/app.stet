@@ -30,6 +30,9 @@ pub type Prompt =
   | reasons
   | estimate_number
 
+// A payment's prompt that Escape has closed, and how long into the session that was.
+pub data Escaped { is_editing: Bool, at: Duration }
+
 pub type App {
   pub readonly study: Study,
   pub readonly projection: Projection,
@@ -51,6 +54,8 @@ pub type App {
   pub typed: Text = "",
   // The line breaks and tabs at the end of a paste that the input is about to put in a payment.
   pub paste_ending: Text = "",
+  // Kept until the next key.
+  pub escaped: Escaped? = none,
   draft_reasons: Text = "",
   // Shown until the next key.
   pub notice: Text = "",

@@ -51,8 +51,10 @@ pub fn Driver.frame(edit self) -> Frame {
   })
 }
 
-// Returns the screen after these keys, with each run of spaces made one.
+// Returns the screen after these keys, with each run of spaces made one. They arrive together, a
+// second after the last ones.
 pub fn Driver.press(edit self, keys: Str) -> Text {
+  @session.advance(1s)
   @session.send_keys(keys, uses_alt: false)
   @frame().text().lines().map(line => line.words().list().join(" ")).join("\n")
 }

@@ -41,6 +41,13 @@ test "exclusions and judgments are still there in the next run" {
   expect main() == 0 and Stdout.out.contains("~60.00") and Stdout.out.contains("[1.500]")
 }
 
+test "Escape and Enter are Alt-Enter only if they come together" {
+  run_as_written()
+  Stdin.after(1s, typed_triangle.trim_suffix("\r") + "\x1b\r7\x1b")
+  Stdin.after(1100ms, "\r\x1bq")
+  expect main() == 0 and is_typed_triangle(Fs.files["book.json"])
+}
+
 test "Ctrl-C isn't a success, but it saves" {
   run_as_written()
   Stdin.after(1s, typed_triangle + "\x03")

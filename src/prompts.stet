@@ -6,7 +6,6 @@ import ./look
 import ./typing
 
 pub fn show(edit app: App, prompt: Prompt, now: Moment) {
-  if prompt is :figure(_) { typing.intercept_endings(edit app, now) }
   ui.text(question(app, prompt), style: look.wanted)
   max_rows = if prompt is :reasons { 5 } else { 1 }
   before = copy app.typed

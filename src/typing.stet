@@ -1,24 +1,44 @@
 // The keys and pastes that end a payment while it's being typed.
 import extra/term_ui as ui
-import extra/tui { Key, Mods }
-import ./app { App }
+import extra/tui { Event, Key, Mods }
+import ./app { App, Escaped }
 import ./moves
 
 // The keys are intercepted, since the input would take Left, Right, Home and End.
 pub fn intercept_endings(edit app: App, now: Moment) {
-  ui.intercept_keys(event => match event {
-    :key(key, mods) => end_at_key(edit app, key, mods, now)
-    :paste(text) => end_at_paste(edit app, text, now)
-    else => false
+  ui.intercept_keys(event => {
+    read_escape_as_alt(edit app, event)
+    if app.prompt is not some(:figure(_)) { return false }
+    match event {
+      :key(key, mods) => end_at_key(edit app, key, mods, now)
+      :paste(text) => end_at_paste(edit app, text, now)
+      else => false
+    }
   })
 }
+
+// Most terminals send Alt as an Escape before the key, which main has read as two keys so that she
+// can type ahead. So Escape is taken back if Enter or a move came with it. Keys that are read
+// together have the same `elapsed`.
+fn read_escape_as_alt(edit app: App, event: Event) {
+  escaped = app.escaped.take()
+  :key(key, mods) = event else return
+  if key is :escape and app.prompt is some(:figure(is_editing)) {
+    app.escaped = Escaped { is_editing, at: ui.elapsed() }
+  } else if escaped is some(last) and last.at == ui.elapsed() {
+    if is_enter(key, mods) or moves.by_key.any(move => move.key == key) {
+      app.ask_for_figure(app.typed, last.is_editing)
+    }
+  }
+}
+
+fn is_enter(key: Key, mods: Mods) -> Bool { key is :enter or (key is :char('j') and mods.has_ctrl) }
 
 // Returns whether it took the key.
 fn end_at_key(edit app: App, key: Key, mods: Mods, now: Moment) -> Bool {
   match key {
     :left | :right | :home | :end if app.prompt is some(:figure(true)) => return false
-    :enter => app.submit(now)
-    :char('j') if mods.has_ctrl => app.submit(now)
+    _ if is_enter(key, mods) => app.submit(now)
     :tab if mods.has_shift => if app.submit_in_place(now) { app.move_to_previous() }
     :tab if app.is_at_new_cell() => app.submit(now)
     :tab => if app.submit_in_place(now) { app.move_to_next() }

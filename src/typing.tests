@@ -294,6 +294,12 @@ test "so does Alt with any other key that would" {
   expect_alike(each(at(2001, 1), at(2002, 1)), keys + escape + key, keys + key)
 }
 
+test "and it doesn't drop an opened payment with a key that wouldn't" {
+  var screen = screen_at(at(2001, 1))
+  _ = screen.press("\r{backspace.repeat(4)}{escape}{each(left, right, home, end)}\r")
+  expect screen.app.paid().rows[0] == [100, 15, 165] and screen.app.cursor == at(2001, 1)
+}
+
 test "Escape still drops a payment, if the next key comes later or is any other" {
   var screen = Driver.new(four_years())
   for keys in each(["110" + escape, "\r"], ["110" + escape, down], ["110{escape}v{down}", ""]) {

@@ -14,6 +14,7 @@ import ./pages/sways
 import ./prompts
 import ./sheet { Tile }
 import ./sway { percent_larger }
+import ./typing
 
 pub fn show(edit app: App, now: Moment) {
   ui.intercept_keys(_ => {
@@ -21,6 +22,7 @@ pub fn show(edit app: App, now: Moment) {
     false
   })
 
+  typing.intercept_endings(edit app, now)
   if app.save_failure is some(reason) {
     ui.text("NOT SAVED: {reason}", style: Style { color: :red, bold: true })
   }
