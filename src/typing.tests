@@ -308,3 +308,18 @@ test "Escape still drops a payment, if the next key comes later or is any other"
 
   expect screen.app.paid() == four_years() and screen.app.prompt != some(:figure(false))
 }
+
+test "a zero that's ended by Tab leaves the judgment for later" {
+  var screen = Driver.new(four_years())
+  shown = screen.press("{right}{right}0\t189\t210\r")
+  expect screen.app.paid().rows[0] == [100, 150, 0, 189] and screen.app.paid().rows[1][0] == 210
+  expect screen.app.study.choices.judgments.is_empty() and screen.app.prompt is none
+  expect shown.contains("Still needed Age 2→3 has no usable ratios. Press j to judge it.")
+  expect screen.press("j1.05\r").contains("Still needed ~158.04")
+}
+
+test "one that's ended by Enter asks for it at once" {
+  var screen = Driver.new(four_years())
+  keys = each("0\r", "0" + shift_enter, "0" + ctrl_j, paste("0\n"), paste("0\t"))
+  expect screen.press(right + right + keys).contains("What factor do you judge for age 2→3?")
+}
