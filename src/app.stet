@@ -419,6 +419,11 @@ pub fn App.submit(edit self, now: Moment) {
 
 // Submits a payment, but leaves the cursor on its cell. Returns false if it's refused.
 pub fn App.submit_in_place(edit self, now: Moment) -> Bool {
+  require @prompt is some(:figure(_))
+
+  // What she types next is another payment, so it mustn't land in a new prompt.
+  claim @prompt == if result { none } else { old @prompt }
+
   cell = @cursor
   @submit(now)
   @cursor = cell

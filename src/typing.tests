@@ -79,9 +79,9 @@ test "each amount goes into its own cell, however quickly they're typed" (steps:
   var screen = Driver.new(triangle_of(["100 150 165", "200 450", "300"]), (80, 12))
   var cell = at(2001, 0), keys = ""
   for (number, way) in steps {
-    // No amount can be typed in the future, and a zero might bring up the prompt for a judgment.
+    // No amount can be typed in the future.
     if not past.has(way.target(cell)) { continue }
-    amount = Int(number) + 1
+    amount = if number % 2 == 0 { 0 } else { Int(number) }
     keys.add("{amount}{way.key}")
     rows[cell.year - 2001][cell.age] = amount
     cell = way.target(cell)
@@ -89,7 +89,7 @@ test "each amount goes into its own cell, however quickly they're typed" (steps:
 
   _ = screen.press(keys)
   expect screen.app.paid().rows.map(row => row.map(total => total.units / 100)) == rows
-  expect screen.app.cursor == cell
+  expect screen.app.cursor == cell and screen.app.prompt is none
 }
 
 test "Tab goes down a new diagonal, as Enter does" {
