@@ -33,6 +33,7 @@
 - Those keys and Enter end a payment in the same way with Shift, Ctrl or Alt held, except that Shift turns Tab back. Ctrl-J acts as Enter there.
 - Most terminals send Alt as an Escape before the key. So while I type a payment, Escape counts as Alt if Enter, Ctrl-J, an arrow, Home, End, Page Up or Page Down arrives together with it, within about 50 ms or while the program is busy. Otherwise it drops the amount.
 - A line break or tab at the end of a pasted payment acts as Enter, once, even with spaces beside it. One paste of several amounts is refused, and so is an empty cell with nothing typed before it.
+- A payment that's ended by Tab or another move never opens the judgment's prompt. The estimate's line asks for the judgment, and `j` opens it.
 - A factor is weighted by volume. Each projected total is rounded to the cent, half up, and the next grows from that.
 - A selection is an average, an override or the tail. Its prompt names the present one and starts empty. A blank answer removes it, and a bad one stays in the prompt with a hint. It's saved and undone like any change.
 - An average uses its column's N newest usable ratios, or all of them if there are fewer, where N is from 1 to 99. A ratio that's excluded or starts from zero takes up no place. `A` sets or removes the average of every present column, as one change.

@@ -427,7 +427,8 @@ pub fn App.submit_in_place(edit self, now: Moment) -> Bool {
   cell = @cursor
   @submit(now)
   @cursor = cell
-  @prompt is not some(:figure(_))
+  if @prompt is some(:judgment(_)) { @close_prompt() }
+  @prompt is none
 }
 
 // The change that the typed answer asks for, if it can be read.
@@ -519,7 +520,7 @@ fn parse_years(typed: Str) -> (Year, Year)? {
 }
 
 // Moves to the next cell to enter, looking from that accident year on and then from the top.
-fn App.go_to_missing(edit self, year: Year) {
+pub fn App.go_to_missing(edit self, year: Year) {
   missing = @paid().missing()
   @cursor = missing.first_where(cell => cell.year >= year) else missing.first() else @cursor
 }

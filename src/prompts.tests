@@ -123,10 +123,11 @@ test "no move ends an answer that isn't a payment" {
   expect screen.app == before
 }
 
-test "a move out of the last payment still brings up a judgment that's needed" {
+test "a move out of the last payment leaves a judgment that's needed to j" {
   var screen = Driver.new(triangle_of(["0 5", ""]))
-  expect screen.press("8" + up).contains("What factor do you judge")
-  expect screen.press("1.5\r").contains("Still needed ~4.00") and screen.app.cursor == at(2001, 0)
+  (key, year) = each((up, 2001), (tab, 2002))
+  expect screen.press("8" + key).contains("Press j to judge it.") and screen.app.prompt is none
+  expect screen.press("j1.5\r").contains("Still needed ~4.00") and screen.app.cursor == at(year, 0)
 }
 
 test "a paste into an open prompt doesn't run two cells together" {

@@ -40,7 +40,9 @@ fn end_at_key(edit app: App, key: Key, mods: Mods, now: Moment) -> Bool {
     :left | :right | :home | :end if app.prompt is some(:figure(true)) => return false
     _ if is_enter(key, mods) => app.submit(now)
     :tab if mods.has_shift => if app.submit_in_place(now) { app.move_to_previous() }
-    :tab if app.is_at_new_cell() => app.submit(now)
+    :tab if app.is_at_new_cell() => if app.submit_in_place(now) {
+      app.go_to_missing(app.cursor.year)
+    }
     :tab => if app.submit_in_place(now) { app.move_to_next() }
     else => {
       step = moves.by_key.first_where(move => move.key == key) else return false
