@@ -1,6 +1,6 @@
 // Goes back to saved estimates at the keyboard, and reads the results from the screen.
 import ./app { Page }
-import ./driver { Driver, clear_line, delete, down, end, escape, home, left, page_up }
+import ./driver { Driver, clear_line, delete, down, end, escape, home, left, page_up, right }
 import ./example
 import ./helpers { four_years, triangle_of }
 
@@ -154,6 +154,10 @@ const correction = "p{page_up}{home}120\r"
 const new_diagonal = "py2022-2026\r195\r388.50\r330\r800\r500\r"
 
 const would_lose = "Going back would lose payments that no saved estimate has. Save one first."
+
+const would_lose_unfinished =
+  "Going back would lose payments. First complete the estimate or undo the changes."
+
 const would_project = "Going back would put projections in place of payments that you've entered."
 
 // Going back to the first estimate leaves the number in the prompt, and all of her work alone.
@@ -206,4 +210,22 @@ test "she can go between saved triangles that have no year in common" {
   _ = screen.press(save + erase_all + "y2011-2012\r1\r3\r5\r" + save)
   expect screen.press("b1\r").contains("Still needed ~3.00 after 2002")
   expect screen.press("b2\r").contains("Still needed ~10.00 after 2012")
+}
+
+test "the totals that going back changes are counted and named, but not one that it fills" {
+  var screen = saved_once()
+  expect screen.press("pv{down}{right}160\r{save}").contains("Estimate 2 ~598.76")
+  shown = screen.press("b1\r")
+  expect shown.contains("Still needed ~589.00")
+  expect shown.ends_with("\nBack at estimate 1. Changed or removed 2 totals, first 2023 at age 1.")
+
+  expect screen.press("p{down}{down}{home}{delete}").contains("2025 at age 0 isn't entered yet.")
+  expect screen.press("eb1\r").ends_with("\nBack at estimate 1.")
+}
+
+test "she isn't told to save an estimate while there's none to save" {
+  var screen = saved_once()
+  _ = screen.press(each("py2022-2026\r{down.repeat(4)}{home}500\r", correction + toggle_2022_at_2))
+  _ = screen.press(escape)
+  expect_refusal(edit screen, would_lose_unfinished)
 }
