@@ -158,11 +158,20 @@ fn Session.expect_going_back(edit self, number: Int) -> Text {
   entered = @model.payments()
   if entered.any(((year, age, _)) => saved.is_future(year, age)) { return "in place of payments" }
   if not @estimates.any(((_, other)) => other.payments().has_all(entered)) {
-    return "would lose payments"
+    return if @model.estimate() is none {
+      "would lose payments. First complete the estimate or undo the changes.\n"
+    } else {
+      "would lose payments that no saved estimate has. Save one first.\n"
+    }
   }
 
+  lost = entered.difference(saved.payments()).keys().sorted()
   @expect_next(saved)
-  "Back at estimate {number}."
+  "\nBack at estimate {number}." + match lost {
+    [] => "\n"
+    [(year, age, _)] => " Changed or removed 1 total: {year} at age {age}.\n"
+    [(year, age, _), ..] => " Changed or removed {lost.size} totals, first {year} at age {age}.\n"
+  }
 }
 
 fn factor_answer(hundredths: u8?) -> Text {
@@ -253,7 +262,7 @@ fn Session.take_step(edit self, step: Step) {
     :go_back(number) => {
       _ = @screen.press("eb")
       shown = @screen.press(if @estimates.is_empty() { "" } else { "{number}\r" })
-      expect shown.contains(@expect_going_back(number))
+      expect "{shown}\n".contains(@expect_going_back(number))
     }
     :reopen => {
       @screen.reopen()
@@ -298,4 +307,23 @@ test "so does one that goes back and forth between estimates" (
   }
 
   for step in [Step.go_back(1), :go_back(2), :undo, :undo] { session.check_step(step) }
+}
+
+// Nor do they often change several payments between two estimates, and leave both complete.
+test "so does one that corrects payments, and goes back past them" (
+  sample: Sample,
+  corrections: [(Few, Few, Basis, u8); 3],
+  last: Step,
+) {
+  set_time_limit(120s)
+  var session = Session.new(sample)
+  session.check_step(:save_estimate)
+  for (row, column, basis, cents) in corrections {
+    index = row % sample.years
+    session.check_step(:enter(index, column % (sample.years - index), basis, cents))
+  }
+
+  for step in [Step.go_back(1), :save_estimate, last, :go_back(1), :go_back(2)] {
+    session.check_step(step)
+  }
 }
