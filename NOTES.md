@@ -1,7 +1,7 @@
 # Notes
 
 ## Open questions
-- **Should going back ever give up payments that I've entered since?** An estimate's amount rests on its own payments, so going back has to bring those back too. That clashes with rule 1 if it projects a payment that I've since entered, as after a new year's diagonal. It clashes with rule 7 if my payments are in no saved estimate, as after a correction, since undo ends with the session. In just those two cases it's refused, and the screen says why. So last year's estimates can be read but not gone back to. Taking only their choices would be safe, but wouldn't give their amounts.
+- **Should a move or a pasted line break also end a judgment?** They end only a payment. Enter, or a paste's line break, after a payment can still open the judgment's prompt, as after a zero. Amounts that I then type or paste in turn run together there, and go in as one factor if I press Enter.
 
 ## Rules that must always hold
 1. A projection never overwrites one of my payments, and never passes for one.
@@ -55,9 +55,10 @@
 - A complete triangle opens rounded to fit the screen, and an incomplete one opens in cents. Amounts are always typed in full, and the estimate and the cursor's cell are always shown to the cent.
 - Undo reaches back to the start of the session, and there's no redo. A saved estimate can't be undone or deleted, and the file keeps the payments and choices that it rested on.
 - On Estimates, `b` goes back to a saved estimate, even while there's no working one. Its years, payments and choices take the place of mine, including a judgment that it only remembered. The page, the view, the rounding and the saved estimates stay as they are, and the screen says "Back at estimate 2.", with its number.
+- If going back changes or removes totals that I had, that message also counts them and names the first, by oldest year and then lowest age, within 80 columns. It counts cumulative totals in either view. Filling a missing cell doesn't count.
 - Going back is one change, saved and undone like any other. If nothing differs, the screen says that I'm already there, and there's no step to undo.
 - The prompt for going back names the saved estimates' numbers and starts empty. Escape or a blank answer closes it, and any other answer that isn't one of them stays with a hint. With no saved estimate, `b` says so and asks nothing.
-- Going back is refused if one of the estimate's accident years now has a payment from after its latest year, or if no one saved estimate has all of my payments as they are now. The number stays in the prompt, with the reason. Erasing payments or changing the years never stands in the way, and a correction doesn't once I've saved an estimate with it.
+- Going back is refused if one of the estimate's accident years now has a payment from after its latest year, or if no one saved estimate has all of my payments as they are now. The number stays in the prompt, with the reason. The second tells me to save an estimate, or if there's none to save, to complete it or undo my changes. Erasing payments or changing the years never stands in the way, and a correction doesn't once I've saved an estimate with it.
 - Unfinished reasons are dropped on quitting, with no warning.
 - A new file isn't made until something is entered. A file that's damaged, or that someone else has saved meanwhile, is never overwritten.
 - A file counts as damaged if it excludes a ratio whose payments aren't entered, has a judgment, average or override for a column that the triangle doesn't have, or holds an estimate with blank reasons or an amount that its own payments and choices don't give. So a change to the method has to go on working out old estimates the old way.

@@ -1,6 +1,7 @@
 // The state of the interface, and what the analyst can do to it. Nothing here draws.
 import ./estimate { Estimate }
 import ./ladder { Count, Judgment, Projection }
+import ./look
 import ./money
 import ./split
 import ./study { Change, Study }
@@ -257,11 +258,20 @@ fn App.go_back(edit self, number: Int) {
   // Undo ends with the session, so it's not enough to keep her payments safe.
   if saved.study.paid.predates_any_of(@paid()) { fail estimate.Refusal.projects_paid }
   if not @estimates.any(other => other.study.paid.has_all_of(@paid())) {
-    fail estimate.Refusal.loses_payments
+    if @projection.outcome() is :needed(_) { fail estimate.Refusal.loses_payments }
+    fail estimate.Refusal.loses_unfinished
   }
 
+  changed = @paid().cells_changed_in(saved.study.paid)
   @step_to(saved.study)
-  @notice = "Back at estimate {number}."
+  @notice = back_at_text(number, changed)
+}
+
+fn back_at_text(number: Int, changed: [Cell]) -> Text {
+  opening = "Back at estimate {number}."
+  first = changed.first() else return opening
+  link = if changed.size == 1 { ":" } else { ", first" }
+  "{opening} Changed or removed {changed.size.with_noun("total")}{link} {look.cell_name(first)}."
 }
 
 // The column that the estimate is waiting for, if any.

@@ -169,8 +169,14 @@ fn expect_refusal(edit screen: Driver, reason: Str) {
 
 test "a payment that no saved estimate has is never given up" {
   var screen = saved_once()
-  _ = screen.press(each(correction, "py2021-2025\r7\r", "py2022-2026\r{down.repeat(4)}{home}7\r"))
-  expect_refusal(edit screen, would_lose)
+  (keys, reason) = each(
+    (correction, would_lose),
+    ("py2021-2025\r7\r", would_lose_unfinished),
+    ("py2022-2026\r{down.repeat(4)}{home}7\r", would_lose_unfinished),
+  )
+
+  _ = screen.press(keys)
+  expect_refusal(edit screen, reason)
 
   // The refusal made no step, so this undoes the payment.
   expect screen.press("ub1\r").contains("Still needed ~589.00") and screen.app.prompt is none
@@ -182,7 +188,8 @@ test "once a correction is in a saved estimate, she can go back past it and retu
   expect screen.app.paid() == four_years()
 
   screen.reopen()
-  expect screen.press("eb2\r").ends_with("Back at estimate 2.")
+  expect screen.press("eb2\r")
+    .ends_with("Back at estimate 2. Changed or removed 1 total: 2022 at age 0.")
   expect screen.app.paid().rows[0] == [120, 150, 180, 189]
 }
 
@@ -208,7 +215,9 @@ test "she can go between saved triangles that have no year in common" {
   var screen = Driver.new(triangle_of(["1 2", "3"]))
   erase_all = "p{end}{delete}{home}{delete}{down}{delete}"
   _ = screen.press(save + erase_all + "y2011-2012\r1\r3\r5\r" + save)
-  expect screen.press("b1\r").contains("Still needed ~3.00 after 2002")
+  shown = screen.press("b1\r")
+  expect shown.contains("Still needed ~3.00 after 2002")
+  expect shown.ends_with("Changed or removed 3 totals, first 2011 at age 0.")
   expect screen.press("b2\r").contains("Still needed ~10.00 after 2012")
 }
 

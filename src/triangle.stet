@@ -191,6 +191,38 @@ pub fn Triangle.has_all_of(self, other: Triangle) -> Bool {
   true
 }
 
+spec fn Triangle.is_changed_in(self, other: Triangle, cell: Cell) -> Bool {
+  @entry(cell, :cumulative) is some(total) and other.entry(cell, :cumulative) != some(total)
+}
+
+// The entered cells whose totals the other lacks or has differently, by year and then by age.
+pub fn Triangle.cells_changed_in(self, other: Triangle) -> List<Cell> {
+  claim every cell: Cell { result.has(cell) == @is_changed_in(other, cell) }
+  claim every at in 1..result.size {
+    (result[at - 1].year, result[at - 1].age) < (result[at].year, result[at].age)
+  }
+
+  var cells = List<Cell>()
+  for index, row in @rows {
+    invariant every cell: Cell {
+      cells.has(cell) == (cell.year < @first_year + index and @is_changed_in(other, cell))
+    }
+
+    for age, total in row {
+      invariant every cell: Cell {
+        is_done =
+          cell.year < @first_year + index or (cell.year == @first_year + index and cell.age < age)
+        cells.has(cell) == (is_done and @is_changed_in(other, cell))
+      }
+
+      cell = Cell { year: @first_year + index, age }
+      if other.entry(cell, :cumulative) != some(total) { cells.push(cell) }
+    }
+  }
+
+  cells
+}
+
 // Whether the other has a payment, for one of these accident years, that's in the future here.
 pub fn Triangle.predates_any_of(self, other: Triangle) -> Bool {
   claim result == any cell: Cell {
