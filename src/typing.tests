@@ -323,3 +323,11 @@ test "one that's ended by Enter asks for it at once" {
   keys = each("0\r", "0" + shift_enter, "0" + ctrl_j, paste("0\n"), paste("0\t"))
   expect screen.press(right + right + keys).contains("What factor do you judge for age 2→3?")
 }
+
+test "a typographic minus is refused, and a plain one makes a recovery" {
+  var screen = Driver.new(four_years())
+  sign = each("\u{2212}", "\u{2013}", "\u{2014}", "\u{ff0d}")
+  shown = screen.press("v{right}{sign}20\r")
+  expect shown.contains("\n{sign}20\nType an amount") and shown.contains("Still needed ~589.00")
+  expect screen.press(clear_line + "-20\r").contains("Still needed ~574.10")
+}
