@@ -1,4 +1,5 @@
 // Types payments as in a spreadsheet, where the key that leaves a cell also ends its amount.
+import unicode
 import ./driver {
   Driver, backspace, clear_line, ctrl_j, down, end, escape, home, left, page_down, page_up, paste,
   right, shift_tab, tab, up,
@@ -330,4 +331,32 @@ test "a typographic minus is refused, and a plain one makes a recovery" {
   shown = screen.press("v{right}{sign}20\r")
   expect shown.contains("\n{sign}20\nType an amount") and shown.contains("Still needed ~589.00")
   expect screen.press(clear_line + "-20\r").contains("Still needed ~574.10")
+}
+
+// All that Unicode calls a dash, and the other signs that are written for a minus.
+fn dashes() -> List<Char> {
+  var signs = "\u{ad}˗⁃⁒➖⨩⨪⨫⨬∸⹃ーｰ".char_list()
+  ranges = unicode.property_ranges("Dash") else panic("Unicode has that property")
+  for range in ranges.chunks(2) {
+    for code in range[0]..=range[1] {
+      signs.push(Char.of(u32(code)) else panic("it's a character"))
+    }
+  }
+
+  signs
+}
+
+test "no dash is dropped, whether it's typed or pasted" {
+  set_time_limit(120s)
+  sign = each(dashes())
+  var screen = Driver.new(four_years(), (80, 12))
+  _ = screen.press(
+    "v{right}" + each("{sign}20", paste("{sign}20"), "\r{clear_line}{sign}20") + "\r"
+  )
+  if sign == '-' {
+    expect screen.app.paid().entry(at(2022, 1), :yearly) == some(-20)
+  } else {
+    expect screen.app.paid() == four_years()
+    expect screen.app.prompt is not none and screen.app.typed == "{sign}20"
+  }
 }
