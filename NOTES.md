@@ -11,7 +11,7 @@
 5. A ratio that I exclude has no part in its column's growth factor.
 6. The entry that's named as swaying the estimate most really does, by the amount shown.
 7. My work isn't lost, and an estimate that I saved keeps its amount and reasons whatever I change later.
-8. Two amounts with a move or a line break between them never go in as one.
+8. Two amounts with a move or a line break between them never go in as one, and a minus is never dropped.
 9. If either my file or a rescue file can be written, closing the terminal loses no finished change, and nobody else's work is overwritten.
 10. Every estimate, saved or not, keeps its amount from one version of the program to the next.
 11. Base, Selections and Tail add up to the estimate, to the cent.
@@ -26,6 +26,7 @@
 - A triangle has 2 to 100 accident years, and payments are known to the end of the last of them. Age 0 is the accident year itself. A year with no business is entered as zeros.
 - The years aren't checked against today's date. A triangle may end in a year that hasn't ended or begun, and its figures count as whole years of actual payments.
 - A total is from zero to just under 100 trillion. A year's payment may be negative, as a recovery is. Commas may only separate thousands, and a point is always the decimal point, so 250.000 is 250.
+- Only `-` makes an amount negative. Any other dash or minus sign starts an amount too, which is then refused, whether it's typed or pasted.
 - A row is entered from the left with no gaps, and erased from the right. There's no estimate while a past payment is missing, since it would be counted as unpaid.
 - While a payment is being typed, Tab, Shift-Tab, the arrows, Home, End, Page Up and Page Down end it with Enter's checks, and then move from its cell. If it's refused, it stays in the prompt and nothing moves. Shift-Tab goes back through the past cells row by row, Tab after a correction goes on through them, and each stays put at its end.
 - After a payment that was missing, Tab goes where Enter goes: to the next missing cell, from that accident year down and then from the top. With none left, it stays put.

@@ -1,4 +1,5 @@
 // Exact amounts of money, as the analyst types and reads them.
+import unicode
 
 pub type Money = Decimal(2)
 
@@ -8,8 +9,18 @@ pub const max_total: Money = 99_999_999_999_999.99
 // All that an accident year has paid up to some age.
 pub type Total = Money where 0 <= it <= max_total
 
+const amount_chars = "0123456789,.-"
+
+// The dashes and minus signs that Unicode doesn't class as dash punctuation. The first is a soft
+// hyphen, and the last two are what the - key gives in Japanese.
+const other_dashes = "\u{ad}−˗⁃⁒⁓⁻₋∸➖⨩⨪⨫⨬⹃ーｰ"
+
 // Each of these keys begins an answer, since dropping one would change what the rest means.
-pub const amount_chars = "0123456789,.-"
+pub fn starts_amount(key: Char) -> Bool {
+  amount_chars.chars.has(key)
+    or other_dashes.chars.has(key)
+    or unicode.category(key) is :dash_punctuation
+}
 
 // Reads an amount such as 1,234.50 or -80. A comma has to separate thousands, so that 12,50 and
 // 0,500 are refused, and not read as 1250 and 500.

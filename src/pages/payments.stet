@@ -25,13 +25,13 @@ pub fn show(app: App) {
 }
 
 pub fn keys(edit app: App, now: Moment) {
-  for start in money.amount_chars.chars {
-    if ui.is_pressed(:char(start)) { app.ask_for_figure("{start}") }
-  }
-
   ui.on_event(event => {
-    :paste(text) = event else return false
-    typing.start_with_paste(edit app, text, now)
+    match event {
+      :key(:char(start), :plain) if money.starts_amount(start) => app.ask_for_figure("{start}")
+      :paste(text) => typing.start_with_paste(edit app, text, now)
+      else => return false
+    }
+
     true
   })
 
