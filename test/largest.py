@@ -39,8 +39,15 @@ os.write(keyboard, b"5000000000000\rvr\x1b[Bxwt?sA century\r")
 # Average every column, override the last, give a tail, try to type in Later, and save again.
 os.write(keyboard, b"rA60\r\x1b[Fo1.000123\rl1.018\rp\x1b[F5\rwtxsSelected\r")
 
+# Correct the oldest year's first payment, which moves all of its totals, and save that too.
+os.write(keyboard, b"p\x1b[5~\x1b[H6000000000000\tsCorrected\r")
+
 # Go back to the first, and save it once more.
-os.write(keyboard, b"b1\rsPlain after all\rq")
+os.write(keyboard, b"b1\r")
+while b"100 totals, first 1926 at age 0." not in screen:
+    screen += os.read(keyboard, 4096)
+
+os.write(keyboard, b"sPlain after all\rq")
 rows[0][0] = 5 * 10**12
 try:
     while chunk := os.read(keyboard, 4096):
@@ -76,5 +83,8 @@ with open("book.json") as file:
     book = json.load(file, parse_float=Decimal)
 assert book["study"]["paid"]["rows"] == rows
 saved = [estimate["needed"] * 100 for estimate in book["estimates"]]
-assert saved == [needed(), needed(latest=60, last_factor=1_000_123, tail=1_018_000), needed()], saved
+selections = {"latest": 60, "last_factor": 1_000_123, "tail": 1_018_000}
+plain, selected = needed(), needed(**selections)
+rows[0] = [total + 10**12 for total in rows[0]]
+assert saved == [plain, selected, needed(**selections), plain], saved
 assert book["study"] == book["estimates"][0]["study"]
