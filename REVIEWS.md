@@ -1,4 +1,5 @@
 # Reviews
+The owner has since settled points 1 to 5, 12, 14 and 15, and NOTES.md has today's rules for them.
 
 ## 2027-01-08, after going back was added
 **No bug found.** I ran the built program in a terminal, and tried:
