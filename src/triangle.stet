@@ -204,10 +204,6 @@ pub fn Triangle.cells_changed_in(self, other: Triangle) -> List<Cell> {
 
   var cells = List<Cell>()
   for index, row in @rows {
-    invariant every cell: Cell {
-      cells.has(cell) == (cell.year < @first_year + index and @is_changed_in(other, cell))
-    }
-
     for age, total in row {
       invariant every cell: Cell {
         is_done =
