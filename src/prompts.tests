@@ -1,9 +1,9 @@
 import ./driver {
-  Driver, backspace, clear_line, delete, down, end, escape, home, left, page_down, page_up, right,
-  shift_tab, small, tab, up,
+  Driver, backspace, clear_line, delete, down, end, escape, home, left, page_down, page_up, paste,
+  right, shift_tab, small, tab, up,
 }
 import ./example
-import ./helpers { at, triangle_of }
+import ./helpers { at, four_years, triangle_of }
 import ./model { amount }
 
 test "a whole triangle is typed in without an arrow key, on either basis" {
@@ -121,6 +121,20 @@ test "no move ends an answer that isn't a payment" {
   before = copy screen.app
   _ = screen.press(each(tab, shift_tab, up, down, left, right, home, end, page_up, page_down))
   expect screen.app == before
+}
+
+test "a judgment that Enter has asked for is typed on across Tab and Down" {
+  var screen = Driver.new(four_years())
+  shown = screen.press("{right}{right}0\r1.{tab}{down}05")
+  expect shown.contains("1.05 is 5% more.\n1.05\n") and screen.app.prompt == some(:judgment(2))
+  expect screen.press("\r").contains("Still needed ~173.20")
+}
+
+test "a pasted line break doesn't end a tail" {
+  var screen = Driver.new(four_years())
+  shown = screen.press("rl" + paste("1.05\n"))
+  expect shown.contains("Still needed ~589.00") and screen.app.prompt == some(:tail)
+  expect screen.press("\r").contains("Still needed ~681.41")
 }
 
 test "a move out of the last payment leaves a judgment that's needed to j" {

@@ -4,7 +4,7 @@ import io
 import json
 import extra/tui
 import server/scenarios { HostProcess, becomes_true, start_command }
-import ./driver { down }
+import ./driver { down, escape }
 import ./main
 import ./workbook { Workbook }
 
@@ -500,5 +500,20 @@ test "however she leaves, changed work is rescued exactly if her file has lost i
       :quit => if is_lost { 1 } else { 0 }
       :ctrl_c => if is_lost { 1 } else { 130 }
     }
+  })
+}
+
+test "unfinished reasons are dropped on quitting, and leave the file as it was" with scenarios {
+  scenarios.run(main.main, autostart: false, files: [("book.json", four_years)], () => {
+    first = start_command("book.json", has_terminal: true)
+    first.type_text("sDraft{escape}s")
+    expect becomes_true(1s, () => shows(first, "Enter saves it.\nDraft\n"))
+    first.type_text("{escape}q")
+    expect first.wait_for_exit(5s) == 0 and scenarios.read_file("book.json") == four_years
+
+    next = start_command("book.json", has_terminal: true)
+    next.type_text("es")
+    expect becomes_true(1s, () => shows(next, "Enter saves it.\n\n"))
+    expect shows(next, "No estimate is saved yet.")
   })
 }

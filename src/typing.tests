@@ -155,6 +155,7 @@ test "a paste that joins two amounts is refused, whatever ends it" {
 const ctrl_down = "\x1b[1;5B"
 const shift_right = "\x1b[1;2C"
 const shift_enter = "\x1b[13;2u"
+const ctrl_tab = "\x1b[9;5u"
 
 test "Ctrl-Down and Shift-Enter each end an amount" {
   var screen = Driver.new(four_years())
@@ -165,6 +166,12 @@ test "Ctrl-Down and Shift-Enter each end an amount" {
 test "so do Shift-Right and Ctrl-J" {
   var screen = Driver.new(four_years())
   expect screen.press("110{shift_right}160{ctrl_j}").contains("Still needed ~553.04")
+}
+
+test "Ctrl-Tab ends an amount, where the terminal reports it as one key" {
+  var screen = Driver.new(four_years())
+  expect screen.press("110{ctrl_tab}160\r").contains("Still needed ~553.04")
+  expect screen.app.paid().rows[0] == [110, 160, 180, 189]
 }
 
 test "Right ends a payment that Enter opened, once it has been emptied" {
@@ -179,6 +186,29 @@ test "a pasted cell is ended by its line break, but several at once are refused"
   expect screen.press(paste("120\r\n")).contains("Still needed ~544.99")
   expect screen.press(paste("110\n200\n")).contains("\n110 200\nType an amount")
   expect screen.app.paid().rows[0][0] == 120
+}
+
+test "cells that are pasted in turn go down a new diagonal, each as one change" {
+  var screen = Driver.new(four_years())
+  cells = [195, 390, 340, 810, 500].map(total => paste("{total}\r\n"))
+  expect screen.press("y2022-2026\r" + cells.join("")).contains("Still needed ~926.32")
+  expect screen.app.paid().has_all_of(four_years())
+
+  _ = screen.press("u")
+  expect screen.app.paid().missing() == [at(2026, 0)]
+}
+
+test "a line break that's pasted alone opens an empty payment, with a hint" {
+  var screen = Driver.new(four_years())
+  expect screen.press(paste("\n")).ends_with("in full:\n\nType an amount such as 1,234.50.")
+  expect screen.app.paid() == four_years()
+}
+
+test "a cell that's pasted into the future is refused, and opens no prompt" {
+  var screen = Driver.new(four_years())
+  shown = screen.press(down.repeat(3) + right + paste("5\n"))
+  expect shown.contains("─\nThat year hasn't happened yet.") and screen.app.prompt is none
+  expect shown.contains("Still needed ~589.00")
 }
 
 // Shift, Alt and Ctrl in any mix, as a terminal numbers them.

@@ -1,8 +1,8 @@
 // Reads the warning that an estimate may be too low back from the screen.
 import json
 import ./app { App, Page }
-import ./driver { Driver, down }
-import ./helpers { Sample, triangle_of }
+import ./driver { Driver, down, end }
+import ./helpers { Sample, four_years, triangle_of }
 import ./model { Model }
 import ./workbook { Workbook }
 
@@ -113,4 +113,15 @@ test "a warning that would just fill the line reads the same once it's saved" {
   var screen = Driver.new(triangle_of(["0 100 100 100", "0 0 100", "100 100", "100"]))
   shown = warnings(screen.press("sPrudent\r"))
   expect shown.size == 2 and shown[0] == shown[1]
+}
+
+test "a negative estimate has no warning, and is saved as it is" {
+  var screen = Driver.new(four_years())
+  shown = screen.press(end + "0\r")
+  expect shown.contains("× 2.000 1.100 0.000") and shown.contains("Still needed ~-1,070.00")
+  expect warnings(shown).is_empty()
+
+  _ = screen.press("sPrudent\r")
+  screen.reopen()
+  expect screen.press("e").contains("Estimate 1 ~-1,070.00")
 }

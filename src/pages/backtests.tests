@@ -31,6 +31,12 @@ test "correcting a later payment changes what was paid, and not the forecast" {
   expect screen.press(down + down + right + "900\rt").contains("All ~345.00 650.00")
 }
 
+test "correcting a payment from before the test's year changes its forecast" {
+  var screen = Driver.new(helpers.four_years())
+  expect screen.press("t").contains("All ~136.67 220.00 -83.33 -37.9%")
+  expect screen.press("p{right}250\rt").contains("All ~2.00 220.00 -218.00 -99.1%")
+}
+
 test "exclusions are applied only on request, and are then called hindsight" {
   var screen = four_years()
   expect screen.press("r" + down + "xt").contains("All ~345.00")

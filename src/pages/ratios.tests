@@ -1,5 +1,5 @@
 import ../driver { Driver, clear_line, down, escape, right, small }
-import ../helpers { triangle_of }
+import ../helpers { four_years, triangle_of }
 
 test "a ratio says what excluding it would do, and then does that" {
   var screen = small()
@@ -52,4 +52,18 @@ test "a column shows how its factor came about" {
 test "what excluding a ratio would do allows for the judgments" {
   var screen = small()
   expect screen.press("r" + right + "x1.2\rx").contains("Without it the estimate would be ~510.00.")
+}
+
+test "an exclusion outlasts a correction to zero, which leaves no ratio to show or restore" {
+  var screen = Driver.new(four_years())
+  expect screen.press("r{down}x").contains("Still needed ~704.50")
+  zeroed = screen.press("p0\rr")
+  expect zeroed.contains("Still needed ~704.50") and zeroed.contains("\n2023 n/a 1.057\n")
+  expect zeroed.contains("May be too low: 2023 grew from zero")
+  expect screen.press("x").ends_with("There's no ratio here to exclude.")
+
+  corrected = screen.press("p250.000\rr")
+  expect screen.app.paid().rows[1][0] == 250 and corrected.contains("\n2023 [1.400] 1.057\n")
+  expect corrected.contains("Still needed ~704.50")
+  expect screen.press("x").contains("Still needed ~486.33")
 }
