@@ -107,6 +107,10 @@ spec fn has_gone_back(before: App, number: Int, after: App) -> Bool {
 
 data Unreadable { hint: Text }
 
+Unreadable is Shown {
+  fn text(self) -> Text { @hint }
+}
+
 const factor_hint = "Type a factor above zero, with up to six decimals."
 
 pub fn App.new(book: Workbook) -> App {
@@ -322,13 +326,11 @@ pub fn App.erase(edit self) {
 }
 
 fn App.attempt(edit self, change: Change) {
-  @apply(change) catch e {
-    @notice = match e {
-      triangle.Refusal(refusal) => refusal.message
-      study.Refusal(refusal) => refusal.message
-    }
-  }
+  @apply(change) catch e { @refuse(e) }
 }
+
+// Tells her why what she asked for wasn't done.
+pub fn App.refuse<Reason: Shown>(edit self, reason: Reason) { @notice = "{reason}" }
 
 fn App.ask(edit self, prompt: Prompt, start: Str) {
   @prompt = prompt
@@ -337,7 +339,7 @@ fn App.ask(edit self, prompt: Prompt, start: Str) {
 
 pub fn App.ask_for_figure(edit self, start: Str, is_editing: Bool = false) {
   if @paid().refusal_at(@cursor) is some(refusal) {
-    @notice = refusal.message
+    @refuse(refusal)
   } else {
     @ask(:figure(is_editing), start)
   }
@@ -378,7 +380,7 @@ pub fn App.ask_for_reasons(edit self) {
   if @projection.outcome() is :needed(_) {
     @ask(:reasons, @draft_reasons)
   } else {
-    @notice = estimate.Refusal.blocked.message
+    @refuse(estimate.Refusal.blocked)
   }
 }
 
@@ -418,12 +420,7 @@ pub fn App.submit(edit self, now: Moment) {
   prompt = @prompt.take() else return
   @answer(prompt, now) catch e {
     @prompt = prompt
-    @notice = match e {
-      triangle.Refusal(refusal) => refusal.message
-      study.Refusal(refusal) => refusal.message
-      estimate.Refusal(refusal) => refusal.message
-      Unreadable(unreadable) => unreadable.hint
-    }
+    @refuse(e)
   }
 }
 

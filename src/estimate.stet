@@ -24,6 +24,10 @@ pub table Refusal  | message: Str {
   loses_unfinished | "Going back would lose payments. First complete the estimate or undo the changes."
 }
 
+pub Refusal is Shown {
+  fn text(self) -> Text { @message }
+}
+
 pub fn Estimate.new(current: Study, reasons: Str, now: Moment) -> Estimate {
   claim succeeds
     == (current.project().outcome() is :needed(_) and not unicode.trim(reasons).is_empty())

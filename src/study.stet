@@ -40,6 +40,10 @@ pub table Refusal | message: Str {
   no_column       | "There's no later age for a total to grow to."
 }
 
+pub Refusal is Shown {
+  fn text(self) -> Text { @message }
+}
+
 pub fn Study.new(take paid: Triangle) -> Study { Study { paid } }
 
 pub fn Study.project(self) -> Projection { ladder.project(@paid, @choices) }

@@ -46,6 +46,10 @@ pub table Refusal | message: Str {
   not_erasable    | "Only an accident year's last actual payment can be erased."
 }
 
+pub Refusal is Shown {
+  fn text(self) -> Text { @message }
+}
+
 pub fn Triangle.new(first_year: Year, latest_year: Year) -> Triangle {
   count = latest_year - first_year + 1
   if not 2 <= count <= max_years { fail Refusal.bad_span }
