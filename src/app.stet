@@ -2,11 +2,11 @@
 import ./estimate { Estimate }
 import ./ladder { Count, Judgment, Projection }
 import ./look
-import ./money
 import ./split
 import ./study { Change, Study }
 import ./sway { Sway }
 import ./triangle { Age, Basis, Cell, Triangle, Year }
+import ./typing
 import ./workbook { Workbook }
 
 pub table Page | title: Str      | key: Char {
@@ -18,10 +18,8 @@ pub table Page | title: Str      | key: Char {
   help         | "Help"          | '?'
 }
 
-// A question that's answered by typing a line. `is_editing` is whether it opened with the payment
-// that's already there, and hasn't been emptied since.
+// A question that's answered by typing a line, and Enter. Payments have their own, in typing.
 pub type Prompt =
-  | figure(is_editing: Bool)
   | years
   | judgment(Age)
   | average(Age)
@@ -30,9 +28,6 @@ pub type Prompt =
   | tail
   | reasons
   | estimate_number
-
-// A payment's prompt that Escape has closed, and how long into the session that was.
-pub data Escaped { is_editing: Bool, at: Duration }
 
 pub type App {
   pub readonly study: Study,
@@ -53,11 +48,8 @@ pub type App {
   pub filters_test_ratios: Bool = false,
   pub readonly prompt: Prompt? = none,
   pub typed: Text = "",
-  // The line breaks and tabs at the end of a paste that the input is about to put in a payment.
-  pub paste_ending: Text = "",
-  // Kept until the next key.
-  pub escaped: Escaped? = none,
   draft_reasons: Text = "",
+  pub draft_payment: typing.Draft? = none,
   // Shown until the next key.
   pub notice: Text = "",
   pub save_failure: Text? = none,
@@ -88,7 +80,7 @@ pub type App {
   }
 
 // Whether the study is now what that change makes of it, or as it was if the change is refused.
-spec fn has_made(before: App, change: Change, after: App) -> Bool {
+pub spec fn has_made(before: App, change: Change, after: App) -> Bool {
   after.study == (before.study.after(change) catch _ { before.study })
 }
 
@@ -138,8 +130,6 @@ pub fn App.workbook(self) -> Workbook {
 pub fn App.paid(self) -> read Triangle { @study.paid }
 
 pub fn App.cursor_row(self) -> Size { @cursor.year - @paid().first_year }
-
-pub fn App.is_at_new_cell(self) -> Bool { @paid().entry(@cursor, @basis) is none }
 
 // The cursor stops at the edges.
 pub fn App.move(edit self, down: Int, right: Int) {
@@ -213,22 +203,27 @@ fn App.adopt(edit self, take next: Study) {
   @move(0, 0)
 }
 
-fn App.apply(edit self, change: Change) {
+// If the estimate then waits for a new judgment, `may_ask` opens its prompt.
+pub fn App.apply(edit self, change: Change, may_ask: Bool = true) {
   claim has_made(old self, change, self)
+  claim may_ask or @prompt == old @prompt
 
   next = @study.after(change)
-  if next != @study { @step_to(next) }
+  if next == @study { return }
+  awaited = @awaited_judgment()
+  @step_to(next)
+  if may_ask and @awaited_judgment() is some(age) and awaited != some(age) {
+    @ask(:judgment(age), "")
+  }
 }
 
 // Makes a step that can be undone.
 fn App.step_to(edit self, take next: Study) {
   require next != @study
 
-  awaited = @awaited_judgment()
   @has_changed = true
   @past.push(Frozen.of(@study))
   @adopt(next)
-  if @awaited_judgment() is some(age) and awaited != some(age) { @ask(:judgment(age), "") }
 }
 
 // Makes the saved estimate with that number the working one.
@@ -337,23 +332,6 @@ fn App.ask(edit self, prompt: Prompt, start: Str) {
   @typed = start
 }
 
-pub fn App.ask_for_figure(edit self, start: Str, is_editing: Bool = false) {
-  if @paid().refusal_at(@cursor) is some(refusal) {
-    @refuse(refusal)
-  } else {
-    @ask(:figure(is_editing), start)
-  }
-}
-
-pub fn App.edit_figure(edit self) {
-  entry = @paid().entry(@cursor, @basis)
-  @ask_for_figure(entry.map(amount => money.exact(amount)) else "", is_editing: entry is not none)
-}
-
-pub fn App.stop_editing(edit self) {
-  if @prompt is some(:figure(_)) { @prompt = :figure(false) }
-}
-
 pub fn App.ask_for_years(edit self) { @ask(:years, "") }
 
 // Asks about the cursor's column if that has no usable ratios, or else the one that's awaited.
@@ -424,24 +402,9 @@ pub fn App.submit(edit self, now: Moment) {
   }
 }
 
-// Submits a payment, but leaves the cursor on its cell. Returns false if it's refused.
-pub fn App.submit_in_place(edit self, now: Moment) -> Bool {
-  require @prompt is some(:figure(_))
-
-  // What she types next is another payment, so it mustn't land in a new prompt.
-  claim @prompt == if result { none } else { old @prompt }
-
-  cell = @cursor
-  @submit(now)
-  @cursor = cell
-  if @prompt is some(:judgment(_)) { @close_prompt() }
-  @prompt is none
-}
-
 // The change that the typed answer asks for, if it can be read.
 spec fn answered_change(app: App) -> Change? {
   match try app.prompt {
-    :figure(_) => :enter(app.cursor, app.basis, try money.parse(app.typed))
     :years => {
       if app.typed.is_blank() { return none }
       (first, latest) = try parse_years(app.typed)
@@ -464,7 +427,6 @@ spec fn answered_number(app: App) -> Int? {
 
 fn App.answer(edit self, prompt: Prompt, now: Moment) {
   match prompt {
-    :figure(_) => @enter_figure()
     :years => if not @typed.is_blank() { @set_years() }
     :judgment(age) => {
       judgment = ladder.parse_judgment(@typed) else fail Unreadable { hint: factor_hint }
@@ -505,13 +467,6 @@ fn read_factor(typed: Str) -> Judgment? {
   if typed.is_blank() { return none }
   factor = ladder.parse_judgment(typed) else fail Unreadable { hint: factor_hint }
   factor
-}
-
-fn App.enter_figure(edit self) {
-  amount = money.parse(@typed) else fail Unreadable { hint: "Type an amount such as 1,234.50." }
-  is_new = @is_at_new_cell()
-  @apply(:enter(@cursor, @basis, amount))
-  if is_new { @go_to_missing(@cursor.year) }
 }
 
 fn App.set_years(edit self) {

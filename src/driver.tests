@@ -6,6 +6,7 @@ import ./app { App }
 import ./helpers { triangle_of }
 import ./study { Study }
 import ./triangle { Triangle }
+import ./typing
 import ./view
 import ./workbook { Workbook }
 
@@ -55,6 +56,9 @@ pub fn Driver.frame(edit self) -> Frame {
 // second after the last ones.
 pub fn Driver.press(edit self, keys: Str) -> Text {
   @session.advance(1s)
-  @session.send_keys(keys, uses_alt: false)
+  @session.send_keys(keys, uses_alt: typing.uses_alt)
   @frame().text().lines().map(line => line.words().list().join(" ")).join("\n")
 }
+
+// Whether a payment or any other answer is being typed.
+pub fn Driver.has_prompt(self) -> Bool { typing.is_open(@app) or @app.prompt is not none }

@@ -53,7 +53,7 @@ test "she goes back to either of two estimates, and undoes each step" {
 test "if nothing differs she's already there, and there's no step to undo" {
   var screen = Driver.new(four_years())
   expect screen.press(three_selections + save + "b1\r").ends_with("You're already at estimate 1.")
-  expect screen.app.prompt is none
+  expect not screen.has_prompt()
   expect screen.press("u").contains("Still needed ~616.41") and screen.app.study.tail() is none
 }
 
@@ -72,7 +72,7 @@ test "she goes back in a later session, and is still there in the next" {
   expect screen.press(toggle_2022_at_2 + toggle_2024_at_0).contains("Still needed ~435.01")
   screen.reopen()
 
-  expect screen.press("eb1\r").contains("Still needed ~826.00") and screen.app.prompt is none
+  expect screen.press("eb1\r").contains("Still needed ~826.00") and not screen.has_prompt()
   expect screen.press("r").contains("2022 1.500 1.200 [1.050]\n2023 1.750 1.057\n2024 3.000\n")
   screen.reopen()
   expect screen.press("").contains("Still needed ~826.00")
@@ -89,13 +89,13 @@ test "a judgment that was only remembered goes and comes back, even while one is
 
   expect screen.press("eb2\r").contains("Still needed ~589.00")
   expect screen.press(toggle_2022_at_2).contains("Still needed ~826.00")
-  expect screen.app.prompt is none
+  expect not screen.has_prompt()
 }
 
 test "with nothing saved, b says so and asks nothing" {
   var screen = Driver.new(four_years())
   expect screen.press("eb").ends_with("There's no saved estimate to go back to.")
-  expect screen.app.prompt is none
+  expect not screen.has_prompt()
 }
 
 test "the prompt names the numbers, and starts empty" {
@@ -179,7 +179,7 @@ test "a payment that no saved estimate has is never given up" {
   expect_refusal(edit screen, reason)
 
   // The refusal made no step, so this undoes the payment.
-  expect screen.press("ub1\r").contains("Still needed ~589.00") and screen.app.prompt is none
+  expect screen.press("ub1\r").contains("Still needed ~589.00") and not screen.has_prompt()
 }
 
 test "once a correction is in a saved estimate, she can go back past it and return" {

@@ -17,6 +17,7 @@ import ./example
 import ./rescue { Rescue }
 import ./study { Study }
 import ./triangle { Triangle }
+import ./typing
 import ./view
 import ./workbook { Workbook, WorkbookFile }
 
@@ -166,7 +167,7 @@ fn run(path: Path, wants_example: Bool) -> ui.Ending {
   var state = load(path, wants_example)
 
   // With the mouse off, the terminal lets her select and copy figures.
-  options = ui.Options { uses_mouse: false, uses_alt: false }
+  options = ui.Options { uses_mouse: false, uses_alt: typing.uses_alt }
   (ending, received) = terminal.full_screen(time_to_stop, screen => with ScreenIo = screen.io() {
     ui.run(edit state, options, (edit draft, edit provider) => with ui.View = edit provider {
       view.show(edit draft.app, Clock.now())

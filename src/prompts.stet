@@ -1,27 +1,19 @@
-// The line at the foot of the screen where the analyst types an answer.
+// The line at the foot of the screen where the analyst types an answer that isn't a payment.
 import extra/term_ui as ui
 import ./app { App, Prompt }
 import ./ladder { Count }
 import ./look
-import ./typing
 
 pub fn show(edit app: App, prompt: Prompt, now: Moment) {
   ui.text(question(app, prompt), style: look.wanted)
   max_rows = if prompt is :reasons { 5 } else { 1 }
-  before = copy app.typed
   if ui.text_input("answer", edit app.typed, max_rows: max_rows) { app.submit(now) }
-  if prompt is :figure(_) and app.typed != before { typing.follow_edit(edit app, now) }
   if ui.is_pressed(:escape, help: "cancel") { app.close_prompt() }
 }
 
 fn question(app: App, prompt: Prompt) -> Text {
   selections = app.study.choices.selections
   match prompt {
-    :figure(_) => match app.basis {
-      :cumulative =>
-        "Total paid on {app.cursor.year}'s claims by the end of {app.cursor.paid_in()}, in full:"
-      :yearly => "Paid on {app.cursor.year}'s claims during {app.cursor.paid_in()} alone, in full:"
-    }
     :judgment(age) =>
       "What factor do you judge for age {look.step_name(age)}? 1 is no growth, and 1.05 is 5% more."
     :average(age) => "How many latest ratios for {look.step_name(age)}? Now {average_text(selections.averages.get(age))}. Blank is all years."

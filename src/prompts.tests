@@ -57,7 +57,7 @@ test "a figure can be pasted from a spreadsheet, but a whole row is refused" {
 test "a projected cell can't be typed over, accepted or erased" {
   var screen = small()
   shown = screen.press(down + down + right + each("7\r", "\r\r", delete))
-  expect shown.contains("actual payment") and screen.app.prompt is none
+  expect shown.contains("actual payment") and not screen.has_prompt()
   expect screen.app.paid() == small().app.paid()
 }
 
@@ -66,7 +66,7 @@ test "an answer that's refused stays to be corrected, and Escape drops it" {
   expect screen.press("12,50\r").contains("12,50\nType an amount such as")
   expect screen.press(clear_line + "-5\r").contains("below zero")
   expect not screen.press(escape).contains("below zero")
-  expect screen.app.prompt is none and screen.app.paid() == small().app.paid()
+  expect not screen.has_prompt() and screen.app.paid() == small().app.paid()
 }
 
 test "a decimal comma is refused, and not read as a far larger amount" {
@@ -97,8 +97,7 @@ test "an amount is taken as written, with its commas where the screen puts them 
 
 test "other keys do nothing while an answer is being typed" {
   var screen = small()
-  _ = screen.press("7vq")
-  expect screen.app.cursor == at(2001, 0) and screen.app.typed == "7vq"
+  expect screen.press("7vq").contains("in full:\n7vq\n") and screen.app.cursor == at(2001, 0)
   expect not screen.session.has_quit()
 }
 
@@ -112,7 +111,7 @@ test "Home ends an amount that was typed over a payment" {
   var screen = Driver.new(example.taylor_ashe())
   _ = screen.press("{right}1124788{home}")
   expect screen.app.paid() == example.taylor_ashe()
-  expect screen.app.prompt is none and screen.app.cursor == at(2016, 0)
+  expect not screen.has_prompt() and screen.app.cursor == at(2016, 0)
 }
 
 test "no move ends an answer that isn't a payment" {
@@ -140,7 +139,7 @@ test "a pasted line break doesn't end a tail" {
 test "a move out of the last payment leaves a judgment that's needed to j" {
   var screen = Driver.new(triangle_of(["0 5", ""]))
   (key, year) = each((up, 2001), (tab, 2002))
-  expect screen.press("8" + key).contains("Press j to judge it.") and screen.app.prompt is none
+  expect screen.press("8" + key).contains("Press j to judge it.") and not screen.has_prompt()
   expect screen.press("j1.5\r").contains("Still needed ~4.00") and screen.app.cursor == at(year, 0)
 }
 

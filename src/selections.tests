@@ -90,7 +90,7 @@ test "an override wins over its column's ratios, and asks for no judgment until 
 
   without = screen.press("rx")
   expect without.contains("All 2.000 1.100 n/a\n× 2.000 1.100 o1.020")
-  expect without.contains("Still needed ~541.60") and screen.app.prompt is none
+  expect without.contains("Still needed ~541.60") and not screen.has_prompt()
   expect without.contains("Split There's no base. Base and Selections 541.60, Tail 0.00")
 
   expect screen.press("o\r").contains("Still needed Age 2→3 has no usable ratios.")
@@ -106,7 +106,7 @@ test "it wins over an average and a judgment too, which are both kept" {
   expect screen.press("o\r").contains("× a2.167")
 
   expect screen.press(end + "o1.02\rxj1.2\r").contains("1.100 o1.020")
-  expect screen.press("o\r").contains("1.100 j1.200") and screen.app.prompt is none
+  expect screen.press("o\r").contains("1.100 j1.200") and not screen.has_prompt()
 }
 
 test "the prompt names the present override, and a bad one stays in it with a hint" {
@@ -147,7 +147,7 @@ test "a tail waits to be given again once the last age has changed" {
   request = "Still needed The tail was for age 3. Press l to give it again or remove it.\n"
   shown = screen.press("y2022-2026\r195\r388.50\r330\r800\r500\r")
   expect shown.contains(request) and shown.contains("195.00 ? ?\n")
-  expect screen.press("s").contains("no estimate to save") and screen.app.prompt is none
+  expect screen.press("s").contains("no estimate to save") and not screen.has_prompt()
   expect screen.press("r").contains("Tail 1.05 past age 3 isn't used, since the last age is now 4.")
 
   if each(false, true) { screen.reopen() }

@@ -65,11 +65,11 @@ test "a move does what Enter does, and then leaves that cell unless the amount w
 
   if is_editing and way is :younger | :older | :youngest | :oldest {
     expect moved.app.study == screen_at(cell).app.study
-    expect moved.app.prompt is not none and moved.app.cursor == cell
-  } else if entered.app.prompt is none {
+    expect moved.has_prompt() and moved.app.cursor == cell
+  } else if not entered.has_prompt() {
     expect moved.app.study == entered.app.study and moved.app.page is :payments
     target = if is_new and way is :next { entered.app.cursor } else { way.target(cell) }
-    expect moved.app.prompt is none and moved.app.cursor == target
+    expect not moved.has_prompt() and moved.app.cursor == target
   } else {
     expect with_move == with_enter and moved.app.cursor == cell
   }
@@ -90,7 +90,7 @@ test "each amount goes into its own cell, however quickly they're typed" (steps:
 
   _ = screen.press(keys)
   expect screen.app.paid().rows.map(row => row.map(total => total.units / 100)) == rows
-  expect screen.app.cursor == cell and screen.app.prompt is none
+  expect screen.app.cursor == cell and not screen.has_prompt()
 }
 
 test "Tab goes down a new diagonal, as Enter does" {
@@ -142,14 +142,14 @@ test "an amount for each missing cell fills them all, and changes no earlier pay
 test "a cell that's pasted into an opened payment goes in at the cursor, and ends it" {
   var screen = Driver.new(four_years())
   _ = screen.press("\r{home}{right}" + paste("5" + each("\n", "\r\n", "\t", "\t\n")))
-  expect screen.app.paid().rows[0][0] == 1500 and screen.app.prompt is none
+  expect screen.app.paid().rows[0][0] == 1500 and not screen.has_prompt()
 }
 
 test "a paste that joins two amounts is refused, whatever ends it" {
   var screen = Driver.new(four_years())
   (inner, ending) = (each("\n", "\r\n", "\t"), each("\n", "\t", "\t\t\n"))
   _ = screen.press(each(paste("1{inner}2{ending}"), "1" + paste("{inner}2{ending}")))
-  expect screen.app.paid() == four_years() and screen.app.prompt is not none
+  expect screen.app.paid() == four_years() and screen.has_prompt()
 }
 
 const ctrl_down = "\x1b[1;5B"
@@ -182,7 +182,7 @@ test "Right ends a payment that Enter opened, once it has been emptied" {
 test "a pasted cell is ended by its line break, but several at once are refused" {
   var screen = Driver.new(four_years())
   _ = screen.press(paste("110\n"))
-  expect screen.app.paid().rows[0][0] == 110 and screen.app.prompt is none
+  expect screen.app.paid().rows[0][0] == 110 and not screen.has_prompt()
   expect screen.press(paste("120\r\n")).contains("Still needed ~544.99")
   expect screen.press(paste("110\n200\n")).contains("\n110 200\nType an amount")
   expect screen.app.paid().rows[0][0] == 120
@@ -207,7 +207,7 @@ test "a line break that's pasted alone opens an empty payment, with a hint" {
 test "a cell that's pasted into the future is refused, and opens no prompt" {
   var screen = Driver.new(four_years())
   shown = screen.press(down.repeat(3) + right + paste("5\n"))
-  expect shown.contains("─\nThat year hasn't happened yet.") and screen.app.prompt is none
+  expect shown.contains("─\nThat year hasn't happened yet.") and not screen.has_prompt()
   expect shown.contains("Still needed ~589.00")
 }
 
@@ -246,6 +246,7 @@ fn expect_alike(cell: Cell, keys: Str, plain_keys: Str) {
   _ = plain.press(plain_keys + "8\r")
   expect screen.app.study == plain.app.study and screen.app.cursor == plain.app.cursor
   expect screen.app.prompt == plain.app.prompt
+    and screen.app.draft_payment == plain.app.draft_payment
 }
 
 test "a key ends a payment in the same way whatever is held" (
@@ -307,14 +308,14 @@ test "amounts with a move or a line break between them never go in as one" (
       }
     )
 
-    expect screen.app.prompt is none and screen.app.paid().entry(cell, :cumulative) == some(7)
+    expect not screen.has_prompt() and screen.app.paid().entry(cell, :cumulative) == some(7)
   }
 }
 
 test "Alt-Enter ends a payment when the terminal sends it as Escape and Enter" {
   var screen = Driver.new(four_years())
   _ = screen.press("110{escape}\r")
-  expect screen.app.paid().rows[0][0] == 110 and screen.app.prompt is none
+  expect screen.app.paid().rows[0][0] == 110 and not screen.has_prompt()
 }
 
 test "so does Alt with any other key that would" {
@@ -337,14 +338,14 @@ test "Escape still drops a payment, if the next key comes later or is any other"
     _ = screen.press(keys)
   }
 
-  expect screen.app.paid() == four_years() and screen.app.prompt != some(:figure(false))
+  expect screen.app.paid() == four_years() and screen.app.draft_payment?.is_editing != some(false)
 }
 
 test "a zero that's ended by Tab leaves the judgment for later" {
   var screen = Driver.new(four_years())
   shown = screen.press("{right}{right}0\t189\t210\r")
   expect screen.app.paid().rows[0] == [100, 150, 0, 189] and screen.app.paid().rows[1][0] == 210
-  expect screen.app.study.choices.judgments.is_empty() and screen.app.prompt is none
+  expect screen.app.study.choices.judgments.is_empty() and not screen.has_prompt()
   expect shown.contains("Still needed Age 2→3 has no usable ratios. Press j to judge it.")
   expect screen.press("j1.05\r").contains("Still needed ~158.04")
 }
@@ -387,6 +388,6 @@ test "no dash is dropped, whether it's typed or pasted" {
     expect screen.app.paid().entry(at(2022, 1), :yearly) == some(-20)
   } else {
     expect screen.app.paid() == four_years()
-    expect screen.app.prompt is not none and screen.app.typed == "{sign}20"
+    expect screen.has_prompt() and screen.app.draft_payment?.text == some("{sign}20")
   }
 }

@@ -22,7 +22,7 @@ pub fn show(edit app: App, now: Moment) {
     false
   })
 
-  typing.intercept_endings(edit app, now)
+  typing.intercept_endings(edit app)
   if app.save_failure is some(reason) {
     ui.text("NOT SAVED: {reason}", style: Style { color: :red, bold: true })
   }
@@ -41,14 +41,21 @@ pub fn show(edit app: App, now: Moment) {
   }
 
   ui.separator()
-  if app.prompt is some(prompt) { prompts.show(edit app, prompt, now) } else { keys(edit app, now) }
+  if typing.is_open(app) {
+    typing.show(edit app)
+  } else if app.prompt is some(prompt) {
+    prompts.show(edit app, prompt, now)
+  } else {
+    keys(edit app)
+  }
+
   if app.notice.is_empty() { ui.key_help() } else { ui.text(app.notice, style: look.heading) }
 }
 
-fn keys(edit app: App, now: Moment) {
+fn keys(edit app: App) {
   match app.page {
     :payments => {
-      payments.keys(edit app, now)
+      payments.keys(edit app)
       amount_keys(edit app)
     }
     :ratios => ratios.keys(edit app)

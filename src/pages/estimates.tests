@@ -17,7 +17,7 @@ test "an estimate is saved with its reasons and choices, and outlasts later chan
 test "reasons are required, and so is an estimate" {
   var screen = small(), unjudged = Driver.new(triangle_of(["0 1", "2"]))
   expect screen.press("s \r").contains("Give your reasons") and screen.app.estimates.is_empty()
-  expect unjudged.press("s").contains("no estimate to save") and unjudged.app.prompt is none
+  expect unjudged.press("s").contains("no estimate to save") and not unjudged.has_prompt()
 }
 
 test "half-written reasons wait while she looks something up" {

@@ -24,18 +24,8 @@ pub fn show(app: App) {
   describe_cell(app)
 }
 
-pub fn keys(edit app: App, now: Moment) {
-  ui.on_event(event => {
-    match event {
-      :key(:char(start), :plain) if money.starts_amount(start) => app.ask_for_figure("{start}")
-      :paste(text) => typing.start_with_paste(edit app, text, now)
-      else => return false
-    }
-
-    true
-  })
-
-  if ui.is_pressed(:enter, help: "edit") { app.edit_figure() }
+pub fn keys(edit app: App) {
+  typing.starting_keys(edit app)
   if ui.is_pressed(:delete) { app.erase() }
   if ui.is_pressed(:char('y'), help: "years") { app.ask_for_years() }
 }

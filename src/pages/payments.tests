@@ -109,7 +109,7 @@ test "the cursor can visit that column, but nothing can be entered there" {
   expect screen.press(each(end, right.repeat(9)))
     .contains("2022, later Projected, not paid.\n~9.45 after 2025, making ~198.45 in all")
   shown = screen.press(each("5\r", "v5\r", "\r\r", "\x1b[200~5\x1b[201~\r", delete))
-  expect shown.contains("actual payment") and screen.app.prompt is none
+  expect shown.contains("actual payment") and not screen.has_prompt()
   expect screen.app.study == with_tail().app.study
   expect screen.press("w").contains("2022 at age 3 If")
 }
