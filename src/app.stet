@@ -1,6 +1,7 @@
 // The state of the interface, and what the analyst can do to it. Nothing here draws.
+import ./answers
 import ./estimate { Estimate }
-import ./ladder { Count, Judgment, Projection }
+import ./ladder { Projection }
 import ./look
 import ./split
 import ./study { Change, Study }
@@ -96,14 +97,6 @@ spec fn has_gone_back(before: App, number: Int, after: App) -> Bool {
   is_step = can_go_back(before, number) and saved.study != before.study
   identical(after.study, if is_step { saved.study } else { before.study })
 }
-
-data Unreadable { hint: Text }
-
-Unreadable is Shown {
-  fn text(self) -> Text { @hint }
-}
-
-const factor_hint = "Type a factor above zero, with up to six decimals."
 
 pub fn App.new(book: Workbook) -> App {
   claim identical(result.workbook(), book)
@@ -370,11 +363,6 @@ pub fn App.ask_to_go_back(edit self) {
   }
 }
 
-// The answers that the prompt for going back takes.
-pub fn App.estimate_numbers(self) -> Text {
-  if @estimates.size == 1 { "1" } else { "a number from 1 to {@estimates.size}" }
-}
-
 pub fn App.close_prompt(edit self) {
   if @prompt.take() is some(:reasons) { @draft_reasons = @typed }
 }
@@ -407,14 +395,15 @@ spec fn answered_change(app: App) -> Change? {
   match try app.prompt {
     :years => {
       if app.typed.is_blank() { return none }
-      (first, latest) = try parse_years(app.typed)
+      (first, latest) = try answers.parse_years(app.typed)
       :set_years(first, latest)
     }
     :judgment(age) => :judge(age, try ladder.parse_judgment(app.typed))
-    :average(age) => :average(age, read_count(app.typed) catch _ { return none })
-    :average_all => :average_all(read_count(app.typed) catch _ { return none })
-    :override(age) => :override(age, read_factor(app.typed) catch _ { return none })
-    :tail => :set_tail(read_factor(app.typed) catch _ { return none })
+    :average(age) => :average(age, answers.read_count_or_blank(app.typed) catch _ { return none })
+    :average_all => :average_all(answers.read_count_or_blank(app.typed) catch _ { return none })
+    :override(age) =>
+      :override(age, answers.read_factor_or_blank(app.typed) catch _ { return none })
+    :tail => :set_tail(answers.read_factor_or_blank(app.typed) catch _ { return none })
     :reasons | :estimate_number => none
   }
 }
@@ -422,20 +411,21 @@ spec fn answered_change(app: App) -> Change? {
 // The saved estimate that the typed answer asks to go back to, if it names one.
 spec fn answered_number(app: App) -> Int? {
   if app.prompt is not some(:estimate_number) or app.typed.is_blank() { return none }
-  parse_number(app.typed, app.estimates.size)
+  answers.parse_number(app.typed, app.estimates.size)
 }
 
 fn App.answer(edit self, prompt: Prompt, now: Moment) {
   match prompt {
-    :years => if not @typed.is_blank() { @set_years() }
-    :judgment(age) => {
-      judgment = ladder.parse_judgment(@typed) else fail Unreadable { hint: factor_hint }
-      @apply(:judge(age, judgment))
+    :years => if not @typed.is_blank() {
+      (first, latest) = answers.read_years(@typed)
+      @apply(:set_years(first, latest))
+      @go_to_missing(first)
     }
-    :average(age) => @apply(:average(age, read_count(@typed)))
-    :average_all => @apply(:average_all(read_count(@typed)))
-    :override(age) => @apply(:override(age, read_factor(@typed)))
-    :tail => @apply(:set_tail(read_factor(@typed)))
+    :judgment(age) => @apply(:judge(age, answers.read_factor(@typed)))
+    :average(age) => @apply(:average(age, answers.read_count_or_blank(@typed)))
+    :average_all => @apply(:average_all(answers.read_count_or_blank(@typed)))
+    :override(age) => @apply(:override(age, answers.read_factor_or_blank(@typed)))
+    :tail => @apply(:set_tail(answers.read_factor_or_blank(@typed)))
     :reasons => {
       @estimates.push(Frozen.of(Estimate.new(@study, @typed, now)))
       @has_changed = true
@@ -443,42 +433,9 @@ fn App.answer(edit self, prompt: Prompt, now: Moment) {
       @open(:estimates)
     }
     :estimate_number => if not @typed.is_blank() {
-      number = parse_number(@typed, @estimates.size)
-        else fail Unreadable { hint: "Type {@estimate_numbers()}." }
-      @go_back(number)
+      @go_back(answers.read_number(@typed, @estimates.size))
     }
   }
-}
-
-fn parse_number(typed: Str, highest: Size) -> Int? {
-  number = try typed.trim().parse_digits(10)
-  if 1 <= number <= highest { Int(number) } else { none }
-}
-
-// These read a blank answer as none, which removes the selection.
-fn read_count(typed: Str) -> Count? {
-  if typed.is_blank() { return none }
-  count = ladder.parse_count(typed)
-    else fail Unreadable { hint: "Type a whole number from 1 to 99." }
-  count
-}
-
-fn read_factor(typed: Str) -> Judgment? {
-  if typed.is_blank() { return none }
-  factor = ladder.parse_judgment(typed) else fail Unreadable { hint: factor_hint }
-  factor
-}
-
-fn App.set_years(edit self) {
-  (first, latest) = parse_years(@typed)
-    else fail Unreadable { hint: "Type two years, as in 2016-2025." }
-  @apply(:set_years(first, latest))
-  @go_to_missing(first)
-}
-
-fn parse_years(typed: Str) -> (Year, Year)? {
-  (first, some(latest)) = typed.cut('-') else return none
-  (try Year.of(try first.trim().to_int()), try Year.of(try latest.trim().to_int()))
 }
 
 // Moves to the next cell to enter, looking from that accident year on and then from the top.

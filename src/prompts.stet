@@ -1,5 +1,6 @@
 // The line at the foot of the screen where the analyst types an answer that isn't a payment.
 import extra/term_ui as ui
+import ./answers
 import ./app { App, Prompt }
 import ./ladder { Count }
 import ./look
@@ -29,8 +30,7 @@ fn question(app: App, prompt: Prompt) -> Text {
       "What tail past age {app.paid().last_age()}? Now {present}. Blank is no tail."
     }
     :reasons => "What are your reasons for this estimate? Enter saves it."
-    :estimate_number =>
-      "Go back to which estimate? Type {app.estimate_numbers()}. Blank changes nothing."
+    :estimate_number => "Go back to which estimate? Type {answers.numbers_text(app.estimates.size)}. Blank changes nothing."
     :years => "First and latest accident years? Enter alone keeps {app.paid().first_year}-{app.paid().latest_year()}."
   }
 }
