@@ -10,6 +10,8 @@ import ./triangle { Age, Basis, Cell, Triangle, Year }
 import ./typing
 import ./workbook { Workbook }
 
+part app/going_back
+
 pub table Page | title: Str      | key: Char {
   payments     | "Payments"      | 'p'
   ratios       | "Ratios"        | 'r'
@@ -83,19 +85,6 @@ pub type App {
 // Whether the study is now what that change makes of it, or as it was if the change is refused.
 pub spec fn has_made(before: App, change: Change, after: App) -> Bool {
   after.study == (before.study.after(change) catch _ { before.study })
-}
-
-spec fn can_go_back(app: App, number: Int) -> Bool {
-  app.estimates.get(number - 1) is some(saved)
-    and not saved.study.paid.predates_any_of(app.study.paid)
-    and any other in app.estimates { other.study.paid.has_all_of(app.study.paid) }
-}
-
-// Whether the study is now that estimate's, or just as it was if that's refused or no different.
-spec fn has_gone_back(before: App, number: Int, after: App) -> Bool {
-  saved = before.estimates.get(number - 1) else return false
-  is_step = can_go_back(before, number) and saved.study != before.study
-  identical(after.study, if is_step { saved.study } else { before.study })
 }
 
 pub fn App.new(book: Workbook) -> App {
@@ -219,53 +208,6 @@ fn App.step_to(edit self, take next: Study) {
   @adopt(next)
 }
 
-// Makes the saved estimate with that number the working one.
-fn App.go_back(edit self, number: Int) {
-  require 1 <= number <= @estimates.size
-
-  claim has_gone_back(old self, number, self)
-  claim succeeds == can_go_back(old self, number)
-  claim identical(@estimates, old @estimates)
-  claim @page == old @page and @basis == old @basis and @shows_cents == old @shows_cents
-  claim if succeeds and @estimates[number - 1].study != old @study {
-    @projection.outcome() == :needed(@estimates[number - 1].needed)
-      and split.of(@study) == split.of(@estimates[number - 1].study)
-  }
-
-  // No payment is lost, and none gives way to a projection.
-  claim every cell: Cell {
-    if (old @study).paid.entry(cell, :cumulative) is some(total) {
-      (@paid().entry(cell, :cumulative) == some(total)
-          or any kept in @estimates { kept.study.paid.entry(cell, :cumulative) == some(total) })
-        and if @paid().has_year(cell.year) { cell.paid_in() <= @paid().latest_year() }
-    }
-  }
-
-  saved = @estimates[number - 1]
-  if saved.study == @study {
-    @notice = "You're already at estimate {number}."
-    return
-  }
-
-  // Undo ends with the session, so it's not enough to keep her payments safe.
-  if saved.study.paid.predates_any_of(@paid()) { fail estimate.Refusal.projects_paid }
-  if not @estimates.any(other => other.study.paid.has_all_of(@paid())) {
-    if @projection.outcome() is :needed(_) { fail estimate.Refusal.loses_payments }
-    fail estimate.Refusal.loses_unfinished
-  }
-
-  changed = @paid().cells_changed_in(saved.study.paid)
-  @step_to(saved.study)
-  @notice = back_at_text(number, changed)
-}
-
-fn back_at_text(number: Int, changed: [Cell]) -> Text {
-  opening = "Back at estimate {number}."
-  first = changed.first() else return opening
-  link = if changed.size == 1 { ":" } else { ", first" }
-  "{opening} Changed or removed {changed.size.with_noun("total")}{link} {look.cell_name(first)}."
-}
-
 // The column that the estimate is waiting for, if any.
 pub fn App.awaited_judgment(self) -> Age? {
   if @projection.outcome() is :blocked(:needs_judgment(age)) { age } else { none }
@@ -293,18 +235,6 @@ pub fn App.undo(edit self) {
   } else {
     @notice = "There's nothing to undo."
   }
-}
-
-// One undo puts back exactly what she had before she went back, with all that she could undo then.
-pub fn undo_reverses_going_back(before: App, number: Int) -> ProofOnly<Bool> {
-  require 1 <= number <= before.estimates.size
-
-  claim result
-
-  var after = copy before
-  after.go_back(number) catch _ { return proof_only(identical(after, before)) }
-  if before.estimates[number - 1].study != before.study { after.undo() }
-  proof_only(identical(after.workbook(), before.workbook()) and identical(after.past, before.past))
 }
 
 pub fn App.erase(edit self) {
@@ -352,14 +282,6 @@ pub fn App.ask_for_reasons(edit self) {
     @ask(:reasons, @draft_reasons)
   } else {
     @refuse(estimate.Refusal.blocked)
-  }
-}
-
-pub fn App.ask_to_go_back(edit self) {
-  if @estimates.is_empty() {
-    @notice = "There's no saved estimate to go back to."
-  } else {
-    @ask(:estimate_number, "")
   }
 }
 

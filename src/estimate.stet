@@ -16,12 +16,9 @@ pub type Estimate {
 
 pub Estimate is Json
 
-pub table Refusal  | message: Str {
-  blocked          | "There's no estimate to save yet. The top of the screen says why."
-  no_reasons       | "Give your reasons, so that a later reader can follow them."
-  projects_paid    | "Going back would put projections in place of payments that you've entered."
-  loses_payments   | "Going back would lose payments that no saved estimate has. Save one first."
-  loses_unfinished | "Going back would lose payments. First complete the estimate or undo the changes."
+pub table Refusal | message: Str {
+  blocked         | "There's no estimate to save yet. The top of the screen says why."
+  no_reasons      | "Give your reasons, so that a later reader can follow them."
 }
 
 pub Refusal is Shown {

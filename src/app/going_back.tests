@@ -1,8 +1,7 @@
 // Goes back to saved estimates at the keyboard, and reads the results from the screen.
-import ./app { Page }
-import ./driver { Driver, clear_line, delete, down, end, escape, home, left, page_up, right }
-import ./example
-import ./helpers { four_years, triangle_of }
+import ../driver { Driver, clear_line, delete, down, end, escape, home, left, page_up, right }
+import ../example
+import ../helpers { at, four_years, triangle_of }
 
 // Each of these starts on any page, and ends on Ratios.
 const three_selections = "r{home}a2\r{end}o1.02\rl1.05\r"
@@ -230,6 +229,10 @@ test "the totals that going back changes are counted and named, but not one that
 
   expect screen.press("p{down}{down}{home}{delete}").contains("2025 at age 0 isn't entered yet.")
   expect screen.press("eb1\r").ends_with("\nBack at estimate 1.")
+}
+
+test "the longest message about going back fits 80 columns" {
+  expect back_at_text(9_999_999, List.filled(5050, at(9999, 99))).char_count() <= 80
 }
 
 test "she isn't told to save an estimate while there's none to save" {
