@@ -10,16 +10,7 @@ import ./triangle { Age, Basis, Cell, Triangle, Year }
 import ./typing
 import ./workbook { Workbook }
 
-part app/going_back
-
-pub table Page | title: Str      | key: Char {
-  payments     | "Payments"      | 'p'
-  ratios       | "Ratios"        | 'r'
-  sways        | "Sway"          | 'w'
-  backtests    | "Test the past" | 't'
-  estimates    | "Estimates"     | 'e'
-  help         | "Help"          | '?'
-}
+part app/changes, app/cursors, app/going_back
 
 // A question that's answered by typing a line, and Enter. Payments have their own, in typing.
 pub type Prompt =
@@ -82,11 +73,6 @@ pub type App {
     }
   }
 
-// Whether the study is now what that change makes of it, or as it was if the change is refused.
-pub spec fn has_made(before: App, change: Change, after: App) -> Bool {
-  after.study == (before.study.after(change) catch _ { before.study })
-}
-
 pub fn App.new(book: Workbook) -> App {
   claim identical(result.workbook(), book)
   claim result.past.is_empty() and not result.has_changed
@@ -111,101 +97,9 @@ pub fn App.workbook(self) -> Workbook {
 
 pub fn App.paid(self) -> read Triangle { @study.paid }
 
-pub fn App.cursor_row(self) -> Size { @cursor.year - @paid().first_year }
-
-// The cursor stops at the edges.
-pub fn App.move(edit self, down: Int, right: Int) {
-  last_age = match @page {
-    :ratios => @paid().last_age() - 1
-    :sways => @paid().last_age()
-    else => @projection.factors.size  // With a tail, that's the column for later.
-  }
-
-  @cursor = Cell {
-    year: (@cursor.year + down).clamp(@paid().first_year, @paid().latest_year()),
-    age: (@cursor.age + right).clamp(0, last_age),
-  }
-}
-
-// Goes through the past cells in the order that they're read, and stops at either end.
-pub fn App.move_to_next(edit self) {
-  if @cursor.paid_in() < @paid().latest_year() {
-    @move(0, 1)
-  } else if @cursor.year < @paid().latest_year() {
-    @move(1, -@cursor.age)
-  }
-}
-
-pub fn App.move_to_previous(edit self) {
-  if @cursor.age > 0 {
-    @move(0, -1)
-  } else if @cursor.year > @paid().first_year {
-    @move(-1, @paid().latest_year() - (@cursor.year - 1))
-  }
-}
-
-pub fn App.open(edit self, page: Page) {
-  @page = page
-  @move(0, 0)
-}
-
-pub fn App.turn_page(edit self, by: Int) {
-  @open(Page.all[(Int(@page) + by).floor_mod(Page.all.size)])
-}
-
 pub fn App.switch_basis(edit self) {
   @basis = if @basis is :cumulative { :yearly } else { :cumulative }
   @sways = sway.measure(@study, @basis)
-}
-
-pub fn App.go_to_most_swaying(edit self) {
-  if sway.greatest(@sways) is some(top) { @cursor = top.cell }
-}
-
-// The nearest year to the one that was picked that can be tested from.
-pub fn App.test_year(self) -> Year? {
-  (earliest, latest) = (@paid().first_year + 1, @paid().latest_year() - 1)
-  if earliest > latest { none } else { (@picked_year else latest).clamp(earliest, latest) }
-}
-
-// The nearest row to the one that was picked that the test from that year has.
-pub fn App.test_row(self, year: Year) -> Size { min(@picked_row, year - @paid().first_year) }
-
-pub fn App.move_test(edit self, down: Int, later: Int) {
-  year = @test_year() else return
-  @picked_year = year + later
-  @picked_row = max(@test_row(year) + down, 0)
-}
-
-// Every change to the study comes through here, so that what's worked out from it keeps up.
-fn App.adopt(edit self, take next: Study) {
-  @study = next
-  @projection = @study.project()
-  @sways = sway.measure(@study, @basis)
-  @move(0, 0)
-}
-
-// If the estimate then waits for a new judgment, `may_ask` opens its prompt.
-pub fn App.apply(edit self, change: Change, may_ask: Bool = true) {
-  claim has_made(old self, change, self)
-  claim may_ask or @prompt == old @prompt
-
-  next = @study.after(change)
-  if next == @study { return }
-  awaited = @awaited_judgment()
-  @step_to(next)
-  if may_ask and @awaited_judgment() is some(age) and awaited != some(age) {
-    @ask(:judgment(age), "")
-  }
-}
-
-// Makes a step that can be undone.
-fn App.step_to(edit self, take next: Study) {
-  require next != @study
-
-  @has_changed = true
-  @past.push(Frozen.of(@study))
-  @adopt(next)
 }
 
 // The column that the estimate is waiting for, if any.
@@ -215,37 +109,6 @@ pub fn App.awaited_judgment(self) -> Age? {
 
 // Its prompt doesn't open by itself, since one Enter too many would then remove the tail.
 pub fn App.awaits_tail(self) -> Bool { @projection.outcome() is :blocked(:stale_tail(_)) }
-
-pub fn App.toggle_ratio(edit self) {
-  claim has_made(old self, :toggle_ratio(old @cursor), self)
-
-  @attempt(:toggle_ratio(@cursor))
-}
-
-pub fn App.undo(edit self) {
-  claim if (old @past).last() is some(earlier) {
-    identical(@study, earlier.value) and identical(@past, (old @past)[..old @past.size - 1])
-  } else {
-    identical(@study, old @study) and @past.is_empty()
-  }
-
-  if @past.pop() is some(earlier) {
-    @adopt(earlier.value)
-    @notice = "Undone."
-  } else {
-    @notice = "There's nothing to undo."
-  }
-}
-
-pub fn App.erase(edit self) {
-  claim has_made(old self, :erase(old @cursor), self)
-
-  @attempt(:erase(@cursor))
-}
-
-fn App.attempt(edit self, change: Change) {
-  @apply(change) catch e { @refuse(e) }
-}
 
 // Tells her why what she asked for wasn't done.
 pub fn App.refuse<Reason: Shown>(edit self, reason: Reason) { @notice = "{reason}" }
@@ -358,10 +221,4 @@ fn App.answer(edit self, prompt: Prompt, now: Moment) {
       @go_back(answers.read_number(@typed, @estimates.size))
     }
   }
-}
-
-// Moves to the next cell to enter, looking from that accident year on and then from the top.
-pub fn App.go_to_missing(edit self, year: Year) {
-  missing = @paid().missing()
-  @cursor = missing.first_where(cell => cell.year >= year) else missing.first() else @cursor
 }
