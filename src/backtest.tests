@@ -1,12 +1,9 @@
-import ./helpers { at, triangle_of }
+import ./helpers { at, triangle_of, with_next_diagonal }
 
-// Up to 2003 its factors are 2 and 1.1.
-fn four_years() -> Study {
-  Study.new(triangle_of(["100 150 165 170", "200 450 500", "300 700", "400"]))
-}
+fn tested() -> Study { Study.new(with_next_diagonal()) }
 
 test "a forecast is compared over the ages that have been paid since" {
-  lines = run(four_years(), 2003, false)
+  lines = run(tested(), 2003, false)
   expect lines.map(line => line.span) == [
     none,
     some(Span { from_age: 1, to_age: 2, comparison: Comparison { forecast: 45, actual: 50 } }),
@@ -27,16 +24,16 @@ test "a net recovery since the test year is a negative amount paid" {
 }
 
 test "a payment that isn't entered yet isn't compared" {
-  expect total(run(four_years().after(:erase(at(2003, 1))), 2003, false))
+  expect total(run(tested().after(:erase(at(2003, 1))), 2003, false))
     == some(Comparison { forecast: 45, actual: 50 })
 }
 
 test "ages that no year had reached aren't compared" {
-  expect total(run(four_years(), 2002, false)) == some(Comparison { forecast: 100, actual: 250 })
+  expect total(run(tested(), 2002, false)) == some(Comparison { forecast: 100, actual: 250 })
 }
 
 test "exclusions count only if they're asked for" {
-  without = four_years().after(:toggle_ratio(at(2002, 0)))
+  without = tested().after(:toggle_ratio(at(2002, 0)))
   expect total(run(without, 2003, false))?.forecast == some(345)
   expect total(run(without, 2003, true))?.forecast == some(195)
 }

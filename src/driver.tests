@@ -3,7 +3,6 @@ import json
 import extra/term_ui as ui
 import extra/tui { Frame }
 import ./app { App }
-import ./helpers { triangle_of }
 import ./study { Study }
 import ./triangle { Triangle }
 import ./typing
@@ -28,6 +27,9 @@ pub const ctrl_j = "\n"
 
 pub fn paste(text: Str) -> Text { "\x1b[200~{text}\x1b[201~" }
 
+// Answers a new file's question about its years, and types in a triangle that needs 150.
+pub const typed_triangle = "2001-2002\r100\r150\r300\r"
+
 pub data Driver { app: App, session: ui.Session }
 
 pub fn Driver.new(paid: Triangle, size: (Int, Int) = (80, 24)) -> Driver {
@@ -37,9 +39,6 @@ pub fn Driver.new(paid: Triangle, size: (Int, Int) = (80, 24)) -> Driver {
 pub fn Driver.of(opened: Study, size: (Int, Int)) -> Driver {
   Driver { app: App.new(Workbook { study: opened }), session: ui.Session.new(size) }
 }
-
-// Its factors are 2 and 1.1, and it needs 405.
-pub fn small() -> Driver { Driver.new(triangle_of(["100 150 165", "200 450", "300"])) }
 
 // As if she had quit, and opened the file again.
 pub fn Driver.reopen(edit self) {

@@ -3,6 +3,7 @@ import ./model { Model }
 import ./money { Money }
 import ./study { Study }
 import ./triangle { Age, Cell, Triangle, Year }
+import ./workbook { Workbook }
 
 pub fn at(year: Year, age: Age) -> Cell { Cell { year, age } }
 
@@ -19,9 +20,24 @@ pub fn triangle_of(lines: [Str], first_year: Year = 2001) -> Triangle {
   built
 }
 
+// Its factors are 2 and 1.1, and it needs 405.
+pub fn three_years(first_year: Year = 2001) -> Triangle {
+  triangle_of(["100 150 165", "200 450", "300"], first_year)
+}
+
+// Those three years, once 2004's payments are in, for a test of the past.
+pub fn with_next_diagonal() -> Triangle {
+  triangle_of(["100 150 165 170", "200 450 500", "300 700", "400"])
+}
+
 // Its factors are 2, 1.1 and 1.05, and it needs 589.
 pub fn four_years() -> Triangle {
   triangle_of(["100 150 180 189", "200 350 370", "100 300", "400"], 2022)
+}
+
+// Workbooks that differ only in their latest payment.
+pub fn book_with(latest: Int) -> Workbook {
+  Workbook { study: Study.new(triangle_of(["1 2", "{latest}"])) }
 }
 
 type SampleYears = Int where 2 <= it <= 5

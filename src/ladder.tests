@@ -1,10 +1,8 @@
 import ./example
-import ./helpers { Sample, at, four_years, triangle_of }
-
-fn small() -> Triangle { triangle_of(["100 150 165", "200 450", "300"]) }
+import ./helpers { Sample, at, four_years, three_years, triangle_of }
 
 test "factors are weighted by volume, and fill in the corner" {
-  projection = project(small(), Choices {})
+  projection = project(three_years(), Choices {})
   expect projection.factors[0] == :learned(Growth { from: 300, to: 600 })
   expect projection.figures(2, :cumulative) == [:actual(300), :projected(600), :projected(660)]
   expect projection.figures(1, :yearly) == [:actual(200), :actual(250), :projected(45)]
@@ -21,7 +19,7 @@ test "each projected total is rounded to the cent, and half a cent goes up" {
 }
 
 test "an excluded ratio is left out of both sums" {
-  projection = project(small(), Choices { excluded: Set.of([at(2002, 0)]) })
+  projection = project(three_years(), Choices { excluded: Set.of([at(2002, 0)]) })
   expect projection.factors[0] == :learned(Growth { from: 100, to: 150 })
   expect projection.outcome() == :needed(240)
 }
@@ -55,17 +53,17 @@ test "a ratio that's excluded, starts from zero or isn't entered takes up no pla
 
 test "a column with no usable ratios stops the projection until it's judged" {
   var choices = Choices { excluded: Set.of([at(2001, 1)]) }
-  projection = project(small(), choices)
+  projection = project(three_years(), choices)
   expect projection.figures(2, :cumulative) == [:actual(300), :projected(600), :unknown]
   expect projection.outcome() == :blocked(:needs_judgment(1))
   choices.judgments[1] = 1.2
-  expect project(small(), choices).outcome() == :needed(510)
+  expect project(three_years(), choices).outcome() == :needed(510)
 }
 
 test "a judgment gives way to usable ratios" {
   var choices = Choices {}
   choices.judgments[1] = 9
-  expect project(small(), choices).outcome() == :needed(405)
+  expect project(three_years(), choices).outcome() == :needed(405)
 }
 
 test "a past payment that isn't entered is asked for, and not projected" {
@@ -100,7 +98,7 @@ test "a tail for another last age leaves no estimate, and waits for payments and
   var choices = Choices {}
   given_for = each(1, 3)
   choices.selections.tail = Tail { factor: 1.05, last_age: given_for }
-  expect project(small(), choices).outcome() == :blocked(:stale_tail(given_for))
+  expect project(three_years(), choices).outcome() == :blocked(:stale_tail(given_for))
   expect project(triangle_of(["1 2 3", "1", "1"]), choices).outcome()
     == :blocked(:missing(at(2002, 1)))
   expect project(triangle_of(["0 2 3", "0 2", "1"]), choices).outcome()

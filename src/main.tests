@@ -2,6 +2,7 @@
 import sockets { FakeSignals }
 import system { FakeDisk, FakeEnv, FakeLog, FakeStdin, FakeStdout }
 import unix { FakeTerminal }
+import ./driver { typed_triangle }
 import ./helpers { triangle_of }
 
 with Env = FakeEnv { vars: Map(), arguments: ["book.json"] },
@@ -11,8 +12,6 @@ with Env = FakeEnv { vars: Map(), arguments: ["book.json"] },
   Stdin = FakeStdin { input: [], stays_open: true },
   Stdout, Console = FakeStdout.new(),
   Terminal = FakeTerminal.new()
-
-const typed_triangle = "2001-2002\r100\r150\r300\r"
 
 fn is_typed_triangle(bytes: [u8]) -> Bool {
   json.decode<Workbook>(bytes).study.paid == triangle_of(["100 150", "300"])

@@ -1,22 +1,22 @@
 import ./driver {
   Driver, backspace, clear_line, delete, down, end, escape, home, left, page_down, page_up, paste,
-  right, shift_tab, small, tab, up,
+  right, shift_tab, tab, up,
 }
 import ./example
-import ./helpers { at, four_years, triangle_of }
+import ./helpers { at, four_years, three_years, triangle_of }
 import ./model { amount }
 
 test "a whole triangle is typed in without an arrow key, on either basis" {
   var screen = Driver.new(triangle_of(["", "", ""]))
   keys = each("100\r150\r165\r200\r450\r300\r", "v100\r50\r15\r200\r250\r300\r")
   expect screen.press(keys).contains("Still needed ~405.00")
-  expect screen.app.paid() == small().app.paid()
+  expect screen.app.paid() == three_years()
 }
 
 test "Tab ends each amount, as in a spreadsheet" {
   var screen = Driver.new(triangle_of(["", "", ""], 2023))
   shown = screen.press("100\t150\t165\t200\t450\t300\t")
-  expect screen.app.paid() == triangle_of(["100 150 165", "200 450", "300"], 2023)
+  expect screen.app.paid() == three_years(2023)
   expect shown.contains("Still needed ~405.00") and not shown.contains("May be too low")
   expect screen.app.page is :payments and screen.app.cursor == at(2025, 0)
 
@@ -35,44 +35,44 @@ test "so do the arrows, and nothing moves if the amount is refused" {
 }
 
 test "Left moves within a payment that was opened with Enter, and Up ends it" {
-  var screen = Driver.new(triangle_of(["100 150 165", "200 450", "300"], 2023))
+  var screen = Driver.new(three_years(2023))
   shown = screen.press("{down}{down}\r{left.repeat(5)}1{up}")
   expect shown.contains("2025 3,100.00") and shown.contains("Still needed ~3,765.00")
   expect screen.app.cursor == at(2024, 0)
 }
 
 test "Enter edits the figure that's there, and the cursor stays on a correction" {
-  var screen = small()
+  var screen = Driver.new(three_years())
   expect screen.press(right + "v\r").contains("during 2002 alone, in full:\n50.00")
   _ = screen.press("\x7f5\r")
   expect screen.app.paid().rows[0] == [100, 150.05, 165.05] and screen.app.cursor == at(2001, 1)
 }
 
 test "a figure can be pasted from a spreadsheet, but a whole row is refused" {
-  var screen = small()
+  var screen = Driver.new(three_years())
   expect screen.press("\x1b[200~120.50\r\n\x1b[201~\r").contains("2001 120.50")
   expect screen.press("\x1b[200~1\t2\x1b[201~\r").contains("Type an amount")
 }
 
 test "a projected cell can't be typed over, accepted or erased" {
-  var screen = small()
+  var screen = Driver.new(three_years())
   shown = screen.press(down + down + right + each("7\r", "\r\r", delete))
   expect shown.contains("actual payment") and not screen.has_prompt()
-  expect screen.app.paid() == small().app.paid()
+  expect screen.app.paid() == three_years()
 }
 
 test "an answer that's refused stays to be corrected, and Escape drops it" {
-  var screen = small()
+  var screen = Driver.new(three_years())
   expect screen.press("12,50\r").contains("12,50\nType an amount such as")
   expect screen.press(clear_line + "-5\r").contains("below zero")
   expect not screen.press(escape).contains("below zero")
-  expect not screen.has_prompt() and screen.app.paid() == small().app.paid()
+  expect not screen.has_prompt() and screen.app.paid() == three_years()
 }
 
 test "a decimal comma is refused, and not read as a far larger amount" {
-  var screen = small()
+  var screen = Driver.new(three_years())
   expect screen.press(each(",50\r", "0,500\r")).contains("Type an amount such as")
-  expect screen.app.paid() == small().app.paid()
+  expect screen.app.paid() == three_years()
 }
 
 test "an amount is taken as written, with its commas where the screen puts them or with none" {
@@ -96,13 +96,13 @@ test "an amount is taken as written, with its commas where the screen puts them 
 }
 
 test "other keys do nothing while an answer is being typed" {
-  var screen = small()
+  var screen = Driver.new(three_years())
   expect screen.press("7vq").contains("in full:\n7vq\n") and screen.app.cursor == at(2001, 0)
   expect not screen.session.has_quit()
 }
 
 test "Home and End move within a payment that was opened with Enter" {
-  var screen = small()
+  var screen = Driver.new(three_years())
   _ = screen.press("\r{backspace.repeat(5)}{home}2{end}3\r")
   expect screen.app.paid().rows[0] == [213, 150, 165]
 }
@@ -115,7 +115,7 @@ test "Home ends an amount that was typed over a payment" {
 }
 
 test "no move ends an answer that isn't a payment" {
-  var screen = small()
+  var screen = Driver.new(three_years())
   _ = screen.press(each("y2001-2004", "sPrudent", "r{right}x1.2"))
   before = copy screen.app
   _ = screen.press(each(tab, shift_tab, up, down, left, right, home, end, page_up, page_down))
@@ -144,13 +144,13 @@ test "a move out of the last payment leaves a judgment that's needed to j" {
 }
 
 test "a paste into an open prompt doesn't run two cells together" {
-  var screen = small()
+  var screen = Driver.new(three_years())
   _ = screen.press("1\x1b[200~00{each("\t", "\r", "\r\n", "\n")}150\x1b[201~\r")
-  expect screen.app.paid() == small().app.paid()
+  expect screen.app.paid() == three_years()
 }
 
 test "a new year is added, and its diagonal typed in" {
-  var screen = small()
+  var screen = Driver.new(three_years())
   expect screen.press("y2001-2004\r").contains("2001 at age 3 isn't entered yet.")
   expect screen.press("165\r495\r600\r10\r").contains("Still needed ~72.00 after 2004")
   expect screen.press("y2002-2004\r").contains("Erase them first.")
@@ -158,8 +158,8 @@ test "a new year is added, and its diagonal typed in" {
 }
 
 test "undo takes back each change in turn" {
-  var screen = small()
+  var screen = Driver.new(three_years())
   _ = screen.press("7\r" + right + right + delete + "y2001-2009\r" + down.repeat(8))
-  expect screen.press("uuu").contains("Undone.") and screen.app.paid() == small().app.paid()
+  expect screen.press("uuu").contains("Undone.") and screen.app.paid() == three_years()
   expect screen.press("u").contains("nothing to undo")
 }

@@ -1,12 +1,7 @@
 import system { FakeDisk, FakeLog }
-import ./helpers { triangle_of }
-import ./study { Study }
+import ./helpers { book_with }
 
 with Fs, Disk, FileInfo, FileControl = FakeDisk.new(), Log = FakeLog.new()
-
-fn book_with(latest: Int) -> Workbook {
-  Workbook { study: Study.new(triangle_of(["1 2", "{latest}"])) }
-}
 
 test "the lowest free name is taken, even below one that's in use" {
   for number in [1, 3] { Fs.files["triangle-rescue-{number}.json"] = [] }

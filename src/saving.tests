@@ -4,11 +4,9 @@ import io
 import json
 import extra/tui
 import server/scenarios { HostProcess, becomes_true, start_command }
-import ./driver { down, escape }
+import ./driver { down, escape, typed_triangle }
 import ./main
 import ./workbook { Workbook }
-
-const typed_triangle = "2001-2002\r100\r150\r300\r"
 
 fn shows(process: HostProcess, text: Str) -> Bool {
   var pane = tui.Pane.new(80, 24, 0)
@@ -75,10 +73,11 @@ test "each kind of work is saved without quitting, and is there after a power cu
   })
 }
 
-const small = `{"study":{"paid":{"first_year":2023,"rows":[[100,150,165],[200,450],[300]]}}}`
+const three_years_file =
+  `{"study":{"paid":{"first_year":2023,"rows":[[100,150,165],[200,450],[300]]}}}`
 
 // Leaves the cursor on 2025's payment.
-fn open_small(path: Str = "book.json") -> HostProcess {
+fn open_three_years(path: Str = "book.json") -> HostProcess {
   process = start_command(path, has_terminal: true)
   process.type_text(down + down)
   expect becomes_true(1s, () => shows(process, "2025 at age 0"))
@@ -97,8 +96,8 @@ fn summary(path: Str) -> Text {
 }
 
 test "closing the terminal keeps work that another copy's save has shut out" with scenarios {
-  scenarios.run(main.main, autostart: false, files: [("book.json", small)], () => {
-    (first, second) = (open_small(), open_small())
+  scenarios.run(main.main, autostart: false, files: [("book.json", three_years_file)], () => {
+    (first, second) = (open_three_years(), open_three_years())
     first.type_text("sFirst\r")
     scenarios.wait(1s)
     second.type_text("330\rsSecond\r")
@@ -112,9 +111,9 @@ test "closing the terminal keeps work that another copy's save has shut out" wit
 }
 
 test "work whose file is deleted goes to the next free rescue file, which is named" with scenarios {
-  files = [("book.json", small.bytes), ("triangle-rescue-1.json", "earlier work".bytes)]
+  files = [("book.json", three_years_file.bytes), ("triangle-rescue-1.json", "earlier work".bytes)]
   scenarios.run(main.main, autostart: false, files: files, () => {
-    process = open_small()
+    process = open_three_years()
     scenarios.remove_file("book.json")
     process.type_text("330\r")
     expect becomes_true(
@@ -151,8 +150,8 @@ fn rescue_files() -> List<Text> {
 }
 
 test "work is printed, and the screen says why, if the folder can't be written" with scenarios {
-  scenarios.run(main.main, autostart: false, files: [("book.json", small)], () => {
-    process = open_small()
+  scenarios.run(main.main, autostart: false, files: [("book.json", three_years_file)], () => {
+    process = open_three_years()
     scenarios.remove_file("book.json")
     scenarios.main_host().run_function(() => file_details.chmod(".", 0o555))
     process.type_text("330\r")
@@ -170,8 +169,8 @@ test "work is printed, and the screen says why, if the folder can't be written" 
 }
 
 test "no rescue file is made while every save succeeds" with scenarios {
-  scenarios.run(main.main, autostart: false, files: [("book.json", small)], () => {
-    process = open_small()
+  scenarios.run(main.main, autostart: false, files: [("book.json", three_years_file)], () => {
+    process = open_three_years()
     process.type_text("330\r")
     scenarios.wait(5s)
     process.type_text("400\rq")
@@ -181,7 +180,7 @@ test "no rescue file is made while every save succeeds" with scenarios {
 
 // Its file has been deleted, and 330 has gone to the first rescue file.
 fn open_rescued() -> HostProcess {
-  process = open_small()
+  process = open_three_years()
   scenarios.remove_file("book.json")
   process.type_text("330\r")
   expect becomes_true(1s, () => shows(process, "triangle-rescue-1.json"))
@@ -189,7 +188,7 @@ fn open_rescued() -> HostProcess {
 }
 
 test "each change is rescued as promptly as it would be saved" with scenarios {
-  scenarios.run(main.main, autostart: false, files: [("book.json", small)], () => {
+  scenarios.run(main.main, autostart: false, files: [("book.json", three_years_file)], () => {
     process = open_rescued()
     scenarios.wait(each(0s, 1s))
     process.type_text("400\r")
@@ -200,9 +199,9 @@ test "each change is rescued as promptly as it would be saved" with scenarios {
 }
 
 test "once her own file is saved again, the rescue file is left as it is" with scenarios {
-  scenarios.run(main.main, autostart: false, files: [("book.json", small)], () => {
+  scenarios.run(main.main, autostart: false, files: [("book.json", three_years_file)], () => {
     process = open_rescued()
-    scenarios.write_file("book.json", small)
+    scenarios.write_file("book.json", three_years_file)
     expect becomes_true(3s, () => not shows(process, "NOT SAVED"))
     process.type_text("400\r")
     expect becomes_true(1s, () => summary("book.json") == "400.00")
@@ -215,9 +214,9 @@ test "once her own file is saved again, the rescue file is left as it is" with s
 }
 
 test "a rescue file that someone changes is replaced with no key pressed" with scenarios {
-  scenarios.run(main.main, autostart: false, files: [("book.json", small)], () => {
+  scenarios.run(main.main, autostart: false, files: [("book.json", three_years_file)], () => {
     process = open_rescued()
-    other = open_small("triangle-rescue-1.json")
+    other = open_three_years("triangle-rescue-1.json")
     other.type_text("900\rq")
     expect other.wait_for_exit(5s) == 0
     expect becomes_true(3s, () => shows(process, "triangle-rescue-2.json"))
@@ -227,22 +226,27 @@ test "a rescue file that someone changes is replaced with no key pressed" with s
 }
 
 test "work on a rescue file is kept when that file is deleted in its turn" with scenarios {
-  scenarios.run(main.main, autostart: false, files: [("triangle-rescue-1.json", small)], () => {
-    process = open_small("triangle-rescue-1.json")
-    scenarios.remove_file("triangle-rescue-1.json")
-    for keys in ["330\r", "400\r"] {
-      process.type_text(keys)
-      scenarios.wait(500ms)
-    }
+  scenarios.run(
+    main.main,
+    autostart: false,
+    files: [("triangle-rescue-1.json", three_years_file)],
+    () => {
+      process = open_three_years("triangle-rescue-1.json")
+      scenarios.remove_file("triangle-rescue-1.json")
+      for keys in ["330\r", "400\r"] {
+        process.type_text(keys)
+        scenarios.wait(500ms)
+      }
 
-    process.signal(:hup)
-    expect process.wait_for_exit(5s) is not none
-    expect summary("triangle-rescue-1.json") == "400.00"
-  })
+      process.signal(:hup)
+      expect process.wait_for_exit(5s) is not none
+      expect summary("triangle-rescue-1.json") == "400.00"
+    },
+  )
 }
 
 test "a rescue file is named only while it holds the work" with scenarios {
-  scenarios.run(main.main, autostart: false, files: [("book.json", small)], () => {
+  scenarios.run(main.main, autostart: false, files: [("book.json", three_years_file)], () => {
     process = open_rescued()
     scenarios.set_disk_fault(:full)
     expect scenarios.consistently(3s, () => shows(process, "triangle-rescue-1.json"))
@@ -257,8 +261,8 @@ test "a rescue file is named only while it holds the work" with scenarios {
 }
 
 test "copies that rescue their work at once each get a file" with scenarios {
-  scenarios.run(main.main, autostart: false, files: [("book.json", small)], () => {
-    copies = [open_small(), open_small(), open_small()]
+  scenarios.run(main.main, autostart: false, files: [("book.json", three_years_file)], () => {
+    copies = [open_three_years(), open_three_years(), open_three_years()]
     scenarios.remove_file("book.json")
     for index, process in copies { process.type_text("{index + 1}\rq") }
 
@@ -272,8 +276,8 @@ test "copies that rescue their work at once each get a file" with scenarios {
 }
 
 test "closing the terminal keeps work whose save is waiting for a stopped copy" with scenarios {
-  scenarios.run(main.main, autostart: false, files: [("book.json", small)], () => {
-    (stopped, waiting) = (open_small(), open_small())
+  scenarios.run(main.main, autostart: false, files: [("book.json", three_years_file)], () => {
+    (stopped, waiting) = (open_three_years(), open_three_years())
     scenarios.set_disk_fault(:slow(1s))
     stopped.type_text("1\r")
     scenarios.wait(500ms)
@@ -290,8 +294,8 @@ test "closing the terminal keeps work whose save is waiting for a stopped copy" 
 }
 
 test "closing the terminal just after q doesn't cut the last save short" with scenarios {
-  scenarios.run(main.main, autostart: false, files: [("book.json", small)], () => {
-    process = open_small()
+  scenarios.run(main.main, autostart: false, files: [("book.json", three_years_file)], () => {
+    process = open_three_years()
     scenarios.set_disk_fault(:slow(1s))
     process.type_text("330\rq")
     scenarios.wait(500ms)
@@ -300,7 +304,7 @@ test "closing the terminal just after q doesn't cut the last save short" with sc
   })
 }
 
-const four_years =
+const four_years_file =
   `{"study":{"paid":{"first_year":2022,"rows":[[100,150,180,189],[200,350,370],[100,300],[400]]}}}`
 
 // Its estimate is saved with the reasons "First", and has reached the file.
@@ -313,13 +317,13 @@ fn open_and_save_first() -> HostProcess {
 }
 
 test "quitting rescues an estimate that an older copy of the file has replaced" with scenarios {
-  scenarios.run(main.main, autostart: false, files: [("book.json", four_years)], () => {
+  scenarios.run(main.main, autostart: false, files: [("book.json", four_years_file)], () => {
     process = open_and_save_first()
-    scenarios.write_file("book.json", four_years)
+    scenarios.write_file("book.json", four_years_file)
     process.type_text("q")
 
     expect process.wait_for_exit(5s) == 1 and named_rescue(process) == "triangle-rescue-1.json"
-    expect scenarios.read_file("book.json") == four_years
+    expect scenarios.read_file("book.json") == four_years_file
     next = start_command("triangle-rescue-1.json", has_terminal: true)
     next.type_text("e")
     expect becomes_true(1s, () => shows(next, "First") and shows(next, "Estimate 1    ~589.00"))
@@ -327,7 +331,7 @@ test "quitting rescues an estimate that an older copy of the file has replaced" 
 }
 
 test "closing the terminal rescues an estimate whose file has been deleted" with scenarios {
-  scenarios.run(main.main, autostart: false, files: [("book.json", four_years)], () => {
+  scenarios.run(main.main, autostart: false, files: [("book.json", four_years_file)], () => {
     process = open_and_save_first()
     scenarios.remove_file("book.json")
     process.signal(:hup)
@@ -338,7 +342,7 @@ test "closing the terminal rescues an estimate whose file has been deleted" with
 }
 
 test "nothing is rescued for an identical copy, or if she changed nothing" with scenarios {
-  scenarios.run(main.main, autostart: false, files: [("book.json", four_years)], () => {
+  scenarios.run(main.main, autostart: false, files: [("book.json", four_years_file)], () => {
     first = open_and_save_first()
     saved = scenarios.read_file("book.json") else panic("it was saved")
     scenarios.remove_file("book.json")
@@ -393,8 +397,8 @@ fn finish_change(process: HostProcess, keys: Str, text: Str) {
 }
 
 type RescueNumber = Int where 1 <= it <= 3
-type Step = correct | save_estimate | meddle_with(RescueNumber, Meddling) | pause(is_long: Bool)
-type Steps = List<Step> where it.size <= 8
+type FileStep = correct | save_estimate | meddle_with(RescueNumber, Meddling) | pause(is_long: Bool)
+type FileSteps = List<FileStep> where it.size <= 8
 type Leaving = close_terminal | terminate | quit | ctrl_c
 
 fn leave(process: HostProcess, how: Leaving) {
@@ -408,15 +412,15 @@ fn leave(process: HostProcess, how: Leaving) {
 
 test "whatever is done to the files, one ends up with all the work, and none is overwritten" (
   own: Meddling?,
-  steps: Steps,
+  steps: FileSteps,
   leaving: Leaving,
 ) with scenarios {
   set_time_limit(120s)
-  scenarios.run(main.main, autostart: false, files: [("book.json", small)], () => {
-    process = open_small()
+  scenarios.run(main.main, autostart: false, files: [("book.json", three_years_file)], () => {
+    process = open_three_years()
     var theirs = Map<Text, Text?>(), payment = 300, estimates = List<Text>()
     if own is some(how) { theirs["book.json"] = meddle("book.json", how) }
-    for step in [Step.correct] + steps {
+    for step in [FileStep.correct] + steps {
       match step {
         :correct => {
           payment += 10
@@ -465,8 +469,8 @@ test "however she leaves, changed work is rescued exactly if her file has lost i
   leaving: Leaving,
 ) with scenarios {
   set_time_limit(120s)
-  scenarios.run(main.main, autostart: false, files: [("book.json", small)], () => {
-    process = open_small()
+  scenarios.run(main.main, autostart: false, files: [("book.json", three_years_file)], () => {
+    process = open_three_years()
     for keys in [work.keys, work.later_keys] {
       process.type_text(keys)
       scenarios.wait(1s)
@@ -477,10 +481,10 @@ test "however she leaves, changed work is rescued exactly if her file has lost i
     match fate {
       :untouched => {}
       :meddled(how) => _ = meddle("book.json", how)
-      :older_copy => scenarios.write_file("book.json", small)
+      :older_copy => scenarios.write_file("book.json", three_years_file)
       :identical_copy => scenarios.write_file("book.json", saved)
       :saved_by_another => {
-        other = open_small()
+        other = open_three_years()
         other.type_text("900\rq")
         expect other.wait_for_exit(5s) == 0
       }
@@ -504,12 +508,12 @@ test "however she leaves, changed work is rescued exactly if her file has lost i
 }
 
 test "unfinished reasons are dropped on quitting, and leave the file as it was" with scenarios {
-  scenarios.run(main.main, autostart: false, files: [("book.json", four_years)], () => {
+  scenarios.run(main.main, autostart: false, files: [("book.json", four_years_file)], () => {
     first = start_command("book.json", has_terminal: true)
     first.type_text("sDraft{escape}s")
     expect becomes_true(1s, () => shows(first, "Enter saves it.\nDraft\n"))
     first.type_text("{escape}q")
-    expect first.wait_for_exit(5s) == 0 and scenarios.read_file("book.json") == four_years
+    expect first.wait_for_exit(5s) == 0 and scenarios.read_file("book.json") == four_years_file
 
     next = start_command("book.json", has_terminal: true)
     next.type_text("es")

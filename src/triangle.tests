@@ -1,21 +1,21 @@
 import ./helpers { at, triangle_of }
 
-fn small() -> Triangle { triangle_of(["100 150.25 165", "200 280", "300"]) }
+fn with_cents() -> Triangle { triangle_of(["100 150.25 165", "200 280", "300"]) }
 
 test "a year's payment is the difference of two totals" {
-  expect small().entry(at(2001, 0), :yearly) == some(100)
-  expect small().entry(at(2001, 2), :yearly) == some(14.75)
-  expect small().entry(at(2003, 1), each(Basis.all)) is none
+  expect with_cents().entry(at(2001, 0), :yearly) == some(100)
+  expect with_cents().entry(at(2001, 2), :yearly) == some(14.75)
+  expect with_cents().entry(at(2003, 1), each(Basis.all)) is none
 }
 
 test "correcting a total keeps the later totals" {
-  var paid = small()
+  var paid = with_cents()
   paid.enter(at(2001, 1), :cumulative, 120)
   expect paid.rows[0] == [100, 120, 165]
 }
 
 test "correcting a payment keeps the later payments, and it may be a recovery" {
-  var paid = small()
+  var paid = with_cents()
   paid.enter(at(2001, 1), :yearly, -20)
   expect paid.rows[0] == [100, 80, 94.75]
 }
@@ -37,19 +37,19 @@ test "a triangle has 2 to 100 years" {
 }
 
 test "erasing leaves no gap" {
-  var paid = small()
+  var paid = with_cents()
   expect paid.erase(each(at(2001, 1), at(2003, 1))) fails :not_erasable
   paid.erase(at(2001, 2))
   expect paid.rows[0] == [100, 150.25] and paid.missing() == [at(2001, 2)]
 }
 
 test "a new year asks for a new diagonal" {
-  later = small().with_years(2001, 2004)
+  later = with_cents().with_years(2001, 2004)
   expect later.missing() == [at(2001, 3), at(2002, 2), at(2003, 1), at(2004, 0)]
-  expect later.with_years(2001, 2003) == small()
+  expect later.with_years(2001, 2003) == with_cents()
 }
 
 test "years that hold payments can't be dropped" {
-  expect small().with_years(2002, 2003) fails :drops_payments
+  expect with_cents().with_years(2002, 2003) fails :drops_payments
   expect triangle_of(["1 2 3", "", ""]).with_years(2001, 2002) fails :drops_payments
 }

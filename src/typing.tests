@@ -4,7 +4,7 @@ import ./driver {
   Driver, backspace, clear_line, ctrl_j, down, end, escape, home, left, page_down, page_up, paste,
   right, shift_tab, tab, up,
 }
-import ./helpers { Sample, at, four_years, triangle_of }
+import ./helpers { Sample, at, four_years, three_years, triangle_of }
 import ./triangle { Basis, Cell }
 
 table Way    | key: Str {
@@ -77,7 +77,7 @@ test "a move does what Enter does, and then leaves that cell unless the amount w
 
 test "each amount goes into its own cell, however quickly they're typed" (steps: List<(u8, Way)>) {
   var rows: List<List<Int>> = [[100, 150, 165], [200, 450], [300]]
-  var screen = Driver.new(triangle_of(["100 150 165", "200 450", "300"]), (80, 12))
+  var screen = Driver.new(three_years(), (80, 12))
   var cell = at(2001, 0), keys = ""
   for (number, way) in steps {
     // No amount can be typed in the future.

@@ -1,17 +1,15 @@
 // Reads the warning that an estimate may be too low back from the screen.
-import json
-import ./app { App, Page }
+import ./app { Page }
 import ./driver { Driver, down, end }
-import ./helpers { Sample, four_years, triangle_of }
+import ./helpers { Sample, four_years, three_years, triangle_of }
 import ./model { Model }
-import ./workbook { Workbook }
 
 fn warnings(shown: Str) -> List<Text> {
   shown.lines().filter(line => line.starts_with("May be too low")).map(line => Text(line))
 }
 
 test "a year at zero is named on every page, and stays with the estimate that's saved" {
-  var screen = Driver.new(triangle_of(["100 150 165", "200 450", "300"], 2023))
+  var screen = Driver.new(three_years(2023))
   warning = "up to age 2\nMay be too low: 2025 totals zero\n"
   _ = screen.press(down + down + "0\r")
   for key in "prwte?".chars {
@@ -21,10 +19,7 @@ test "a year at zero is named on every page, and stays with the estimate that's 
   expect screen.press("sPrudent\rp300\r").contains("Still needed ~405.00")
   expect warnings(screen.press("")).is_empty()
 
-  if each(false, true) {
-    screen.app = App.new(json.decode_saved<Workbook>(json.encode(screen.app.workbook())))
-  }
-
+  if each(false, true) { screen.reopen() }
   shown = screen.press("e")
   expect shown.contains("Estimate 1 ~45.00 after 2025, {warning}") and warnings(shown).size == 1
 }

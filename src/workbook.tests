@@ -1,17 +1,13 @@
 import system { FakeDisk, FakeLog }
-import ./helpers { Sample, triangle_of }
+import ./helpers { Sample, book_with }
 
 with Fs, Disk, FileInfo, FileControl = FakeDisk.new(), Log = FakeLog.new()
-
-fn book_with(latest: Str) -> Workbook {
-  Workbook { study: Study.new(triangle_of(["1 2", latest])) }
-}
 
 fn on_disk() -> Workbook? { open("book.json").1 }
 
 test "a workbook reads back as it was saved" (sample: Sample, reasons: Text) {
   run_as_written()
-  earlier = Estimate.new(book_with("3").study, "Because {reasons}", Clock.now())
+  earlier = Estimate.new(book_with(3).study, "Because {reasons}", Clock.now())
   book = Workbook { study: sample.study(), estimates: [Frozen.of(earlier)] }
 
   var file = open("book.json").0
@@ -22,7 +18,7 @@ test "a workbook reads back as it was saved" (sample: Sample, reasons: Text) {
 test "an edited file can't bring in future payments, or totals that couldn't be typed" {
   holding = `{"study":{"paid":{"first_year":2001,"rows":ROWS}}}`
   io.save("book.json", holding.replace("ROWS", "[[1,2],[3]]"))
-  expect on_disk() == some(book_with("3"))
+  expect on_disk() == some(book_with(3))
 
   rows = each("[[1,2],[3,6]]", "[[1,2],[-3]]", "[[1,2],[3.001]]", "[[1]]", "[]")
   io.save("book.json", holding.replace("ROWS", rows))
@@ -124,29 +120,29 @@ test "a field that isn't known is refused, since the next save would lose it" {
 test "a save works again after one that failed at any point" {
   var file = open("book.json").0
   Fs.failing_changes = [each(0..10)]
-  file.save(book_with("3")) catch _ {}
+  file.save(book_with(3)) catch _ {}
   Fs.failing_changes = []
-  file.save(book_with("4"))
-  expect on_disk() == some(book_with("4"))
+  file.save(book_with(4))
+  expect on_disk() == some(book_with(4))
 }
 
 test "a retry doesn't overwrite what someone else saved since the failure" {
   var file = open("book.json").0
   Fs.failing_changes = [each(0..10)]
-  file.save(book_with("3")) catch _ {}
+  file.save(book_with(3)) catch _ {}
   Fs.failing_changes = []
 
   var other = open("book.json").0
-  other.save(book_with("5"))
-  expect file.save(book_with("4")) fails io.Error { reason: :changed, .. }
-  expect on_disk() == some(book_with("5"))
+  other.save(book_with(5))
+  expect file.save(book_with(4)) fails io.Error { reason: :changed, .. }
+  expect on_disk() == some(book_with(5))
 }
 
 test "a power cut leaves the old workbook or the new, and the new if the save succeeded" {
   var file = open("book.json").0, is_saved = true
-  file.save(book_with("3"))
+  file.save(book_with(3))
   Disk.power_loss_after = each(0..20)
-  file.save(book_with("4")) catch _ { is_saved = false }
+  file.save(book_with(4)) catch _ { is_saved = false }
   Disk.restart(each(0..10))
-  expect on_disk() == some(book_with("4")) or (not is_saved and on_disk() == some(book_with("3")))
+  expect on_disk() == some(book_with(4)) or (not is_saved and on_disk() == some(book_with(3)))
 }

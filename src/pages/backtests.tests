@@ -1,14 +1,10 @@
 import extra/term_ui as ui
 import ../driver { Driver, down, left, right, up }
-import ../helpers { Sample, at, triangle_of }
+import ../helpers { Sample, at, four_years, triangle_of, with_next_diagonal }
 import ../model { Model, amount }
 
-fn four_years() -> Driver {
-  Driver.new(triangle_of(["100 150 165 170", "200 450 500", "300 700", "400"]))
-}
-
 test "the latest test opens first, and the arrows choose another" {
-  var screen = four_years()
+  var screen = Driver.new(with_next_diagonal())
   latest = screen.press("t" + right)
   expect latest.contains("As of 2002 2003\nMiss -60.0% -23.3%")
   expect latest.contains(
@@ -19,7 +15,7 @@ test "the latest test opens first, and the arrows choose another" {
 }
 
 test "Up moves at once, after a step back to a test with fewer rows" {
-  var screen = four_years()
+  var screen = Driver.new(with_next_diagonal())
   _ = screen.press("t" + down.repeat(3) + left)
   expect ui.highlighted_text(screen.frame()).ends_with("0→1")
   _ = screen.press(up)
@@ -27,18 +23,18 @@ test "Up moves at once, after a step back to a test with fewer rows" {
 }
 
 test "correcting a later payment changes what was paid, and not the forecast" {
-  var screen = four_years()
+  var screen = Driver.new(with_next_diagonal())
   expect screen.press(down + down + right + "900\rt").contains("All ~345.00 650.00")
 }
 
 test "correcting a payment from before the test's year changes its forecast" {
-  var screen = Driver.new(helpers.four_years())
+  var screen = Driver.new(four_years())
   expect screen.press("t").contains("All ~136.67 220.00 -83.33 -37.9%")
   expect screen.press("p{right}250\rt").contains("All ~2.00 220.00 -218.00 -99.1%")
 }
 
 test "exclusions are applied only on request, and are then called hindsight" {
-  var screen = four_years()
+  var screen = Driver.new(with_next_diagonal())
   expect screen.press("r" + down + "xt").contains("All ~345.00")
   applied = screen.press("x")
   expect applied.contains("All ~195.00") and applied.contains("hindsight")

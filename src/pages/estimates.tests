@@ -1,8 +1,8 @@
-import ../driver { Driver, down, end, escape, home, right, small }
-import ../helpers { triangle_of }
+import ../driver { Driver, down, end, escape, home, right }
+import ../helpers { three_years, triangle_of }
 
 test "an estimate is saved with its reasons and choices, and outlasts later changes" {
-  var screen = small()
+  var screen = Driver.new(three_years())
   record = """
     Estimate 1 ~510.00 after 2003, up to age 2
     Reasons 2001 settled too quickly.
@@ -15,13 +15,13 @@ test "an estimate is saved with its reasons and choices, and outlasts later chan
 }
 
 test "reasons are required, and so is an estimate" {
-  var screen = small(), unjudged = Driver.new(triangle_of(["0 1", "2"]))
+  var screen = Driver.new(three_years()), unjudged = Driver.new(triangle_of(["0 1", "2"]))
   expect screen.press("s \r").contains("Give your reasons") and screen.app.estimates.is_empty()
   expect unjudged.press("s").contains("no estimate to save") and not unjudged.has_prompt()
 }
 
 test "half-written reasons wait while she looks something up" {
-  var screen = small()
+  var screen = Driver.new(three_years())
   _ = screen.press("sLooks " + escape)
   expect screen.press("tsfair\r").contains("Reasons Looks fair")
   expect screen.press("sAgain\r")
@@ -29,20 +29,20 @@ test "half-written reasons wait while she looks something up" {
 }
 
 test "a long record scrolls" {
-  var screen = small()
+  var screen = Driver.new(three_years())
   expect not screen.press("sFirst\r" + "sLater\r".repeat(5)).contains("First")
   expect screen.press("\x1b[6~".repeat(3)).contains("First")
 }
 
 test "Down, End and Home scroll it too" {
-  var screen = small()
+  var screen = Driver.new(three_years())
   _ = screen.press("sFirst\r" + "sLater\r".repeat(3))
   expect screen.press(each(down.repeat(30), end)).contains("First")
   expect screen.press(home).contains("Estimate 4")
 }
 
 test "an estimate keeps its own years, and lists only the judgments that it used" {
-  var screen = small()
+  var screen = Driver.new(three_years())
   _ = screen.press("r" + right + "x1.2\rxsRestored\r")
   expect screen.press("py2001-2004\re").contains(
     "Estimate 1 ~405.00 after 2003, up to age 2\nReasons Restored\nExcluded none\nJudged none"
@@ -50,7 +50,7 @@ test "an estimate keeps its own years, and lists only the judgments that it used
 }
 
 test "one with selections lists them all, even those that an override wins over" {
-  var screen = small()
+  var screen = Driver.new(three_years())
   record = """
     Judged 1.2 for 1→2 (overridden)
     Averaged the latest 2 for 0→1, the latest 1 for 1→2
@@ -62,7 +62,7 @@ test "one with selections lists them all, even those that an override wins over"
 }
 
 test "any one selection brings the split, which may have no base" {
-  var screen = small()
+  var screen = Driver.new(three_years())
   (keys, split) = each(
     ("a9\r", "Base 405.00, Selections 0.00, Tail 0.00"),
     ("l1\r", "Base 405.00, Selections 0.00, Tail 0.00"),

@@ -1,12 +1,12 @@
-import ../driver { Driver, delete, down, end, right, small }
+import ../driver { Driver, delete, down, end, right }
 import ../example
-import ../helpers { Sample, at, four_years, triangle_of }
+import ../helpers { Sample, at, four_years, three_years, triangle_of }
 import ../model { amount }
 import ../money
 import ../study { Study }
 
 test "projected cells are marked in both views" {
-  var screen = small()
+  var screen = Driver.new(three_years())
   expect screen.press("")
     .contains("2002 200.00 450.00 ~495.00 ~45.00\n2003 300.00 ~600.00 ~660.00 ~360.00")
   expect screen.press("v")
@@ -77,7 +77,7 @@ test "a rounded sheet keeps its marks and signs" {
 }
 
 test "the cursor's cell is marked if it's projected, with a warning if that's from zero" {
-  var screen = small(), unpaid = Driver.new(triangle_of(["1 2", "0"]))
+  var screen = Driver.new(three_years()), unpaid = Driver.new(triangle_of(["1 2", "0"]))
   expect screen.press(down + down + right).contains("\n~300.00 in 2004, making ~600.00 in all")
   expect unpaid.press(down + right).contains("Projected. Zero can't grow, so this may be too low.")
 }

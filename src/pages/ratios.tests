@@ -1,8 +1,8 @@
-import ../driver { Driver, clear_line, down, escape, right, small }
-import ../helpers { four_years, triangle_of }
+import ../driver { Driver, clear_line, down, escape, right }
+import ../helpers { four_years, three_years, triangle_of }
 
 test "a ratio says what excluding it would do, and then does that" {
-  var screen = small()
+  var screen = Driver.new(three_years())
   expect screen.press("r" + down).contains("Without it the estimate would be ~240.00.")
   without = screen.press("x")
   expect without.contains("2002 [2.250]\n2003\nAll 1.500 1.100\n× 1.500 1.100")
@@ -11,7 +11,7 @@ test "a ratio says what excluding it would do, and then does that" {
 }
 
 test "excluding a column's last ratio asks for a judgment" {
-  var screen = small()
+  var screen = Driver.new(three_years())
   asked = screen.press("r" + right.repeat(3) + "x")
   expect asked.contains("Still needed Age 1→2 has no usable ratios.")
   expect screen.app.prompt == some(:judgment(1))
@@ -36,21 +36,21 @@ test "each column that needs a judgment is asked for in turn" {
 }
 
 test "there's nothing to exclude in an empty cell, or to judge in a column with ratios" {
-  var screen = small()
+  var screen = Driver.new(three_years())
   expect screen.press("r" + down + down + "x").contains("no ratio here")
   expect screen.press("j").contains("Exclude them all")
-  expect screen.app.study == small().app.study
+  expect screen.app.study == Driver.new(three_years()).app.study
 }
 
 test "a column shows how its factor came about" {
-  var screen = small()
+  var screen = Driver.new(three_years())
   expect screen.press("r").contains("Column 600.00 / 300.00 = 2.000000")
   expect screen.press(right + "x1.000001\r").contains("your judgment of 1.000001 is used.")
   expect screen.press("j\r").contains("your judgment of 1.000001 is used.")
 }
 
 test "what excluding a ratio would do allows for the judgments" {
-  var screen = small()
+  var screen = Driver.new(three_years())
   expect screen.press("r" + right + "x1.2\rx").contains("Without it the estimate would be ~510.00.")
 }
 
