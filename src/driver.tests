@@ -23,7 +23,16 @@ pub const delete = "\x1b[3~"
 pub const escape = "\x1b"
 pub const clear_line = "\x15"
 pub const backspace = "\x7f"
+pub const cut_to_end = "\x0b"
+pub const ctrl_a = "\x01"
+pub const ctrl_c = "\x03"
 pub const ctrl_j = "\n"
+
+// Only some terminals report each of these as one key.
+pub const ctrl_down = "\x1b[1;5B"
+pub const shift_right = "\x1b[1;2C"
+pub const shift_enter = "\x1b[13;2u"
+pub const ctrl_tab = "\x1b[9;5u"
 
 pub fn paste(text: Str) -> Text { "\x1b[200~{text}\x1b[201~" }
 

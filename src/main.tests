@@ -2,7 +2,7 @@
 import sockets { FakeSignals }
 import system { FakeDisk, FakeEnv, FakeLog, FakeStdin, FakeStdout }
 import unix { FakeTerminal }
-import ./driver { typed_triangle }
+import ./driver { ctrl_c, escape, typed_triangle, up }
 import ./helpers { triangle_of }
 
 with Env = FakeEnv { vars: Map(), arguments: ["book.json"] },
@@ -31,7 +31,7 @@ test "q saves and quits, and the next run carries on" {
 
 test "exclusions and judgments are still there in the next run" {
   run_as_written()
-  Stdin.after(1s, typed_triangle + "r\x1b[Ax1.2\rq")
+  Stdin.after(1s, typed_triangle + "r{up}x1.2\rq")
   expect main() == 0
 
   Stdout.out.clear()
@@ -42,14 +42,14 @@ test "exclusions and judgments are still there in the next run" {
 
 test "Escape and Enter are Alt-Enter only if they come together" {
   run_as_written()
-  Stdin.after(1s, typed_triangle.trim_suffix("\r") + "\x1b\r7\x1b")
-  Stdin.after(1100ms, "\r\x1bq")
+  Stdin.after(1s, typed_triangle.trim_suffix("\r") + "{escape}\r7{escape}")
+  Stdin.after(1100ms, "\r{escape}q")
   expect main() == 0 and is_typed_triangle(Fs.files["book.json"])
 }
 
 test "Ctrl-C isn't a success, but it saves" {
   run_as_written()
-  Stdin.after(1s, typed_triangle + "\x03")
+  Stdin.after(1s, typed_triangle + ctrl_c)
   expect main() == 130 and is_typed_triangle(Fs.files["book.json"])
 }
 
@@ -94,7 +94,7 @@ test "work that can't be saved is flagged, and printed at the end" {
 test "the workbook that's printed can be opened, choices and estimates included" {
   run_as_written()
   Fs.free_bytes = 0
-  Stdin.after(1s, typed_triangle + "r\x1b[Ax1.2\rsPrudent\rq")
+  Stdin.after(1s, typed_triangle + "r{up}x1.2\rsPrudent\rq")
   expect main() == 1
 
   printed = Stdout.out[Stdout.out.find_bytes(`{"study"`) else panic("nothing was printed")..]

@@ -15,7 +15,7 @@ test "a whole triangle is typed in without an arrow key, on either basis" {
 
 test "Tab ends each amount, as in a spreadsheet" {
   var screen = Driver.new(triangle_of(["", "", ""], 2023))
-  shown = screen.press("100\t150\t165\t200\t450\t300\t")
+  shown = screen.press("100{tab}150{tab}165{tab}200{tab}450{tab}300{tab}")
   expect screen.app.paid() == three_years(2023)
   expect shown.contains("Still needed ~405.00") and not shown.contains("May be too low")
   expect screen.app.page is :payments and screen.app.cursor == at(2025, 0)
@@ -44,14 +44,14 @@ test "Left moves within a payment that was opened with Enter, and Up ends it" {
 test "Enter edits the figure that's there, and the cursor stays on a correction" {
   var screen = Driver.new(three_years())
   expect screen.press(right + "v\r").contains("during 2002 alone, in full:\n50.00")
-  _ = screen.press("\x7f5\r")
+  _ = screen.press("{backspace}5\r")
   expect screen.app.paid().rows[0] == [100, 150.05, 165.05] and screen.app.cursor == at(2001, 1)
 }
 
 test "a figure can be pasted from a spreadsheet, but a whole row is refused" {
   var screen = Driver.new(three_years())
-  expect screen.press("\x1b[200~120.50\r\n\x1b[201~\r").contains("2001 120.50")
-  expect screen.press("\x1b[200~1\t2\x1b[201~\r").contains("Type an amount")
+  expect screen.press(paste("120.50\r\n") + "\r").contains("2001 120.50")
+  expect screen.press(paste("1\t2") + "\r").contains("Type an amount")
 }
 
 test "a projected cell can't be typed over, accepted or erased" {
@@ -90,7 +90,7 @@ test "an amount is taken as written, with its commas where the screen puts them 
 
   // The yearly view takes a recovery, and the first total is large enough for any of these.
   var screen = Driver.new(triangle_of(["9000000000", "1"]), (80, 12))
-  _ = screen.press("v" + each(text, "\x1b[200~{text}\x1b[201~") + "\r")
+  _ = screen.press("v" + each(text, paste(text)) + "\r")
   expect screen.app.paid().entry(at(2001, 1), :yearly).map(entered => entered.units)
     == if not is_amount { none } else if sign == "-" { some(-cents) } else { some(cents) }
 }
@@ -145,7 +145,7 @@ test "a move out of the last payment leaves a judgment that's needed to j" {
 
 test "a paste into an open prompt doesn't run two cells together" {
   var screen = Driver.new(three_years())
-  _ = screen.press("1\x1b[200~00{each("\t", "\r", "\r\n", "\n")}150\x1b[201~\r")
+  _ = screen.press("1" + paste("00{each("\t", "\r", "\r\n", "\n")}150") + "\r")
   expect screen.app.paid() == three_years()
 }
 

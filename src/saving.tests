@@ -4,7 +4,7 @@ import io
 import json
 import extra/tui
 import server/scenarios { HostProcess, becomes_true, start_command }
-import ./driver { down, escape, typed_triangle }
+import ./driver { ctrl_c, down, escape, typed_triangle, up }
 import ./main
 import ./workbook { Workbook }
 
@@ -46,7 +46,7 @@ test "saving resumes once the disk has room, and survives a power cut" with scen
 test "each kind of work is saved without quitting, and is there after a power cut" with scenarios {
   scenarios.run(main.main, autostart: false, () => {
     process = start_command("book.json", has_terminal: true)
-    process.type_text(typed_triangle + "r\x1b[A")
+    process.type_text(typed_triangle + "r{up}")
     expect becomes_true(1s, () => scenarios.holds(scenarios.read_file("book.json"), "300.00"))
 
     // The last keys are typed after the others were saved, so they need a save of their own.
@@ -406,7 +406,7 @@ fn leave(process: HostProcess, how: Leaving) {
     :close_terminal => process.signal(:hup)
     :terminate => process.signal(:term)
     :quit => process.type_text("q")
-    :ctrl_c => process.type_text("\x03")
+    :ctrl_c => process.type_text(ctrl_c)
   }
 }
 
@@ -453,7 +453,7 @@ test "whatever is done to the files, one ends up with all the work, and none is 
 
 // What she does, in two parts with time for a save after each.
 table Work     | keys: Str  | later_keys: Str {
-  only_looking | "vrwe"     | "p-1\r\x1b"
+  only_looking | "vrwe"     | "p-1\r{escape}"
   correction   | "330\r"    | ""
   selection    | "rl1.05\r" | ""
   estimate     | "sFirst\r" | ""

@@ -1,8 +1,8 @@
 // Types payments as in a spreadsheet, where the key that leaves a cell also ends its amount.
 import unicode
 import ./driver {
-  Driver, backspace, clear_line, ctrl_j, down, end, escape, home, left, page_down, page_up, paste,
-  right, shift_tab, tab, up,
+  Driver, backspace, clear_line, ctrl_a, ctrl_down, ctrl_j, ctrl_tab, cut_to_end, down, end, escape,
+  home, left, page_down, page_up, paste, right, shift_enter, shift_right, shift_tab, tab, up,
 }
 import ./helpers { Sample, at, four_years, three_years, triangle_of }
 import ./triangle { Basis, Cell }
@@ -95,13 +95,14 @@ test "each amount goes into its own cell, however quickly they're typed" (steps:
 
 test "Tab goes down a new diagonal, as Enter does" {
   var screen = Driver.new(four_years())
-  expect screen.press("y2022-2026\r195\t390\t340\t810\t500\t").contains("Still needed ~926.32")
+  expect screen.press("y2022-2026\r195{tab}390{tab}340{tab}810{tab}500{tab}")
+    .contains("Still needed ~926.32")
   expect screen.app.paid().rows[1] == [200, 350, 370, 390] and screen.app.cursor == at(2026, 0)
 }
 
 test "after a correction, Tab goes to the next past cell" {
   var screen = Driver.new(four_years())
-  expect screen.press("{end}190\t210\r").contains("Still needed ~575.13")
+  expect screen.press("{end}190{tab}210\r").contains("Still needed ~575.13")
   expect screen.app.paid().rows[1] == [210, 350, 370]
 }
 
@@ -151,11 +152,6 @@ test "a paste that joins two amounts is refused, whatever ends it" {
   _ = screen.press(each(paste("1{inner}2{ending}"), "1" + paste("{inner}2{ending}")))
   expect screen.app.paid() == four_years() and screen.has_prompt()
 }
-
-const ctrl_down = "\x1b[1;5B"
-const shift_right = "\x1b[1;2C"
-const shift_enter = "\x1b[13;2u"
-const ctrl_tab = "\x1b[9;5u"
 
 test "Ctrl-Down and Shift-Enter each end an amount" {
   var screen = Driver.new(four_years())
@@ -226,9 +222,9 @@ const ending_keys: List<Text> = ["\r", up, down, left, right, home, end, page_up
 table Start | keys: Str {
   typed     | ""
   opened    | "\r"
-  cleared   | "\r\x15"
-  erased    | "\r\x7f\x7f\x7f\x7f\x7f\x7f"
-  cut       | "\r\x01\x0b"
+  cleared   | "\r" + clear_line
+  erased    | "\r" + backspace.repeat(6)
+  cut       | "\r" + ctrl_a + cut_to_end
 }
 
 table Amount | keys: Str {
@@ -343,7 +339,7 @@ test "Escape still drops a payment, if the next key comes later or is any other"
 
 test "a zero that's ended by Tab leaves the judgment for later" {
   var screen = Driver.new(four_years())
-  shown = screen.press("{right}{right}0\t189\t210\r")
+  shown = screen.press("{right}{right}0{tab}189{tab}210\r")
   expect screen.app.paid().rows[0] == [100, 150, 0, 189] and screen.app.paid().rows[1][0] == 210
   expect screen.app.study.choices.judgments.is_empty() and not screen.has_prompt()
   expect shown.contains("Still needed Age 2→3 has no usable ratios. Press j to judge it.")

@@ -1,4 +1,6 @@
-import ./driver { Driver, delete, down, end, escape, home, left, right, up }
+import ./driver {
+  Driver, delete, down, end, escape, home, left, page_down, page_up, right, shift_tab, tab, up,
+}
 import ./example
 import ./helpers { Sample, three_years, triangle_of }
 
@@ -16,14 +18,14 @@ test "the cursor stops at the edges" {
 
 test "Tab and Shift-Tab go around the pages" {
   var screen = Driver.new(three_years())
-  expect screen.press("\x1b[Z").contains("A projection. It has not been paid.")
+  expect screen.press(shift_tab).contains("A projection. It has not been paid.")
   for page in Page.all {
-    _ = screen.press("\t")
+    _ = screen.press(tab)
     expect screen.app.page == page
   }
 }
 
-const moving: List<Text> = [up, down, left, right, home, end, "\x1b[5~", "\x1b[6~"]
+const moving: List<Text> = [up, down, left, right, home, end, page_up, page_down]
 
 // Ten years and three estimates, so that no page fits on a short screen.
 fn long_pages(rows: Int) -> Driver {
@@ -69,7 +71,7 @@ const looking: List<Text> = [
   down,
   left,
   right,
-  "\t",
+  tab,
   "p",
   "r",
   "w",

@@ -1,4 +1,4 @@
-import ../driver { Driver, down, end, escape, home, right }
+import ../driver { Driver, down, end, escape, home, page_down, right }
 import ../helpers { three_years, triangle_of }
 
 test "an estimate is saved with its reasons and choices, and outlasts later changes" {
@@ -31,7 +31,7 @@ test "half-written reasons wait while she looks something up" {
 test "a long record scrolls" {
   var screen = Driver.new(three_years())
   expect not screen.press("sFirst\r" + "sLater\r".repeat(5)).contains("First")
-  expect screen.press("\x1b[6~".repeat(3)).contains("First")
+  expect screen.press(page_down.repeat(3)).contains("First")
 }
 
 test "Down, End and Home scroll it too" {

@@ -1,4 +1,4 @@
-import ../driver { Driver, delete, down, end, right }
+import ../driver { Driver, delete, down, end, paste, right }
 import ../example
 import ../helpers { Sample, at, four_years, three_years, triangle_of }
 import ../model { amount }
@@ -108,7 +108,7 @@ test "the cursor can visit that column, but nothing can be entered there" {
   var screen = with_tail()
   expect screen.press(each(end, right.repeat(9)))
     .contains("2022, later Projected, not paid.\n~9.45 after 2025, making ~198.45 in all")
-  shown = screen.press(each("5\r", "v5\r", "\r\r", "\x1b[200~5\x1b[201~\r", delete))
+  shown = screen.press(each("5\r", "v5\r", "\r\r", paste("5") + "\r", delete))
   expect shown.contains("actual payment") and not screen.has_prompt()
   expect screen.app.study == with_tail().app.study
   expect screen.press("w").contains("2022 at age 3 If")

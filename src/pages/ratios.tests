@@ -1,4 +1,4 @@
-import ../driver { Driver, clear_line, down, escape, right }
+import ../driver { Driver, backspace, clear_line, down, escape, right }
 import ../helpers { four_years, three_years, triangle_of }
 
 test "a ratio says what excluding it would do, and then does that" {
@@ -18,7 +18,7 @@ test "excluding a column's last ratio asks for a judgment" {
   expect screen.press(each("0\r", "-1\r", "\r", "1e2\r")).contains("Type a factor above zero")
   judged = screen.press(clear_line + "1.2\r")
   expect judged.contains("× 2.000 j1.200") and judged.contains("Still needed ~510.00")
-  expect screen.press("j\x7f0\r").contains("Still needed ~300.00")
+  expect screen.press("j{backspace}0\r").contains("Still needed ~300.00")
   expect screen.press("x").contains("Still needed ~405.00")
 }
 
