@@ -8,16 +8,93 @@ import ./driver { ctrl_c, down, escape, typed_triangle, up }
 import ./main
 import ./workbook { Workbook }
 
+with scenarios
+
+const three_years_file =
+  `{"study":{"paid":{"first_year":2023,"rows":[[100,150,165],[200,450],[300]]}}}`
+
+const four_years_file =
+  `{"study":{"paid":{"first_year":2022,"rows":[[100,150,180,189],[200,350,370],[100,300],[400]]}}}`
+
+fn on_machine(files: [(Str, [u8])], scene: fn()) {
+  scenarios.run(main.main, autostart: false, files: files, scene)
+}
+
+fn start_copy(path: Str = "book.json") -> HostProcess { start_command(path, has_terminal: true) }
+
+// Leaves the cursor on 2025's payment.
+fn open_three_years(path: Str = "book.json") -> HostProcess {
+  process = start_copy(path)
+  process.type_text(down + down)
+  expect becomes_true(1s, () => shows(process, "2025 at age 0"))
+  process
+}
+
+// Her file holds the three years, and she has opened it.
+fn with_open_book(scene: fn(HostProcess)) {
+  on_machine([("book.json", three_years_file)], () => scene(open_three_years()))
+}
+
+// That file has since been deleted, and 330 has gone to the first rescue file.
+fn with_rescued_book(scene: fn(HostProcess)) {
+  with_open_book(process => {
+    scenarios.remove_file("book.json")
+    process.type_text("330\r")
+    expect becomes_true(1s, () => shows(process, "triangle-rescue-1.json"))
+    scene(process)
+  })
+}
+
+// She has saved the four years' estimate with the reasons "First", and that has reached her file.
+fn with_saved_estimate(scene: fn(HostProcess)) {
+  on_machine([("book.json", four_years_file)], () => {
+    process = start_copy()
+    process.type_text("sFirst\r")
+    expect becomes_true(1s, () => scenarios.holds(scenarios.read_file("book.json"), "First"))
+    scenarios.wait(1s)
+    scene(process)
+  })
+}
+
 fn shows(process: HostProcess, text: Str) -> Bool {
   var pane = tui.Pane.new(80, 24, 0)
   _ = pane.push(process.terminal_output().bytes)
   pane.frame(0).text().contains(text)
 }
 
-test "two copies that save at once don't overwrite each other" with scenarios {
-  scenarios.run(main.main, autostart: false, () => {
-    first = start_command("book.json", has_terminal: true)
-    second = start_command("book.json", has_terminal: true)
+fn book_in(path: Str) -> Workbook {
+  json.decode_saved<Workbook>(scenarios.read_file(path) else panic("{path} is missing"))
+}
+
+// 2025's payment, and then each saved estimate.
+fn summary(path: Str) -> Text {
+  book = book_in(path)
+  estimates = book.estimates.map(saved => "{saved.reasons} {saved.needed}")
+  (["{book.study.paid.rows[2][0]}"] + estimates).join(", ")
+}
+
+// What's printed once the full screen has been left.
+fn last_words(process: HostProcess) -> Text {
+  process.terminal_output().cut_text("\x1b[?1049l").1 else panic("the screen is still shown")
+}
+
+fn rescue_name(number: Int) -> Text { "triangle-rescue-{number}.json" }
+
+fn named_rescue(process: HostProcess) -> Text {
+  names = List.filled_by(9, index => rescue_name(index + 1))
+  names.first_where(name => last_words(process).contains(name))
+    else panic("no rescue file is named")
+}
+
+fn rescue_files() -> List<Text> {
+  scenarios.main_host()
+    .run_function(() => io.list_names(".").filter(name => name.contains("rescue")))
+}
+
+test "two copies that save at once don't overwrite each other" {
+  on_machine([], () => {
+    first = start_copy()
+    second = start_copy()
     expect becomes_true(1s, () => shows(first, "years?") and shows(second, "years?"))
     first.type_text(typed_triangle + "sFirst\rq")
     second.type_text(typed_triangle + "sSecond\rq")
@@ -30,9 +107,9 @@ test "two copies that save at once don't overwrite each other" with scenarios {
   })
 }
 
-test "saving resumes once the disk has room, and survives a power cut" with scenarios {
-  scenarios.run(main.main, autostart: false, () => {
-    process = start_command("book.json", has_terminal: true)
+test "saving resumes once the disk has room, and survives a power cut" {
+  on_machine([], () => {
+    process = start_copy()
     scenarios.set_disk_fault(:full)
     process.type_text(typed_triangle)
     expect becomes_true(1s, () => shows(process, "NOT SAVED"))
@@ -43,9 +120,9 @@ test "saving resumes once the disk has room, and survives a power cut" with scen
   })
 }
 
-test "each kind of work is saved without quitting, and is there after a power cut" with scenarios {
-  scenarios.run(main.main, autostart: false, () => {
-    process = start_command("book.json", has_terminal: true)
+test "each kind of work is saved without quitting, and is there after a power cut" {
+  on_machine([], () => {
+    process = start_copy()
     process.type_text(typed_triangle + "r{up}")
     expect becomes_true(1s, () => scenarios.holds(scenarios.read_file("book.json"), "300.00"))
 
@@ -67,37 +144,15 @@ test "each kind of work is saved without quitting, and is there after a power cu
     }
 
     scenarios.power_loss()
-    next = start_command("book.json", has_terminal: true)
+    next = start_copy()
     next.type_text("e")
     expect becomes_true(1s, () => shows(next, kept))
   })
 }
 
-const three_years_file =
-  `{"study":{"paid":{"first_year":2023,"rows":[[100,150,165],[200,450],[300]]}}}`
-
-// Leaves the cursor on 2025's payment.
-fn open_three_years(path: Str = "book.json") -> HostProcess {
-  process = start_command(path, has_terminal: true)
-  process.type_text(down + down)
-  expect becomes_true(1s, () => shows(process, "2025 at age 0"))
-  process
-}
-
-fn book_in(path: Str) -> Workbook {
-  json.decode_saved<Workbook>(scenarios.read_file(path) else panic("{path} is missing"))
-}
-
-// 2025's payment, and then each saved estimate.
-fn summary(path: Str) -> Text {
-  book = book_in(path)
-  estimates = book.estimates.map(saved => "{saved.reasons} {saved.needed}")
-  (["{book.study.paid.rows[2][0]}"] + estimates).join(", ")
-}
-
-test "closing the terminal keeps work that another copy's save has shut out" with scenarios {
-  scenarios.run(main.main, autostart: false, files: [("book.json", three_years_file)], () => {
-    (first, second) = (open_three_years(), open_three_years())
+test "closing the terminal keeps work that another copy's save has shut out" {
+  with_open_book(first => {
+    second = open_three_years()
     first.type_text("sFirst\r")
     scenarios.wait(1s)
     second.type_text("330\rsSecond\r")
@@ -110,9 +165,9 @@ test "closing the terminal keeps work that another copy's save has shut out" wit
   })
 }
 
-test "work whose file is deleted goes to the next free rescue file, which is named" with scenarios {
+test "work whose file is deleted goes to the next free rescue file, which is named" {
   files = [("book.json", three_years_file.bytes), ("triangle-rescue-1.json", "earlier work".bytes)]
-  scenarios.run(main.main, autostart: false, files: files, () => {
+  on_machine(files, () => {
     process = open_three_years()
     scenarios.remove_file("book.json")
     process.type_text("330\r")
@@ -131,27 +186,8 @@ test "work whose file is deleted goes to the next free rescue file, which is nam
   })
 }
 
-// What's printed once the full screen has been left.
-fn last_words(process: HostProcess) -> Text {
-  process.terminal_output().cut_text("\x1b[?1049l").1 else panic("the screen is still shown")
-}
-
-fn rescue_name(number: Int) -> Text { "triangle-rescue-{number}.json" }
-
-fn named_rescue(process: HostProcess) -> Text {
-  names = List.filled_by(9, index => rescue_name(index + 1))
-  names.first_where(name => last_words(process).contains(name))
-    else panic("no rescue file is named")
-}
-
-fn rescue_files() -> List<Text> {
-  scenarios.main_host()
-    .run_function(() => io.list_names(".").filter(name => name.contains("rescue")))
-}
-
-test "work is printed, and the screen says why, if the folder can't be written" with scenarios {
-  scenarios.run(main.main, autostart: false, files: [("book.json", three_years_file)], () => {
-    process = open_three_years()
+test "work is printed, and the screen says why, if the folder can't be written" {
+  with_open_book(process => {
     scenarios.remove_file("book.json")
     scenarios.main_host().run_function(() => file_details.chmod(".", 0o555))
     process.type_text("330\r")
@@ -168,9 +204,8 @@ test "work is printed, and the screen says why, if the folder can't be written" 
   })
 }
 
-test "no rescue file is made while every save succeeds" with scenarios {
-  scenarios.run(main.main, autostart: false, files: [("book.json", three_years_file)], () => {
-    process = open_three_years()
+test "no rescue file is made while every save succeeds" {
+  with_open_book(process => {
     process.type_text("330\r")
     scenarios.wait(5s)
     process.type_text("400\rq")
@@ -178,18 +213,23 @@ test "no rescue file is made while every save succeeds" with scenarios {
   })
 }
 
-// Its file has been deleted, and 330 has gone to the first rescue file.
-fn open_rescued() -> HostProcess {
-  process = open_three_years()
-  scenarios.remove_file("book.json")
-  process.type_text("330\r")
-  expect becomes_true(1s, () => shows(process, "triangle-rescue-1.json"))
-  process
+test "unfinished reasons are dropped on quitting, and leave the file as it was" {
+  on_machine([("book.json", four_years_file)], () => {
+    first = start_copy()
+    first.type_text("sDraft{escape}s")
+    expect becomes_true(1s, () => shows(first, "Enter saves it.\nDraft\n"))
+    first.type_text("{escape}q")
+    expect first.wait_for_exit(5s) == 0 and scenarios.read_file("book.json") == four_years_file
+
+    next = start_copy()
+    next.type_text("es")
+    expect becomes_true(1s, () => shows(next, "Enter saves it.\n\n"))
+    expect shows(next, "No estimate is saved yet.")
+  })
 }
 
-test "each change is rescued as promptly as it would be saved" with scenarios {
-  scenarios.run(main.main, autostart: false, files: [("book.json", three_years_file)], () => {
-    process = open_rescued()
+test "each change is rescued as promptly as it would be saved" {
+  with_rescued_book(process => {
     scenarios.wait(each(0s, 1s))
     process.type_text("400\r")
     scenarios.wait(400ms)
@@ -198,9 +238,8 @@ test "each change is rescued as promptly as it would be saved" with scenarios {
   })
 }
 
-test "once her own file is saved again, the rescue file is left as it is" with scenarios {
-  scenarios.run(main.main, autostart: false, files: [("book.json", three_years_file)], () => {
-    process = open_rescued()
+test "once her own file is saved again, the rescue file is left as it is" {
+  with_rescued_book(process => {
     scenarios.write_file("book.json", three_years_file)
     expect becomes_true(3s, () => not shows(process, "NOT SAVED"))
     process.type_text("400\r")
@@ -213,9 +252,8 @@ test "once her own file is saved again, the rescue file is left as it is" with s
   })
 }
 
-test "a rescue file that someone changes is replaced with no key pressed" with scenarios {
-  scenarios.run(main.main, autostart: false, files: [("book.json", three_years_file)], () => {
-    process = open_rescued()
+test "a rescue file that someone changes is replaced with no key pressed" {
+  with_rescued_book(process => {
     other = open_three_years("triangle-rescue-1.json")
     other.type_text("900\rq")
     expect other.wait_for_exit(5s) == 0
@@ -225,29 +263,23 @@ test "a rescue file that someone changes is replaced with no key pressed" with s
   })
 }
 
-test "work on a rescue file is kept when that file is deleted in its turn" with scenarios {
-  scenarios.run(
-    main.main,
-    autostart: false,
-    files: [("triangle-rescue-1.json", three_years_file)],
-    () => {
-      process = open_three_years("triangle-rescue-1.json")
-      scenarios.remove_file("triangle-rescue-1.json")
-      for keys in ["330\r", "400\r"] {
-        process.type_text(keys)
-        scenarios.wait(500ms)
-      }
+test "work on a rescue file is kept when that file is deleted in its turn" {
+  on_machine([("triangle-rescue-1.json", three_years_file)], () => {
+    process = open_three_years("triangle-rescue-1.json")
+    scenarios.remove_file("triangle-rescue-1.json")
+    for keys in ["330\r", "400\r"] {
+      process.type_text(keys)
+      scenarios.wait(500ms)
+    }
 
-      process.signal(:hup)
-      expect process.wait_for_exit(5s) is not none
-      expect summary("triangle-rescue-1.json") == "400.00"
-    },
-  )
+    process.signal(:hup)
+    expect process.wait_for_exit(5s) is not none
+    expect summary("triangle-rescue-1.json") == "400.00"
+  })
 }
 
-test "a rescue file is named only while it holds the work" with scenarios {
-  scenarios.run(main.main, autostart: false, files: [("book.json", three_years_file)], () => {
-    process = open_rescued()
+test "a rescue file is named only while it holds the work" {
+  with_rescued_book(process => {
     scenarios.set_disk_fault(:full)
     expect scenarios.consistently(3s, () => shows(process, "triangle-rescue-1.json"))
     process.type_text("400\r")
@@ -260,9 +292,9 @@ test "a rescue file is named only while it holds the work" with scenarios {
   })
 }
 
-test "copies that rescue their work at once each get a file" with scenarios {
-  scenarios.run(main.main, autostart: false, files: [("book.json", three_years_file)], () => {
-    copies = [open_three_years(), open_three_years(), open_three_years()]
+test "copies that rescue their work at once each get a file" {
+  with_open_book(first => {
+    copies = [first, open_three_years(), open_three_years()]
     scenarios.remove_file("book.json")
     for index, process in copies { process.type_text("{index + 1}\rq") }
 
@@ -275,9 +307,9 @@ test "copies that rescue their work at once each get a file" with scenarios {
   })
 }
 
-test "closing the terminal keeps work whose save is waiting for a stopped copy" with scenarios {
-  scenarios.run(main.main, autostart: false, files: [("book.json", three_years_file)], () => {
-    (stopped, waiting) = (open_three_years(), open_three_years())
+test "closing the terminal keeps work whose save is waiting for a stopped copy" {
+  with_open_book(stopped => {
+    waiting = open_three_years()
     scenarios.set_disk_fault(:slow(1s))
     stopped.type_text("1\r")
     scenarios.wait(500ms)
@@ -293,9 +325,8 @@ test "closing the terminal keeps work whose save is waiting for a stopped copy" 
   })
 }
 
-test "closing the terminal just after q doesn't cut the last save short" with scenarios {
-  scenarios.run(main.main, autostart: false, files: [("book.json", three_years_file)], () => {
-    process = open_three_years()
+test "closing the terminal just after q doesn't cut the last save short" {
+  with_open_book(process => {
     scenarios.set_disk_fault(:slow(1s))
     process.type_text("330\rq")
     scenarios.wait(500ms)
@@ -304,35 +335,21 @@ test "closing the terminal just after q doesn't cut the last save short" with sc
   })
 }
 
-const four_years_file =
-  `{"study":{"paid":{"first_year":2022,"rows":[[100,150,180,189],[200,350,370],[100,300],[400]]}}}`
-
-// Its estimate is saved with the reasons "First", and has reached the file.
-fn open_and_save_first() -> HostProcess {
-  process = start_command("book.json", has_terminal: true)
-  process.type_text("sFirst\r")
-  expect becomes_true(1s, () => scenarios.holds(scenarios.read_file("book.json"), "First"))
-  scenarios.wait(1s)
-  process
-}
-
-test "quitting rescues an estimate that an older copy of the file has replaced" with scenarios {
-  scenarios.run(main.main, autostart: false, files: [("book.json", four_years_file)], () => {
-    process = open_and_save_first()
+test "quitting rescues an estimate that an older copy of the file has replaced" {
+  with_saved_estimate(process => {
     scenarios.write_file("book.json", four_years_file)
     process.type_text("q")
 
     expect process.wait_for_exit(5s) == 1 and named_rescue(process) == "triangle-rescue-1.json"
     expect scenarios.read_file("book.json") == four_years_file
-    next = start_command("triangle-rescue-1.json", has_terminal: true)
+    next = start_copy("triangle-rescue-1.json")
     next.type_text("e")
     expect becomes_true(1s, () => shows(next, "First") and shows(next, "Estimate 1    ~589.00"))
   })
 }
 
-test "closing the terminal rescues an estimate whose file has been deleted" with scenarios {
-  scenarios.run(main.main, autostart: false, files: [("book.json", four_years_file)], () => {
-    process = open_and_save_first()
+test "closing the terminal rescues an estimate whose file has been deleted" {
+  with_saved_estimate(process => {
     scenarios.remove_file("book.json")
     process.signal(:hup)
 
@@ -341,16 +358,15 @@ test "closing the terminal rescues an estimate whose file has been deleted" with
   })
 }
 
-test "nothing is rescued for an identical copy, or if she changed nothing" with scenarios {
-  scenarios.run(main.main, autostart: false, files: [("book.json", four_years_file)], () => {
-    first = open_and_save_first()
+test "nothing is rescued for an identical copy, or if she changed nothing" {
+  with_saved_estimate(first => {
     saved = scenarios.read_file("book.json") else panic("it was saved")
     scenarios.remove_file("book.json")
     scenarios.write_file("book.json", saved)
     first.type_text("q")
     expect first.wait_for_exit(5s) == 0 and rescue_files().is_empty()
 
-    second = start_command("book.json", has_terminal: true)
+    second = start_copy()
     expect becomes_true(1s, () => shows(second, "~589.00"))
     scenarios.remove_file("book.json")
     second.type_text("q")
@@ -414,10 +430,9 @@ test "whatever is done to the files, one ends up with all the work, and none is 
   own: Meddling?,
   steps: FileSteps,
   leaving: Leaving,
-) with scenarios {
+) {
   set_time_limit(120s)
-  scenarios.run(main.main, autostart: false, files: [("book.json", three_years_file)], () => {
-    process = open_three_years()
+  with_open_book(process => {
     var theirs = Map<Text, Text?>(), payment = 300, estimates = List<Text>()
     if own is some(how) { theirs["book.json"] = meddle("book.json", how) }
     for step in [FileStep.correct] + steps {
@@ -467,10 +482,9 @@ test "however she leaves, changed work is rescued exactly if her file has lost i
   work: Work,
   fate: Fate,
   leaving: Leaving,
-) with scenarios {
+) {
   set_time_limit(120s)
-  scenarios.run(main.main, autostart: false, files: [("book.json", three_years_file)], () => {
-    process = open_three_years()
+  with_open_book(process => {
     for keys in [work.keys, work.later_keys] {
       process.type_text(keys)
       scenarios.wait(1s)
@@ -504,20 +518,5 @@ test "however she leaves, changed work is rescued exactly if her file has lost i
       :quit => if is_lost { 1 } else { 0 }
       :ctrl_c => if is_lost { 1 } else { 130 }
     }
-  })
-}
-
-test "unfinished reasons are dropped on quitting, and leave the file as it was" with scenarios {
-  scenarios.run(main.main, autostart: false, files: [("book.json", four_years_file)], () => {
-    first = start_command("book.json", has_terminal: true)
-    first.type_text("sDraft{escape}s")
-    expect becomes_true(1s, () => shows(first, "Enter saves it.\nDraft\n"))
-    first.type_text("{escape}q")
-    expect first.wait_for_exit(5s) == 0 and scenarios.read_file("book.json") == four_years_file
-
-    next = start_command("book.json", has_terminal: true)
-    next.type_text("es")
-    expect becomes_true(1s, () => shows(next, "Enter saves it.\n\n"))
-    expect shows(next, "No estimate is saved yet.")
   })
 }
