@@ -1,9 +1,9 @@
-// Types whole sessions into the screen, and compares each step with a plain model of NOTES.md.
+// Types whole sessions into the screen, and compares each step with the plain model.
 import ./app { Page }
 import ./driver { Driver, clear_line, delete, escape }
 import ./helpers { Sample }
 import ./ladder { Rate }
-import ./model { Model, amount, cents_limit }
+import ./model { Model, amount }
 import ./study { Study }
 import ./triangle { Basis }
 
@@ -26,93 +26,6 @@ type Step =
   | reopen
 
 type Steps = List<Step> where it.size <= 16
-
-fn Model.with_figure(self, index: Size, age: Size, basis: Basis, cents: i128) -> Model? {
-  if index + age >= @rows.size or age > @rows[index].size { return none }
-  var next = copy self
-  edit row = next.rows[index]
-  total = if basis is :yearly and age > 0 { row[age - 1] + cents } else { cents }
-  if age == row.size { row.push(total) }
-  shift = total - row[age]
-  for later in age..if basis is :yearly { row.size } else { age + 1 } { row[later] += shift }
-  if row.all(moved => 0 <= moved < cents_limit) { next } else { none }
-}
-
-fn Model.with_years(self, first: Int, latest: Int) -> Model? {
-  if latest <= first { return none }
-  var next = Model { ..self, first_year: first, rows: List.filled(latest - first + 1, []) }
-  for index, row in @rows {
-    year = @first_year + index
-    if row.is_empty() { continue }
-    if year < first or year + row.size - 1 > latest { return none }
-    next.rows[year - first] = row
-  }
-
-  next.judgments.retain((age, _) => age < latest - first)
-  next.averages.retain((age, _) => age < latest - first)
-  next.overrides.retain((age, _) => age < latest - first)
-  next
-}
-
-fn Model.with_average(self, from_age: Int, to_age: Int, count: Few?) -> Model {
-  var next = copy self
-  for age in from_age..to_age {
-    if count is some(latest) {
-      next.averages[age] = latest
-    } else {
-      _ = next.averages.swap_remove(age)
-    }
-  }
-
-  next
-}
-
-// Each total that's entered, with its accident year and age.
-fn Model.payments(self) -> Set<(Int, Int, i128)> {
-  var entered = Set<(Int, Int, i128)>()
-  for index, row in @rows {
-    for age, total in row { entered.add((@first_year + index, age, total)) }
-  }
-
-  entered
-}
-
-fn Model.is_future(self, year: Int, age: Int) -> Bool {
-  index = year - @first_year
-  0 <= index < @rows.size and index + age >= @rows.size
-}
-
-// What the top of the screen should say of the entry that sways the estimate most.
-fn Model.greatest_sway(self, basis: Basis) -> Text {
-  estimate = @estimate() else return "There's no estimate yet"
-  var text = "No entry moves it", greatest: i128 = 0
-  for index, row in @rows {
-    for age, total in row {
-      entry = if basis is :yearly and age > 0 { total - row[age - 1] } else { total }
-      larger = (11 * entry + if entry < 0 { -5 } else { 5 }) / 10
-      change = (@with_figure(index, age, basis, larger)?.estimate() else continue) - estimate
-      if max(change, -change) > greatest {
-        greatest = max(change, -change)
-        text = "*{@first_year + index} at age {age}: {if change > 0 { "+" } else { "" }}{amount(change)} if"
-      }
-    }
-  }
-
-  text
-}
-
-fn Model.headline(self) -> Text {
-  if @estimate() is some(cents) { return "~{amount(cents)} after" }
-  for index, row in @rows {
-    if index + row.size < @rows.size {
-      return "{@first_year + index} at age {row.size} isn't entered yet."
-    }
-  }
-
-  if @awaited_judgment() is some(age) { return "Age {age}→{age + 1} has no usable ratios. Press j" }
-  if @stale_tail() is some(age) { return "The tail was for age {age}. Press l" }
-  "A projected total reaches 100 trillion."
-}
 
 fn model_of(shown: Study) -> Model {
   Model {
@@ -185,15 +98,14 @@ fn Session.take_step(edit self, step: Step) {
       (index, age) = (row % count, column % count)
       switch = if basis == @screen.app.basis { "" } else { "v" }
       @type_at(:payments, index, age, "{switch}{amount(cents)}\r")
-      if @model.with_figure(index, age, basis, cents) is some(next) { @expect_next(next) }
+      if @model.with_payment(index, age, basis is :yearly, cents) is some(next) {
+        @expect_next(next)
+      }
     }
     :erase(row) => {
-      var next = copy @model
       index = row % count
-      _ = next.rows[index].pop()
-      age = next.rows[index].size
-      next.excluded.retain(ratio => ratio != (next.first_year + index, age - 1))
-      @type_at(:payments, index, age, delete)
+      next = @model.with_last_erased(index)
+      @type_at(:payments, index, next.rows[index].size, delete)
       @expect_next(next)
     }
     :set_years(earlier, later) => {
@@ -204,16 +116,7 @@ fn Session.take_step(edit self, step: Step) {
     :toggle(row, column) => {
       (index, age) = (row % count, column % (count - 1))
       @type_at(:ratios, index, age, "x")
-      if age + 1 >= @model.rows[index].size or @model.rows[index][age] == 0 { return }
-      var next = copy @model
-      ratio = (next.first_year + index, Int(age))
-      if next.excluded.has(ratio) {
-        next.excluded.retain(other => other != ratio)
-      } else {
-        next.excluded.add(ratio)
-      }
-
-      @expect_next(next)
+      if @model.with_ratio_toggled(index, age) is some(next) { @expect_next(next) }
     }
     :judge(column, hundredths) => {
       age = column % (count - 1)
@@ -281,7 +184,7 @@ fn Session.check_step(edit self, step: Step) {
   state = @screen.app
   expect model_of(state.study) == @model
   expect shown.contains("Still needed {@model.headline()}")
-  expect shown.contains("Sways most {@model.greatest_sway(state.basis)}")
+  expect shown.contains("Sways most {@model.greatest_sway(state.basis is :yearly)}")
   expect state.estimates.map(saved => (i128(saved.needed.units), model_of(saved.study)))
     == @estimates
 }

@@ -2,7 +2,6 @@
 import ./app { Page }
 import ./driver { Driver, down, end }
 import ./helpers { Sample, four_years, three_years, triangle_of }
-import ./model { Model }
 
 fn warnings(shown: Str) -> List<Text> {
   shown.lines().filter(line => line.starts_with("May be too low")).map(line => Text(line))
@@ -29,22 +28,6 @@ test "growth from zero is named with its ages, and is still left out of the fact
   shown = screen.press("")
   expect shown.contains("× 2.000 1.100") and shown.contains("Still needed ~160.00")
   expect warnings(shown) == ["May be too low: 2024 grew from zero at ages 0→1"]
-}
-
-// All that the ticket says to name.
-fn Model.zeros(self) -> List<Text> {
-  var latest = List<Text>(), grown = List<Text>()
-  for index, row in @rows {
-    year = @first_year + index
-    if row.size < @width() and row.last() == some(0) { latest.push("{year} totals zero") }
-    for age in 1..row.size {
-      if row[age - 1] == 0 and row[age] > 0 {
-        grown.push("{year} grew from zero at ages {age - 1}→{age}")
-      }
-    }
-  }
-
-  latest + grown
 }
 
 test "each zero is named or counted whenever there's an estimate, and nothing else is" (

@@ -1,7 +1,6 @@
 import extra/term_ui as ui
 import ../driver { Driver, down, left, right, up }
 import ../helpers { Sample, at, four_years, triangle_of, with_next_diagonal }
-import ../model { Model, amount }
 
 test "the latest test opens first, and the arrows choose another" {
   var screen = Driver.new(with_next_diagonal())
@@ -52,32 +51,6 @@ test "a forecast that missed a recovery was too high" {
   expect screen.press("t").contains("2002 0→1 ~-20.00 -50.00 +30.00 +60.0%")
 }
 
-fn amounts(forecast: i128, actual: i128) -> Text {
-  sign = if forecast > actual { "+" } else { "" }
-  "~{amount(forecast)} {amount(actual)} {sign}{amount(forecast - actual)} "
-}
-
-// How each line of the table should begin.
-fn model_lines(today: Model, year: Int, filters_ratios: Bool) -> List<Text> {
-  var lines = List<Text>(), forecasts = List<i128>(), actuals = List<i128>()
-  for index, projected in today.as_of(year, filters_ratios).filled() {
-    paid = today.rows[index]
-    (from, to) = (year - 2001 - index, min(projected.size, paid.size) - 1)
-    if to <= from {
-      lines.push("{2001 + index} none\n")
-      continue
-    }
-
-    (forecast, actual) = (projected[to] - paid[from], paid[to] - paid[from])
-    lines.push("{2001 + index} {from}→{to} {amounts(forecast, actual)}")
-    forecasts.push(forecast)
-    actuals.push(actual)
-  }
-
-  lines
-    + [if actuals.is_empty() { "All\n" } else { "All {amounts(forecasts.sum(), actuals.sum())}" }]
-}
-
 test "every test on the screen is the model's" (
   sample: Sample,
   erased: [u8; 2],
@@ -93,7 +66,7 @@ test "every test on the screen is the model's" (
   var screen = Driver.of(opened, (200, 24))
   var shown = screen.press(if filters_ratios { "tx" } else { "t" })
   for year in reverse 2002..2000 + sample.years {
-    for line in model_lines(model, year, filters_ratios) { expect shown.contains("\n{line}") }
+    for line in model.backtest_lines(year, filters_ratios) { expect shown.contains("\n{line}") }
 
     // The overview gives the same miss as the table's last line.
     all = words_of(shown, "All")
