@@ -12,7 +12,7 @@ test "a forecast is compared over the ages that have been paid since" {
   expect total(lines) == some(Comparison { forecast: 345, actual: 450 })
 }
 
-test "several years since are compared together" {
+test "all the years since the test year are compared together" {
   paid = triangle_of(["100 150 165 170 171", "200 450 500 510", "300 700 720", "400 800", "5"])
   expect run(Study.new(paid), 2003, false)[2].span
     == some(Span { from_age: 0, to_age: 2, comparison: Comparison { forecast: 360, actual: 420 } })

@@ -77,7 +77,7 @@ test "a projection that outgrows the largest total is reported" {
   expect project(paid, Choices {}).outcome() == :blocked(:too_large)
 }
 
-test "a judged total is rounded to the cent too, however large it is" {
+test "a judged total is rounded to the cent, however large it is" {
   var choices = Choices {}
   choices.judgments[0] = 1.000001
   expect project(triangle_of(["0 0", "5000"]), choices).futures[1].totals == [5000.01]

@@ -103,7 +103,7 @@ test "the workbook that's printed can be opened, choices and estimates included"
   expect book.estimates.map(saved => saved.reasons) == ["Prudent"]
 }
 
-test "it says so if there's no terminal" {
+test "the program says so if there's no terminal" {
   Terminal.attached = false
   expect main() == 1 and Log.lines.any(line => line.contains("can't use the terminal"))
 }

@@ -4,7 +4,7 @@ test "amounts are read as people type them" {
   expect parse(".07") == some(0.07)
 }
 
-test "what could be misread is refused" {
+test "an amount that could be misread is refused" {
   expect parse(each("", "-", ".", "12,50", "1.234,50", ",100", "1e3", "0.001", "1 000", "1-"))
     is none
   expect parse("99999999999999999999") is none

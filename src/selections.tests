@@ -31,7 +31,7 @@ test "an average leaves out the older ratios, until an exclusion lets one back i
   expect without.contains("Split Base 704.50, Selections 0.00, Tail 0.00")
 }
 
-test "a bad count stays in the prompt with a hint" {
+test "a bad count for an average stays in the prompt with a hint" {
   var screen = ratios()
   answer = each("0", "100", "2.5", "-1", "+2", "two", "1 2", "99999999999999999999")
   expect screen.press("{each("a", "A")}{answer}\r")
@@ -99,7 +99,7 @@ test "an override wins over its column's ratios, and asks for no judgment until 
   expect screen.press("x").contains("Still needed ~589.00")
 }
 
-test "it wins over an average and a judgment too, which are both kept" {
+test "an override wins over an average and a judgment, which are both kept" {
   var screen = ratios()
   expect screen.press("a2\ro1.5\r").contains("× o1.500")
   expect screen.press("j").contains("Exclude them all")
@@ -221,7 +221,7 @@ test "the example takes the latest three years and a tail" {
   expect shown.contains("Base 18,680,855.57, Selections -783,296.22, Tail +940,601.67")
 }
 
-test "all of its Ratios page fits in 80 by 24, however many columns have marks" {
+test "the example's Ratios page fits in 80 by 24, however many columns have marks" {
   var screen = Driver.new(example.taylor_ashe())
   marks = each("", "A3\r", "A1\r", "A1\r" + "o1.5\rx{right}".repeat(9))
   shown = screen.press("rl1.018\r" + marks)

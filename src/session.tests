@@ -197,8 +197,8 @@ test "a session agrees with the model after every step" (sample: Sample, steps: 
 
 type FewSteps = List<Step> where it.size <= 4
 
-// The steps above seldom save, change something and go back, in that order.
-test "so does one that goes back and forth between estimates" (
+// Random steps seldom save, change something and go back, in that order.
+test "a session that goes back and forth between estimates agrees with the model" (
   sample: Sample,
   earlier: FewSteps,
   later: FewSteps,
@@ -212,8 +212,8 @@ test "so does one that goes back and forth between estimates" (
   for step in [Step.go_back(1), :go_back(2), :undo, :undo] { session.check_step(step) }
 }
 
-// Nor do they often change several payments between two estimates, and leave both complete.
-test "so does one that corrects payments, and goes back past them" (
+// Random steps seldom change several payments between two estimates, and leave both complete.
+test "a session that corrects payments, and goes back past them, agrees with the model" (
   sample: Sample,
   corrections: [(Few, Few, Basis, u8); 3],
   last: Step,

@@ -30,7 +30,7 @@ test "a judgment goes with its column" {
   expect wider.after(:set_years(2001, 2003)).choices.judgments.keys() == [1]
 }
 
-test "so does an average, and a new column has none" {
+test "an average goes with its column, and a new column has none" {
   wider = no_choices().after(:average_all(2)).after(:set_years(2001, 2005)).after(:average(3, 1))
   expect wider.choices.selections.averages.keys() == [0, 1, 3]
   expect wider.after(:set_years(2001, 2003)) == no_choices().after(:average_all(2))

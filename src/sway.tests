@@ -16,7 +16,7 @@ test "a yearly payment carries its later totals with it, and a tie goes to the f
   expect greatest(sways)?.cell == some(at(2001, 1))
 }
 
-test "a fall counts as much as a rise" {
+test "a fall in the estimate counts as much as a rise" {
   sways = [Sway { cell: at(2001, 0), change: 4 }, Sway { cell: at(2001, 1), change: -5 }]
   expect greatest(sways)?.change == some(-5)
 }
@@ -30,7 +30,7 @@ test "a recovery that can't be larger isn't measured" {
   expect measure(study_of(["100 0", "300"]), :yearly)[1] == Sway { cell: at(2001, 1), change: none }
 }
 
-test "nor is an entry that would make a projection too large" {
+test "an entry that would make a projection too large isn't measured" {
   expect measure(study_of(["1 2", "49000000000000"]), :cumulative)[1].change is none
 }
 

@@ -93,7 +93,7 @@ fn expect_alike(cell: Cell, keys: Str, plain_keys: Str) {
 
 // ## Starting and editing
 
-test "Enter edits the figure that's there, and the cursor stays on a correction" {
+test "Enter edits the payment that's there, and the cursor stays on a correction" {
   var screen = Driver.new(three_years())
   expect screen.press(right + "v\r").contains("during 2002 alone, in full:\n50.00")
   _ = screen.press("{backspace}5\r")
@@ -107,13 +107,13 @@ test "a projected cell can't be typed over, accepted or erased" {
   expect screen.app.paid() == three_years()
 }
 
-test "other keys do nothing while an answer is being typed" {
+test "letters aren't commands while a payment is being typed" {
   var screen = Driver.new(three_years())
   expect screen.press("7vq").contains("in full:\n7vq\n") and screen.app.cursor == at(2001, 0)
   expect not screen.session.has_quit()
 }
 
-test "an answer that's refused stays to be corrected, and Escape drops it" {
+test "a payment that's refused stays to be corrected, and Escape drops it" {
   var screen = Driver.new(three_years())
   expect screen.press("12,50\r").contains("12,50\nType an amount such as")
   expect screen.press(clear_line + "-5\r").contains("below zero")
@@ -154,7 +154,7 @@ test "Tab ends each amount, as in a spreadsheet" {
   expect screen.app.paid() == triangle_of(["100 150 165", "200 450", ""], 2023)
 }
 
-test "so do the arrows, and nothing moves if the amount is refused" {
+test "the arrows end an amount, and nothing moves if it's refused" {
   var screen = Driver.new(triangle_of(["", "", ""], 2023))
   shown = screen.press("100{down}200{right}450{up}150{right}165\r")
   expect screen.app.paid() == triangle_of(["100 150 165", "200 450", ""], 2023)
@@ -335,7 +335,7 @@ test "Alt-Enter ends a payment when the terminal sends it as Escape and Enter" {
   expect screen.app.paid().rows[0][0] == 110 and not screen.has_prompt()
 }
 
-test "so does Alt with any other key that would" {
+test "an Escape that comes with Enter, Ctrl-J or a move ends a payment as that key alone does" {
   set_time_limit(120s)
   (start, key) = (each(Start.all), each(ending_keys + [ctrl_j]))
   if start is :opened and [left, right, home, end].has(key) { return }
@@ -343,13 +343,13 @@ test "so does Alt with any other key that would" {
   expect_alike(each(at(2001, 1), at(2002, 1)), keys + escape + key, keys + key)
 }
 
-test "and it doesn't drop an opened payment with a key that wouldn't" {
+test "an Escape that comes with Left, Right, Home or End doesn't drop an opened payment" {
   var screen = screen_at(at(2001, 1))
   _ = screen.press("\r{backspace.repeat(4)}{escape}{each(left, right, home, end)}\r")
   expect screen.app.paid().rows[0] == [100, 15, 165] and screen.app.cursor == at(2001, 1)
 }
 
-test "Escape still drops a payment, if the next key comes later or is any other" {
+test "Escape drops a payment if the next key comes later, or isn't Enter or a move" {
   var screen = Driver.new(four_years())
   for keys in each(["110" + escape, "\r"], ["110" + escape, down], ["110{escape}v{down}", ""]) {
     _ = screen.press(keys)
@@ -426,7 +426,7 @@ test "Ctrl-J, and a line break or tab that ends a paste, act as Enter" (
 
 // ## A payment that leaves a judgment to give
 
-test "one that's ended by Enter asks for it at once" {
+test "a zero that's ended by Enter asks for the judgment at once" {
   var screen = Driver.new(four_years())
   keys = each("0\r", "0" + shift_enter, "0" + ctrl_j, paste("0\n"), paste("0\t"))
   expect screen.press(right + right + keys).contains("What factor do you judge for age 2→3?")

@@ -25,7 +25,7 @@ test "an edited file can't bring in future payments, or totals that couldn't be 
   expect on_disk() fails json.Error { .. }
 }
 
-test "nor choices about a ratio or a column that isn't there" {
+test "an edited file can't bring in choices about a ratio or a column that isn't there" {
   holding = `{"study":{"paid":{"first_year":2001,"rows":[[0,2,3],[4],[5]]},"choices":{CHOICES}}}`
 
   // The ratio from zero could have been excluded before its first total was corrected.
@@ -84,7 +84,7 @@ test "an estimate that an earlier version saved can still be read" {
   expect on_disk() is some(book) and book.estimates[0].needed == 510
 }
 
-test "and so can one with selections" {
+test "an estimate with selections that an earlier version saved can still be read" {
   selections = `{"averages":[[0,1]],"overrides":[[1,1.1]],"tail":{"factor":1.05,"last_age":2}}`
   io.save(
     "book.json",

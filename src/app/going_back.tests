@@ -49,14 +49,14 @@ test "she goes back to either of two estimates, and undoes each step" {
     == ["589.00 Plain", "710.18 Selected"]
 }
 
-test "if nothing differs she's already there, and there's no step to undo" {
+test "going back to the estimate that she's already at says so, and leaves no step to undo" {
   var screen = Driver.new(four_years())
   expect screen.press(three_selections + save + "b1\r").ends_with("You're already at estimate 1.")
   expect not screen.has_prompt()
   expect screen.press("u").contains("Still needed ~616.41") and screen.app.study.tail() is none
 }
 
-test "the same choices in another order don't differ" {
+test "she's already at an estimate whose choices she made in another order" {
   var screen = Driver.new(four_years())
   _ = screen.press("ra2\r{end}a1\r{save}")
   saved = pages(edit screen)
@@ -65,7 +65,7 @@ test "the same choices in another order don't differ" {
   expect pages(edit screen) == saved
 }
 
-test "she goes back in a later session, and is still there in the next" {
+test "going back works in a later session, and lasts into the next" {
   var screen = Driver.new(four_years())
   expect screen.press(toggle_2022_at_2 + "1.2\r" + save).contains("Estimate 1 ~826.00")
   expect screen.press(toggle_2022_at_2 + toggle_2024_at_0).contains("Still needed ~435.01")
@@ -97,7 +97,7 @@ test "with nothing saved, b says so and asks nothing" {
   expect not screen.has_prompt()
 }
 
-test "the prompt names the numbers, and starts empty" {
+test "the prompt for going back names the estimates' numbers, and starts empty" {
   var screen = saved_once()
   expect screen.press("b").contains("Go back to which estimate? Type 1.") and screen.app.typed == ""
   expect screen.press("2\r").ends_with("\n2\nType 1.")
@@ -112,7 +112,7 @@ fn saved_twice() -> Driver {
   screen
 }
 
-test "any other answer stays in the prompt with a hint" {
+test "an answer that isn't an estimate's number stays in the prompt with a hint" {
   var screen = saved_twice()
   answer = each("0", "3", "1.5", "first", "-1", "+1", "1 2", "99999999999999999999")
   expect screen.press("b{answer}\r").ends_with("\n{answer}\nType a number from 1 to 2.")
@@ -120,7 +120,7 @@ test "any other answer stays in the prompt with a hint" {
   expect screen.press(clear_line + " 2 \r").ends_with("Back at estimate 2.")
 }
 
-test "a blank answer or Escape closes the prompt, and changes nothing" {
+test "a blank answer or Escape closes the prompt for going back, and changes nothing" {
   var screen = saved_twice()
   before = screen.press("")
   expect screen.press("b" + each("\r", " \r", escape, "1" + escape)) == before
@@ -137,7 +137,7 @@ test "b works on Estimates alone, and is listed there and in Help" {
   expect (screen.press("b") != before) == (page is :estimates)
 }
 
-test "the view and the rounding stay as they are" {
+test "going back leaves the view and the rounding as they are" {
   var screen = Driver.new(example.taylor_ashe())
   expect screen.press(save + "rA3\rl1.018\r").contains("Still needed ~18,838,161.02")
   _ = screen.press("pv" + each("", "c"))
@@ -166,7 +166,7 @@ fn expect_refusal(edit screen: Driver, reason: Str) {
   _ = screen.press(escape)
 }
 
-test "a payment that no saved estimate has is never given up" {
+test "going back never gives up a payment that no saved estimate has" {
   var screen = saved_once()
   (keys, reason) = each(
     (correction, would_lose),
@@ -198,7 +198,7 @@ test "a projection never takes the place of a later year's payment, saved or not
   expect_refusal(edit screen, would_project)
 }
 
-test "erased payments and changed years come back, and one undo takes them away again" {
+test "going back restores erased payments and changed years, and one undo reverses that" {
   var screen = saved_once()
   _ = screen.press("p" + each(end + delete, "y2022-2026\r", "y2001-2025\r", "y2022-2040\r" + end))
   before = copy screen.app.study

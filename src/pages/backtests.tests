@@ -39,7 +39,7 @@ test "exclusions are applied only on request, and are then called hindsight" {
   expect applied.contains("All ~195.00") and applied.contains("hindsight")
 }
 
-test "it says why there's no test, or why one stops short" {
+test "the page says why there's no test of the past, or why one stops short" {
   var short = Driver.new(triangle_of(["1 2", "3"]))
   var zeros = Driver.new(triangle_of(["0 2 3", "4 5", "6"]))
   expect short.press("t" + left).contains("A test takes three accident years.")

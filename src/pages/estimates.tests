@@ -14,7 +14,7 @@ test "an estimate is saved with its reasons and choices, and outlasts later chan
   expect screen.press("uup7\re").contains(record + " The payments have changed since.")
 }
 
-test "reasons are required, and so is an estimate" {
+test "saving needs both reasons and an estimate" {
   var screen = Driver.new(three_years()), unjudged = Driver.new(triangle_of(["0 1", "2"]))
   expect screen.press("s \r").contains("Give your reasons") and screen.app.estimates.is_empty()
   expect unjudged.press("s").contains("no estimate to save") and not unjudged.has_prompt()
@@ -28,13 +28,13 @@ test "half-written reasons wait while she looks something up" {
     .contains("Estimate 2 ~405.00 after 2003, up to age 2\nReasons Again")
 }
 
-test "a long record scrolls" {
+test "Page Down scrolls a long list of estimates" {
   var screen = Driver.new(three_years())
   expect not screen.press("sFirst\r" + "sLater\r".repeat(5)).contains("First")
   expect screen.press(page_down.repeat(3)).contains("First")
 }
 
-test "Down, End and Home scroll it too" {
+test "Down, End and Home scroll a long list of estimates" {
   var screen = Driver.new(three_years())
   _ = screen.press("sFirst\r" + "sLater\r".repeat(3))
   expect screen.press(each(down.repeat(30), end)).contains("First")
@@ -49,7 +49,7 @@ test "an estimate keeps its own years, and lists only the judgments that it used
   )
 }
 
-test "one with selections lists them all, even those that an override wins over" {
+test "a saved estimate lists all its selections, even those that an override wins over" {
   var screen = Driver.new(three_years())
   record = """
     Judged 1.2 for 1→2 (overridden)
@@ -61,7 +61,7 @@ test "one with selections lists them all, even those that an override wins over"
   expect screen.press("r{right}a1\rx1.2\ro1.5\r{home}a2\rsPrudent\r").contains(record)
 }
 
-test "any one selection brings the split, which may have no base" {
+test "a saved estimate with any selection shows its split, which may have no base" {
   var screen = Driver.new(three_years())
   (keys, split) = each(
     ("a9\r", "Base 405.00, Selections 0.00, Tail 0.00"),

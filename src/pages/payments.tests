@@ -104,7 +104,7 @@ test "a tail adds a column for later, in both views and for every year" {
   expect shown_row(yearly, year)[4..] == [payment, needed]
 }
 
-test "the cursor can visit that column, but nothing can be entered there" {
+test "the cursor can visit Later, but nothing can be entered there" {
   var screen = with_tail()
   expect screen.press(each(end, right.repeat(9)))
     .contains("2022, later Projected, not paid.\n~9.45 after 2025, making ~198.45 in all")
@@ -114,7 +114,7 @@ test "the cursor can visit that column, but nothing can be entered there" {
   expect screen.press("w").contains("2022 at age 3 If")
 }
 
-test "it can be visited in the largest triangle too" {
+test "the cursor can visit Later in the largest triangle" {
   largest = Study.new(triangle_of(List.filled(100, ""))).after(:set_tail(1.05))
   var screen = Driver.of(largest, (80, 24))
   expect screen.press(end).contains("2001, later Still to come")

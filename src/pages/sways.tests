@@ -13,7 +13,7 @@ test "the entry that sways most is named and marked, and retyping it bears that 
   expect screen.press("165\r").contains("Still needed ~195.00")
 }
 
-test "the map follows the view and the payments" {
+test "the map of sways follows the view and the payments" {
   var screen = tiny()
   expect screen.press("w").contains("2001 -40.91 *+45.00\n2002 +15.00")
   expect screen.press("")
@@ -23,7 +23,7 @@ test "the map follows the view and the payments" {
   expect screen.press("p" + left + down + "600\rw").contains("2002 +30.00")
 }
 
-test "it says what couldn't be measured" {
+test "the page says which sways couldn't be measured" {
   var blocked = Driver.new(triangle_of(["1", "2"]))
   var recovered = Driver.new(triangle_of(["100 0", "300"]))
   expect blocked.press("w").contains("no estimate to sway")
