@@ -1,5 +1,5 @@
 // Reads what's typed at a prompt. An answer that can't be read fails with a hint.
-import ./ladder { Count, Judgment }
+import ./ladder { Count, ChosenFactor }
 import ./triangle { Year }
 
 pub data Unreadable { hint: Text }
@@ -17,13 +17,13 @@ pub fn parse_years(typed: Str) -> (Year, Year)? {
   (try Year.of(try first.trim().to_int()), try Year.of(try latest.trim().to_int()))
 }
 
-pub fn read_factor(typed: Str) -> Judgment {
-  ladder.parse_judgment(typed)
+pub fn read_factor(typed: Str) -> ChosenFactor {
+  ladder.parse_chosen_factor(typed)
     else fail Unreadable { hint: "Type a factor above zero, with up to six decimals." }
 }
 
 // These two read a blank answer as none, which removes the selection.
-pub fn read_factor_or_blank(typed: Str) -> Judgment? {
+pub fn read_factor_or_blank(typed: Str) -> ChosenFactor? {
   if typed.is_blank() { none } else { read_factor(typed) }
 }
 

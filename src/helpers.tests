@@ -1,4 +1,4 @@
-import ./ladder { Judgment, Rate }
+import ./ladder { ChosenFactor, Rate }
 import ./model { Model }
 import ./money { Money }
 import ./study { Study }
@@ -46,7 +46,7 @@ pub data SampleCell { hundreds: u8, cents: u8, is_excluded: (Bool, Bool) }
 // With the largest of these, 255 hundreds come to just under the largest total.
 const scales: [Int; 4] = [1, 1_001, 12_345_678, 3_921_568_627]
 
-type SampleJudgment = absent | modest(hundredths: u8, millionths: u8) | wild(Judgment)
+type SampleFactor = absent | modest(hundredths: u8, millionths: u8) | wild(ChosenFactor)
 
 // Up to more than any column has.
 type SampleCount = Int where 1 <= it <= 5
@@ -56,11 +56,11 @@ pub data Sample {
   years: SampleYears,
   cells: [[SampleCell; 5]; 5],
   scale: u8,
-  judgments: [SampleJudgment; 4],
+  judgments: [SampleFactor; 4],
   averages: [SampleCount?; 4],
   // These are optional as well, so that most columns have no override.
-  overrides: [SampleJudgment?; 4],
-  tail: SampleJudgment,
+  overrides: [SampleFactor?; 4],
+  tail: SampleFactor,
 }
 
 fn Sample.cents(self, index: Size, age: Size) -> Int {
@@ -74,12 +74,12 @@ fn Sample.is_excluded(self, index: Size, age: Size) -> Bool {
   index + age + 1 < @years and @cells[index][age].is_excluded == (true, true)
 }
 
-fn SampleJudgment.factor(self) -> Judgment? {
+fn SampleFactor.factor(self) -> ChosenFactor? {
   match self {
     :absent => none
     :modest(hundredths, millionths) =>
-      Judgment.of(Rate.units(Int(hundredths) * 10_000 + Int(millionths)))
-    :wild(judgment) => judgment
+      ChosenFactor.of(Rate.units(Int(hundredths) * 10_000 + Int(millionths)))
+    :wild(factor) => factor
   }
 }
 

@@ -3,17 +3,17 @@
 import ./money { Money, Total, max_total }
 import ./triangle { Age, Basis, Cell, Triangle, max_years }
 
-// A growth factor that the analyst chose.
-pub type Judgment = Rate where it > 0
+// A growth factor that the analyst chose, as a judgment, an override or a tail.
+pub type ChosenFactor = Rate where it > 0
 pub type Rate = Decimal(6)
 
-pub fn parse_judgment(typed: Str) -> Judgment? {
+pub fn parse_chosen_factor(typed: Str) -> ChosenFactor? {
   text = typed.trim()
   if not text.bytes.all(byte => byte is '0'..='9' | '.') { return none }
-  Judgment.of(try Rate.read(text))
+  ChosenFactor.of(try Rate.read(text))
 }
 
-pub fn judgment_text(judgment: Rate) -> Text { judgment.text().without_trailing_zeros() }
+pub fn chosen_factor_text(chosen: Rate) -> Text { chosen.text().without_trailing_zeros() }
 
 // How many of a column's newest usable ratios an average uses.
 pub type Count = Int where 1 <= it <= 99
@@ -21,13 +21,13 @@ pub type Count = Int where 1 <= it <= 99
 pub fn parse_count(typed: Str) -> Count? { Count.of(try typed.trim().parse_digits(10)) }
 
 // One factor for all growth past the last age that the triangle had when it was given.
-pub data Tail { factor: Judgment, last_age: Age } where 0 < last_age < max_years
+pub data Tail { factor: ChosenFactor, last_age: Age } where 0 < last_age < max_years
 
 // What the analyst puts in place of the all-years averages, and after them.
 pub data Selections {
   // These are by the age that each column grows from.
   averages: Map<Age, Count> = Map(),
-  overrides: Map<Age, Judgment> = Map(),
+  overrides: Map<Age, ChosenFactor> = Map(),
   tail: Tail? = none,
 }
 
@@ -39,7 +39,7 @@ pub data Choices {
   // A ratio is named by the cell that it grows from.
   excluded: Set<Cell> = Set(),
   // By the age that each grows from.
-  judgments: Map<Age, Judgment> = Map(),
+  judgments: Map<Age, ChosenFactor> = Map(),
   selections: Selections = Selections {},
 }
 
@@ -70,11 +70,11 @@ pub type Factor =
   | learned(Growth)
   // From only the latest of them.
   | averaged(Growth)
-  | overridden(Judgment)
-  | judged(Judgment)
+  | overridden(ChosenFactor)
+  | judged(ChosenFactor)
   | needs_judgment
   // These two only come after the last age. A stale tail was given for this other one.
-  | tail(Judgment)
+  | tail(ChosenFactor)
   | stale_tail(Age)
 
 spec fn is_usable(paid: Triangle, choices: Choices, index: Int, age: Age) -> Bool {
@@ -209,8 +209,8 @@ spec fn grown_cents(total: Money, factor: Factor) -> Int? {
   match factor {
     :learned(growth) | :averaged(growth) =>
       (2 * total.units * growth.to.units + growth.from.units) / (2 * growth.from.units)
-    :overridden(judgment) | :judged(judgment) | :tail(judgment) =>
-      (total.units * judgment.units + 500_000) / 1_000_000
+    :overridden(chosen) | :judged(chosen) | :tail(chosen) =>
+      (total.units * chosen.units + 500_000) / 1_000_000
     :needs_judgment | :stale_tail(_) => none
   }
 }
@@ -273,8 +273,8 @@ fn future_of(paid: Triangle, index: Size, factors: [Factor]) -> Future {
     grown = match factors[age] {
       :learned(growth) | :averaged(growth) =>
         Money(total).mul_div_decimal(growth.to, growth.from, :half_up)
-      :overridden(judgment) | :judged(judgment) | :tail(judgment) =>
-        Money(total).mul(Rate(judgment), :half_up)
+      :overridden(chosen) | :judged(chosen) | :tail(chosen) =>
+        Money(total).mul(Rate(chosen), :half_up)
       :needs_judgment => return Future { totals, obstacle: :needs_judgment(age) }
       :stale_tail(given_for) => return Future { totals, obstacle: :stale_tail(given_for) }
     }
@@ -556,7 +556,7 @@ pub proof fn no_recovery_from_nowhere(paid: Triangle, choices: Choices, index: S
 
 proof fn never_shrinks(total: Total, factor: Factor) {
   require if factor is :learned(growth) | :averaged(growth) { growth.from <= growth.to }
-  require if factor is :overridden(judgment) | :judged(judgment) | :tail(judgment) { judgment >= 1 }
+  require if factor is :overridden(chosen) | :judged(chosen) | :tail(chosen) { chosen >= 1 }
 
   claim if grown_cents(total, factor) is some(next) { next >= total.units }
 }

@@ -32,7 +32,7 @@ pub fn estimate_tiles(needed: Money, source: Study) -> List<Tile> {
 }
 
 pub fn tail_text(tail: Tail) -> Text {
-  "{ladder.judgment_text(tail.factor)} past age {tail.last_age}"
+  "{ladder.chosen_factor_text(tail.factor)} past age {tail.last_age}"
 }
 
 pub fn split_text(parts: Split) -> Text {

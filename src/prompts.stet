@@ -22,7 +22,7 @@ fn question(app: App, prompt: Prompt) -> Text {
       "How many latest ratios for every column? Now {all_averages_text(app)}. Blank is all years."
     :override(age) => {
       present =
-        selections.overrides.get(age).map(factor => ladder.judgment_text(factor)) else "none"
+        selections.overrides.get(age).map(factor => ladder.chosen_factor_text(factor)) else "none"
       "What factor overrides age {look.step_name(age)}? Now {present}. Blank is no override."
     }
     :tail => {

@@ -1,6 +1,6 @@
 // All that an estimate rests on: the payments, and the analyst's choices about them.
 import json { Json }
-import ./ladder { Choices, Count, Growth, Judgment, Projection, Ratio, Tail }
+import ./ladder { Choices, Count, Growth, ChosenFactor, Projection, Ratio, Tail }
 import ./money { Money }
 import ./triangle { Age, Basis, Cell, Triangle, Year }
 
@@ -24,12 +24,12 @@ pub type Change =
   | erase(Cell)
   | set_years(first: Year, latest: Year)
   | toggle_ratio(Cell)
-  | judge(Age, Judgment)
+  | judge(Age, ChosenFactor)
   // With none, each of these removes its selection.
   | average(Age, Count?)
   | average_all(Count?)
-  | override(Age, Judgment?)
-  | set_tail(Judgment?)
+  | override(Age, ChosenFactor?)
+  | set_tail(ChosenFactor?)
 
 pub spec fn Change.is_selection(self) -> Bool {
   self is :average(_, _) | :average_all(_) | :override(_, _) | :set_tail(_)
@@ -139,7 +139,7 @@ pub fn Study.after(take self, change: Change) -> Study {
     :erase(cell) => {
       @paid.erase(cell)
 
-      // A figure that's entered there later mustn't start out excluded.
+      // A payment that's entered there later mustn't start out excluded.
       @choices.excluded.retain(ratio => ratio.year != cell.year or ratio.age + 1 < cell.age)
     }
     :set_years(first, latest) => {

@@ -29,7 +29,7 @@ pub fn App.ask_for_judgment(edit self) {
   }
 
   current = @study.choices.judgments.get(age)
-  @ask(:judgment(age), current.map(judgment => ladder.judgment_text(judgment)) else "")
+  @ask(:judgment(age), current.map(judgment => ladder.chosen_factor_text(judgment)) else "")
 }
 
 pub fn App.ask_for_average(edit self) { @ask(:average(@cursor.age), "") }
@@ -60,7 +60,7 @@ spec fn answered_change(app: App) -> Change? {
       (first, latest) = try answers.parse_years(app.typed)
       :set_years(first, latest)
     }
-    :judgment(age) => :judge(age, try ladder.parse_judgment(app.typed))
+    :judgment(age) => :judge(age, try ladder.parse_chosen_factor(app.typed))
     :average(age) => :average(age, answers.read_count_or_blank(app.typed) catch _ { return none })
     :average_all => :average_all(answers.read_count_or_blank(app.typed) catch _ { return none })
     :override(age) =>

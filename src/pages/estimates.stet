@@ -40,7 +40,10 @@ fn show_one(app: App, number: Int, saved: Estimate) {
 fn show_selections(source: Study) {
   selections = source.choices.selections
   look.field("Averaged", by_column(selections.averages, count => "the latest {count}"))
-  look.field("Overridden", by_column(selections.overrides, factor => ladder.judgment_text(factor)))
+  look.field(
+    "Overridden",
+    by_column(selections.overrides, factor => ladder.chosen_factor_text(factor)),
+  )
   look.field("Tail", selections.tail.map(tail => look.tail_text(tail)) else "none")
   look.field("Split", look.split_text(split.of(source) else panic("it was saved with an estimate")))
 }
@@ -65,7 +68,7 @@ fn judgments_used(source: Study) -> List<Text> {
   for age in source.choices.judgments.keys().sorted() {
     if ladder.factor(source.paid, source.choices.without_selections(), age) is :judged(judgment) {
       note = if source.choices.selections.overrides.has(age) { " (overridden)" } else { "" }
-      used.push("{ladder.judgment_text(judgment)} for {look.step_name(age)}{note}")
+      used.push("{ladder.chosen_factor_text(judgment)} for {look.step_name(age)}{note}")
     }
   }
 

@@ -109,9 +109,9 @@ fn describe_factor(app: App) -> Text {
       count = app.study.choices.selections.averages.get(app.cursor.age) else panic("it's averaged")
       "The latest {count}: {division_text(growth)}"
     }
-    :overridden(override) => "Your override of {ladder.judgment_text(override)} is used."
+    :overridden(override) => "Your override of {ladder.chosen_factor_text(override)} is used."
     :judged(judgment) =>
-      "No usable ratios, so your judgment of {ladder.judgment_text(judgment)} is used."
+      "No usable ratios, so your judgment of {ladder.chosen_factor_text(judgment)} is used."
     :needs_judgment => "No usable ratios, so it needs your judgment."
     :tail(_) | :stale_tail(_) => panic("the cursor stops before the tail")
   }
