@@ -2,6 +2,7 @@
 import extra/term_ui as ui
 import ../app { App }
 import ../backtest { Comparison, Line }
+import ../layout
 import ../look
 import ../money { Money, Unit }
 import ../sheet { Sheet, Tile }
@@ -66,7 +67,7 @@ fn overview(app: App) -> Sheet {
 // Left and Right pick the year, so this sheet can't scroll sideways, and is rounded if it must be.
 fn show_detail(lines: [Line], row: Size) {
   ui.with_size((columns, _) => {
-    (unit, grid) = look.fitted(columns, largest_amount(lines), false, unit => detail(lines, unit))
+    (unit, grid) = layout.fitted(columns, largest_amount(lines), false, unit => detail(lines, unit))
     if unit is not :cents { ui.text("Amounts are {unit.caption}.") }
     grid.show(row, 0)
   })

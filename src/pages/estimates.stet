@@ -4,6 +4,7 @@ import extra/term_ui as ui
 import ../app { App }
 import ../estimate { Estimate }
 import ../ladder { Choices }
+import ../layout
 import ../look
 import ../split
 import ../study { Study }
@@ -15,7 +16,7 @@ pub fn show(app: App) {
   }
 
   // The name changes with the count, so that a new estimate scrolls the page back to the top.
-  look.scrolling("estimates {app.estimates.size}", () => {
+  layout.scrolling("estimates {app.estimates.size}", () => {
     for index, saved in reverse app.estimates { show_one(app, index + 1, saved.value) }
   })
 }

@@ -1,4 +1,5 @@
 // The keys and the marks.
+import ../layout
 import ../look
 
 const entries: List<(Text, Text)> = [
@@ -33,5 +34,5 @@ const entries: List<(Text, Text)> = [
 ]
 
 pub fn show() {
-  look.scrolling("help", () => for (name, text) in entries { look.field(name, text) })
+  layout.scrolling("help", () => for (name, text) in entries { look.field(name, text) })
 }

@@ -1,6 +1,7 @@
 // The triangle of payments, with its unpaid corner filled in.
 import extra/term_ui as ui
 import ../app { App }
+import ../layout
 import ../look
 import ../money { Money, Unit }
 import ../sheet { Sheet, Tile }
@@ -10,7 +11,7 @@ import ../typing
 pub fn show(app: App) {
   ui.with_size((columns, _) => {
     (unit, grid) =
-      look.fitted(columns, largest_total(app), app.shows_cents, unit => sheet_in(app, unit))
+      layout.fitted(columns, largest_total(app), app.shows_cents, unit => sheet_in(app, unit))
     title = if app.basis is :cumulative { "Cumulative payments" } else { "Yearly payments" }
     look.line([
       look.heading_tile(title),

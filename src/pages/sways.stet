@@ -2,6 +2,7 @@
 import extra/term_ui as ui
 import extra/tui { Style }
 import ../app { App }
+import ../layout
 import ../look
 import ../money { Money, Unit }
 import ../sheet { Sheet, Tile }
@@ -15,7 +16,7 @@ pub fn show(app: App) {
   top = sway.greatest(app.sways)
   title = "Change in the estimate if one {app.basis.noun} were {percent_larger}% larger"
   ui.with_size((columns, _) => {
-    (unit, grid) = look.fitted(
+    (unit, grid) = layout.fitted(
       columns,
       (top?.change else 0).abs(),
       app.shows_cents,
