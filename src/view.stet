@@ -148,18 +148,16 @@ fn page_keys(edit app: App) {
   if ui.is_pressed(:tab, mods: :shift) { app.turn_page(-1) }
 }
 
-// Only a cursor that's on the screen moves. The pages of text scroll by themselves.
+// The cursor moves only while it's on the screen. The other pages take these keys themselves.
 fn movement_keys(edit app: App) {
-  match app.page {
-    :payments | :ratios => on_move((down, right) => app.move(down, right))
-    :sways => if not app.sways.is_empty() { on_move((down, right) => app.move(down, right)) }
-    :backtests => on_move((down, later) => app.move_test(down, later))
-    :estimates | :help => {}
+  shows_cursor = match app.page {
+    :payments | :ratios => true
+    :sways => not app.sways.is_empty()
+    :backtests | :estimates | :help => false
   }
-}
 
-fn on_move(move: fn(Int, Int)) {
+  if not shows_cursor { return }
   for step in moves.by_key {
-    if ui.is_pressed(step.key) { move(step.down, step.right) }
+    if ui.is_pressed(step.key) { app.move(step.down, step.right) }
   }
 }

@@ -5,6 +5,7 @@ import ../backtest { Comparison, Line }
 import ../layout
 import ../look
 import ../money { Money, Unit }
+import ../moves
 import ../sheet { Sheet, Tile }
 
 pub fn show(app: App) {
@@ -45,8 +46,16 @@ fn describe_selections(app: App, year: Int) {
 }
 
 pub fn keys(edit app: App) {
-  if ui.is_pressed(:left, help: "earlier") { app.move_test(0, -1) }
-  if ui.is_pressed(:right, help: "later") { app.move_test(0, 1) }
+  for step in moves.by_key {
+    help = match step.key {
+      :left => "earlier"
+      :right => "later"
+      else => ""
+    }
+
+    if ui.is_pressed(step.key, help: help) { app.move_test(step.down, step.right) }
+  }
+
   if ui.is_pressed(:char('x'), help: "exclusions") {
     app.filters_test_ratios = not app.filters_test_ratios
   }

@@ -5,6 +5,7 @@ import ../helpers { Sample, at, four_years, triangle_of, with_next_diagonal }
 test "the latest test opens first, and the arrows choose another" {
   var screen = Driver.new(with_next_diagonal())
   latest = screen.press("t" + right)
+  expect latest.contains("left earlier right later x exclusions s save estimate")
   expect latest.contains("As of 2002 2003\nMiss -60.0% -23.3%")
   expect latest.contains(
     "2003 0→1 ~300.00 400.00 -100.00 -25.0%\nAll ~345.00 450.00 -105.00 -23.3%"
